@@ -1,0 +1,17 @@
+# Notes
+
+## Open questions about the spec
+Real contracts differ on each of these, and SPEC.md is silent. The answer given is what the program does.
+
+1. **What does an outage excuse if nothing was requested?** The part of that day's even share of the year's minimum that the seller couldn't have supplied. So a buyer needn't request gas that it knows can't come, and a whole year's outage excuses exactly the whole minimum. An outage at the buyer's end excuses nothing. Enter force majeure as the seller's outage.
+2. **Does a carried surplus help to recover prepaid gas?** Yes. It lowers the minimum, and recovery starts above the lowered minimum. But it's spent only as far as it prevents a shortfall or recovers prepaid gas, so an old surplus never turns into a fresh one.
+3. **Is gas above a minimum that the seller's failures lowered a surplus?** Yes, once all prepaid gas is recovered.
+4. **What becomes of rights when the contract ends?** They expire, with no refund. To give a recovery period, add years whose minimum is 0.
+
+## Rules that must always hold
+1. Gas that the seller failed to deliver is never my shortfall.
+2. I recover prepaid gas only after this year's minimum is met.
+3. Each unit counts once. A unit that I took meets the minimum, recovers prepaid gas or earns a surplus, and a unit of the minimum is excused, covered by a surplus, taken or short.
+4. No right vanishes or appears. All that I prepaid or carried is used, expired or still mine.
+5. A right lasts exactly as long as the contract says, and the oldest is used first.
+6. If I take the daily intake that the report gives, I save what it says I'll save. If that can't be done, it tells me.
