@@ -1,0 +1,102 @@
+// One kind of right, prepaid gas or carried surplus, kept by the year that earned it. Years are
+// counted from 0 here.
+import ./units { Quantity }
+
+pub type Balance {
+  pub readonly lifetime: Size,  // How many years after its own a right can be used in.
+  pub readonly contract_years: Size,
+  pub readonly left: List<Quantity> = [],  // What's left from each year that has closed.
+}
+  // No right outlives its term.
+  claim every year in 0..@left.size {
+    if year + @lifetime < @left.size or @left.size >= @contract_years { @left[year] == 0 }
+  }
+
+pub fn Balance.new(lifetime: Size, contract_years: Size) -> Balance {
+  Balance { lifetime, contract_years }
+}
+
+pub fn Balance.total(self) -> Quantity { @left.sum() }
+
+// The last year in which a right from the year `earned_in` can be used.
+pub fn Balance.last_year(self, earned_in: Size) -> Int {
+  min(earned_in + @lifetime, @contract_years - 1)
+}
+
+// What expires at the end of the open year, unless that year uses it.
+pub fn Balance.expiring(self) -> Quantity {
+  claim result <= @total()
+
+  @left.first_items(@ending_years(@left.size)).sum()
+}
+
+// Closes the open year, which used some old rights and earned a new one. Returns what expired.
+pub fn Balance.close_year(edit self, used: Quantity, earned: Quantity) -> Quantity {
+  require used <= @total()
+
+  spec year = old @left.size
+
+  claim @left.size == year + 1
+  claim @lifetime == old @lifetime and @contract_years == old @contract_years
+  claim @total() == (old self).total() - used + earned - result
+
+  // Until its last year ends, a right shrinks only by the use that older rights didn't cover.
+  claim every y in 0..year {
+    if year < y + @lifetime and year + 1 < @contract_years {
+      @left[y] == min((old @left)[y], max((old @left)[..y + 1].sum() - used, 0))
+    }
+  }
+
+  claim if @lifetime > 0 and year + 1 < @contract_years { @left[year] == earned }
+
+  var left = @left
+  remove_oldest(edit left, used)
+  left.push(earned)
+  expired = clear_first(edit left, @ending_years(@left.size))
+  @left = left
+  expired
+}
+
+// How many of the contract's first years have rights that can't be used after `year`.
+fn Balance.ending_years(self, year: Size) -> Size {
+  if year + 1 >= @contract_years { year + 1 } else { max(year + 1 - @lifetime, 0) }
+}
+
+// Sets the first `count` amounts to 0, and returns what they held.
+fn clear_first(edit left: List<Quantity>, count: Size) -> Quantity {
+  require count <= left.size
+
+  claim left.size == old left.size
+  claim left.sum() == (old left).sum() - result
+  claim every y in 0..left.size {
+    left[y] == if y < count { 0 } else { (old left)[y] }
+  }
+
+  var cleared: Quantity = 0
+  for year in 0..count { cleared += replace(edit left[year], 0) }
+  cleared
+}
+
+fn remove_oldest(edit left: List<Quantity>, amount: Quantity) {
+  require amount <= left.sum()
+
+  claim left.size == old left.size
+  claim left.sum() == (old left).sum() - amount
+  claim every y in 0..left.size {
+    left[y] == min((old left)[y], max((old left)[..y + 1].sum() - amount, 0))
+  }
+
+  var to_remove = amount
+  for year in 0..left.size {
+    invariant to_remove == max(amount - (old left)[..year].sum(), 0)
+    invariant left.sum() == (old left).sum() - amount + to_remove
+    invariant every y in year..left.size { left[y] == (old left)[y] }
+    invariant every y in 0..year {
+      left[y] == min((old left)[y], max((old left)[..y + 1].sum() - amount, 0))
+    }
+
+    part = min(left[year], to_remove)
+    left[year] -= part
+    to_remove -= part
+  }
+}
