@@ -1,0 +1,76 @@
+// Carries both balances from one contract year to the next.
+import ./balance { Balance }
+import ./settlement { Rights, Settlement, Totals, is_fair, settle }
+import ./units { Quantity }
+
+// The account of a year that has closed.
+pub data Statement {
+  totals: Totals,
+  rights: Rights,  // What it could use from earlier years.
+  settled: Settlement,
+  prepaid_expired: Quantity,
+  surplus_expired: Quantity,
+  prepaid_left: Quantity,
+  surplus_left: Quantity,
+}
+
+pub type Ledger {
+  pub readonly prepaid: Balance,
+  pub readonly surplus: Balance,
+  pub readonly surplus_cap: Quantity?,  // The most that a surplus may take off one year's minimum.
+  pub readonly statements: List<Statement> = [],
+}
+  claim every year in @statements { is_fair(year.totals, year.rights, year.settled) }
+
+  // Every unit that was prepaid or carried has been used, has expired or is still there.
+  claim @statements.sum(year => year.settled.shortfall)
+    == @statements.sum(year => year.settled.recovered)
+      + @statements.sum(year => year.prepaid_expired)
+      + @prepaid.left.sum()
+  claim @statements.sum(year => year.settled.surplus_earned)
+    == @statements.sum(year => year.settled.surplus_used)
+      + @statements.sum(year => year.surplus_expired)
+      + @surplus.left.sum()
+
+pub fn Ledger.new(
+  contract_years: Size,
+  prepaid_years: Size,
+  surplus_years: Size,
+  surplus_cap: Quantity?,
+) -> Ledger {
+  Ledger {
+    prepaid: Balance.new(prepaid_years, contract_years),
+    surplus: Balance.new(surplus_years, contract_years),
+    surplus_cap,
+  }
+}
+
+// The rights that the open year may use.
+pub fn Ledger.rights(self) -> Rights {
+  carried = @surplus.total()
+  Rights { prepaid: @prepaid.total(), surplus: min(carried, @surplus_cap else carried) }
+}
+
+pub fn Ledger.close_year(edit self, totals: Totals) -> Statement {
+  claim @statements == old @statements + [result]
+  claim result.totals == totals and result.rights == (old self).rights()
+  claim result.prepaid_left == @prepaid.total() and result.surplus_left == @surplus.total()
+  claim if old @surplus_cap is some(cap) { result.settled.surplus_used <= cap }
+
+  rights = @rights()
+  settled = settle(totals, rights)
+  prepaid_expired = @prepaid.close_year(used: settled.recovered, earned: settled.shortfall)
+  surplus_expired = @surplus.close_year(used: settled.surplus_used, earned: settled.surplus_earned)
+  statement = Statement {
+    totals,
+    rights,
+    settled,
+    prepaid_expired,
+    surplus_expired,
+    prepaid_left: @prepaid.total(),
+    surplus_left: @surplus.total(),
+  }
+
+  @statements.push(statement)
+  statement
+}
