@@ -1,0 +1,50 @@
+// Decides how much gas the seller failed to deliver on one day, and adds days up into a year.
+import ./settlement { Totals }
+import ./units { DailyQuantity, Quantity, excess }
+
+pub data Day {
+  share: DailyQuantity,  // The day's even share of its year's minimum.
+  // What each side can handle. It's the contract's daily maximum, unless there's an outage.
+  seller_limit: DailyQuantity,
+  buyer_limit: DailyQuantity,
+  requested: DailyQuantity = 0,
+  delivered: DailyQuantity = 0,
+  is_recorded: Bool = false,
+}
+
+// The most gas that can flow.
+pub fn Day.capacity(self) -> DailyQuantity { min(@seller_limit, @buyer_limit) }
+
+// The part of the request that binds the seller, who owes no more than the buyer can accept.
+pub fn Day.valid_request(self) -> DailyQuantity { min(@requested, @buyer_limit) }
+
+// What the seller failed to deliver: the valid request that went unfilled, and the part of the
+// day's share that an outage put out of reach.
+pub fn Day.undelivered(self) -> DailyQuantity {
+  // The buyer gets credit for all that it properly asked for.
+  claim @delivered + result >= min(@requested, @buyer_limit)
+
+  // If it asked for all that the seller had, it gets credit for the day's whole share.
+  claim if min(@requested, @buyer_limit) >= @seller_limit { @delivered + result >= @share }
+
+  // A unit isn't excused twice, or both excused and delivered.
+  claim result <= max(max(min(@requested, @buyer_limit), @share) - @delivered, 0)
+
+  // Gas that the seller had, and that the buyer didn't ask for, is never excused.
+  claim if @seller_limit >= @share { result == max(min(@requested, @buyer_limit) - @delivered, 0) }
+
+  unfilled = excess(@valid_request(), @delivered)
+  out_of_reach = excess(@share, max(@seller_limit, max(@valid_request(), @delivered)))
+  unfilled + out_of_reach
+}
+
+pub fn add_up(minimum: Quantity, days: [Day]) -> Totals {
+  claim result.minimum == minimum and result.taken == days.sum(day => day.delivered)
+  claim result.taken + result.undelivered >= days.sum(day => min(day.requested, day.buyer_limit))
+
+  Totals {
+    minimum,
+    undelivered: days.sum(day => day.undelivered()),
+    taken: days.sum(day => day.delivered),
+  }
+}
