@@ -1,0 +1,69 @@
+// What the two sides agreed, and the contract years that follow from it.
+import json { Json }
+import time { Date }
+import ./units { DailyQuantity, Quantity }
+
+pub data Terms {
+  start: Date,                    // Each contract year begins on this date's anniversary.
+  minimums: List<Quantity>,       // What's paid for in each year, taken or not.
+  daily_maximum: DailyQuantity,   // The most that the seller has to deliver in a day.
+  prepaid_years: Size,            // How many later years prepaid gas can be recovered in.
+  surplus_years: Size,            // How many later years a surplus can be used in.
+  surplus_cap: Quantity? = none,  // The most that a surplus may take off one year's minimum.
+}
+
+pub Terms is Json
+
+pub data Year { first_day: Date, last_day: Date, minimum: Quantity }
+
+pub type InvalidTerms = no_years | ends_too_late | minimum_out_of_reach(year: Int, most: Int)
+
+pub InvalidTerms is Shown {
+  fn text(self) -> Text {
+    match self {
+      :no_years => "the contract needs a minimum for at least one year"
+      :ends_too_late => "the contract has to end before 9999-12-31"
+      :minimum_out_of_reach(year, most) =>
+        "year {year}'s minimum is above {most}, which is all that the daily maximum allows"
+    }
+  }
+}
+
+// Lists the contract's years. A minimum that the seller needn't ever deliver in full is refused,
+// since the buyer would fall short through no fault of its own.
+pub fn Terms.years(self) -> List<Year> {
+  if @minimums.is_empty() { fail InvalidTerms.no_years }
+
+  var years = List<Year>(), first_day = @start
+  for index, minimum in @minimums {
+    next_start = @start.plus_months(12 * (index + 1)) else fail InvalidTerms.ends_too_late
+    year = Year { first_day, last_day: Date.from_day_number(next_start.day_number() - 1), minimum }
+    most = @daily_maximum * year.day_count()
+    if minimum > most { fail InvalidTerms.minimum_out_of_reach(index + 1, most) }
+    years.push(year)
+    first_day = next_start
+  }
+
+  years
+}
+
+pub fn Year.day_count(self) -> Int { time.days_between(@first_day, @last_day) + 1 }
+
+// Splits the minimum evenly among the days, in whole units.
+pub fn Year.shares(self) -> List<Quantity> {
+  require @day_count() > 0
+
+  claim result.sum() == @minimum and result.size == @day_count()
+
+  day_count = @day_count()
+  var shares = List<Quantity>(), shared = 0
+  for day in 0..day_count {
+    invariant shares.size == day and shares.sum() == shared == @minimum * day / day_count
+
+    due = @minimum * (day + 1) / day_count
+    shares.push(due - shared)
+    shared = due
+  }
+
+  shares
+}
