@@ -1,6 +1,7 @@
 import time { Date }
+import ./contract { Contract, Delivery, Outage, Party }
 import ./terms { Terms }
-import ./units { Quantity }
+import ./units { DailyQuantity, Quantity }
 
 pub fn date(text: Str) -> Date { Date.parse(text) else panic("{text} isn't a date") }
 
@@ -13,4 +14,15 @@ pub fn terms_with(take minimums: List<Quantity>) -> Terms {
     prepaid_years: 2,
     surplus_years: 1,
   }
+}
+
+// Records `amount` as requested and delivered on each day from `first` to `last`.
+pub fn take_daily(edit contract: Contract, first: Str, last: Str, amount: DailyQuantity) {
+  for day in date(first).through(date(last)) {
+    contract.record(Delivery { date: day, requested: amount, delivered: amount })
+  }
+}
+
+pub fn outage(first: Str, last: Str, party: Party, capacity: DailyQuantity = 0) -> Outage {
+  Outage { first_day: date(first), last_day: date(last), party, capacity }
 }
