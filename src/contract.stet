@@ -108,6 +108,16 @@ pub fn Contract.replay(self, today: Date) -> Ledger {
   ledger
 }
 
+// The day after the latest delivery on record, or the contract's start if there's none.
+pub fn Contract.next_day(self) -> Date {
+  for recorded in reverse @years {
+    index = recorded.days.find_last_where(day => day.is_recorded) else continue
+    return Date.from_day_number(recorded.year.first_day.day_number() + index + 1)
+  }
+
+  @terms.start
+}
+
 // How many contract years ended before `date`.
 pub fn Contract.years_before(self, date: Date) -> Size {
   @years.partition_point(recorded => recorded.year.last_day < date)

@@ -55,3 +55,11 @@ test "records that don't belong are refused" {
   expect contract.add_outage(outage("2024-01-01", "2024-12-31", :seller)) fails :outside_contract(_)
   expect contract.add_outage(outage("2027-01-01", "2027-01-01", :seller)) fails :outside_contract(_)
 }
+
+test "the next day follows the latest record" {
+  var contract = two_years()
+  expect contract.next_day() == date("2025-01-01")
+  contract.record(delivery("2026-12-31", 0, 0))
+  contract.record(delivery("2025-03-01", 5, 5))
+  expect contract.next_day() == date("2027-01-01")
+}
