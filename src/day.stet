@@ -38,6 +38,15 @@ pub fn Day.undelivered(self) -> DailyQuantity {
   unfilled + out_of_reach
 }
 
+// This day as it would go if the buyer took `rate`, or all that can flow if that's less.
+pub fn Day.taking(self, rate: DailyQuantity) -> Day {
+  // So a plan can count on what an outage excuses, whichever rate it chooses.
+  claim result.undelivered() == max(@share - @seller_limit, 0)
+
+  amount = min(rate, @capacity())
+  Day { ..self, requested: amount, delivered: amount }
+}
+
 pub fn add_up(minimum: Quantity, days: [Day]) -> Totals {
   claim result.minimum == minimum and result.taken == days.sum(day => day.delivered)
   claim result.taken + result.undelivered >= days.sum(day => min(day.requested, day.buyer_limit))

@@ -1,0 +1,75 @@
+// Works out how much more gas the open year needs, and how fast it has to be taken.
+import ./day { Day }
+import ./settlement { Rights, Totals, settle }
+import ./units { DailyQuantity, Quantity, excess, max_daily_quantity }
+
+pub type Pace =
+  | daily(DailyQuantity)       // Take this every day, or all that can flow if that's less.
+  | out_of_reach_by(Quantity)  // This much is missing even if all that can flow is taken.
+
+// What has to be taken from now to the end of the year.
+pub data Target { quantity: Quantity, pace: Pace }
+
+// Finds the least that meets the minimum and then recovers `prepaid` units. `expected` is how the
+// year would end if nothing more were taken.
+pub fn Target.of(expected: Totals, rights: Rights, prepaid: Quantity, days_left: [Day]) -> Target {
+  require prepaid <= rights.prepaid
+
+  // The year's settlement agrees: that much is enough, and no less is.
+  claim every more: Quantity {
+    if expected.taken + more <= Int.max_value() {
+      settled = settle(Totals { ..expected, taken: expected.taken + more }, rights)
+      (settled.shortfall == 0 and settled.recovered >= prepaid) == (more >= result.quantity)
+    }
+  }
+
+  claim is_slowest(result.pace, result.quantity, days_left)
+
+  quantity = excess(expected.lowest_minimum(rights) + prepaid, expected.taken)
+  Target { quantity, pace: slowest_pace(quantity, days_left) }
+}
+
+spec fn flow(days: [Day], rate: Int) -> Int {
+  days.sum(day => min(rate, min(day.seller_limit, day.buyer_limit)))
+}
+
+spec fn is_slowest(pace: Pace, quantity: Int, days: [Day]) -> Bool {
+  match pace {
+    :daily(rate) => flow(days, rate) >= quantity and (rate == 0 or flow(days, rate - 1) < quantity)
+    :out_of_reach_by(missing) =>
+      missing > 0 and missing == quantity - days.sum(day => min(day.seller_limit, day.buyer_limit))
+  }
+}
+
+fn slowest_pace(quantity: Quantity, days: [Day]) -> Pace {
+  claim is_slowest(result, quantity, days)
+
+  most = intake(days, max_daily_quantity)
+  if most < quantity { return :out_of_reach_by(quantity - most) }
+  :daily(least_that(max_daily_quantity, rate => intake(days, rate) >= quantity))
+}
+
+fn intake(days: [Day], rate: DailyQuantity) -> Quantity {
+  claim result == flow(days, rate)
+
+  days.sum(day => day.taking(rate).delivered)
+}
+
+// Finds the least amount that's enough, by bisection. `most` has to be enough, and so has anything
+// above an amount that is.
+pub fn least_that(most: Quantity, is_enough: pure fn(Quantity) -> Bool) -> Quantity {
+  claim result <= most
+  claim result == most or is_enough(result)
+  claim result == 0 or not is_enough(result - 1)
+
+  var low: Quantity = 0, high = most
+  while low < high {
+    invariant low <= high <= most
+    invariant (high == most or is_enough(high)) and (low == 0 or not is_enough(low - 1))
+
+    middle = low + (high - low) / 2
+    if is_enough(middle) { high = middle } else { low = middle + 1 }
+  }
+
+  high
+}
