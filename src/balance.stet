@@ -30,6 +30,15 @@ pub fn Balance.expiring(self) -> Quantity {
   @left.first_items(@ending_years(@left.size)).sum()
 }
 
+// What would be left from each year, once the open year has used this much.
+pub fn Balance.left_after(self, used: Quantity) -> List<Quantity> {
+  require used <= @total()
+
+  var left = @left
+  remove_oldest(edit left, used)
+  left
+}
+
 // Closes the open year, which used some old rights and earned a new one. Returns what expired.
 pub fn Balance.close_year(edit self, used: Quantity, earned: Quantity) -> Quantity {
   require used <= @total()

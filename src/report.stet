@@ -2,9 +2,15 @@
 import time { Date }
 import ./contract { Contract }
 import ./ledger { Statement }
+import ./outlook { Outlook }
 import ./units { Quantity }
 
-pub data Report { today: Date, closed_years: List<ClosedYear>, unrecorded_days: Quantity }
+pub data Report {
+  today: Date,
+  closed_years: List<ClosedYear>,
+  outlook: Outlook?,  // None once the contract has ended.
+  unrecorded_days: Quantity,
+}
 
 pub data ClosedYear { number: Int, first_day: Date, last_day: Date, statement: Statement }
 
@@ -22,7 +28,8 @@ pub fn Report.of(contract: Contract, today: Date) -> Report {
     })
   }
 
-  Report { today, closed_years, unrecorded_days: unrecorded_days(contract, today) }
+  outlook = Outlook.of(contract, ledger, today)
+  Report { today, closed_years, outlook, unrecorded_days: unrecorded_days(contract, today) }
 }
 
 // These count as days with no request and no delivery, so a gap in the data can make a shortfall.

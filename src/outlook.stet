@@ -1,0 +1,90 @@
+// The open year: what the buyer owes, which rights it holds, and what it takes to save them.
+import time { Date }
+import ./balance { Balance }
+import ./contract { Contract }
+import ./day { add_up }
+import ./ledger { Ledger }
+import ./plan { Target }
+import ./settlement { Rights, Totals, settle }
+import ./units { Quantity, excess }
+
+pub data Outlook {
+  year: Int,  // Counted from 1.
+  last_day: Date,
+  days_left: Quantity,  // Including today.
+  obligation: Obligation,
+  taken: Quantity,
+  recovered: Quantity,  // The part of `taken` that has recovered prepaid gas.
+  prepaid: List<Right>,  // What's still to recover.
+  surplus: List<Right>,  // What was carried in. How much is spent is known only at the year's end.
+  expiring_prepaid: Quantity,  // The part of `prepaid` that expires with this year.
+  meet_minimum: Target,
+  save_expiring: Target,
+}
+
+// The contract's minimum, the three things that lower it, and what remains.
+pub data Obligation {
+  minimum: Quantity,
+  excused: Quantity,
+  announced_outages: Quantity,
+  surplus: Quantity,
+  net: Quantity,
+}
+
+pub data Right { from_year: Int, quantity: Quantity, last_day: Date }
+
+// `ledger` is the contract's replay up to `today`. Returns none if that has closed every year.
+pub fn Outlook.of(contract: Contract, ledger: Ledger, today: Date) -> Outlook? {
+  index = ledger.statements.size
+  open = try contract.years.get(index)
+  days_gone = open.days_before(today)
+  days_left = open.days[days_gone..]
+
+  // Plans count on the outages that are still to come, but nothing is recovered on their strength.
+  so_far = add_up(open.year.minimum, open.days[..days_gone])
+  announced = days_left.sum(day => day.taking(0).undelivered())
+  expected = Totals { ..so_far, undelivered: so_far.undelivered + announced }
+  rights = ledger.rights()
+  recovered = settle(so_far, rights).recovered
+  expiring = ledger.prepaid.expiring()
+
+  Outlook {
+    year: index + 1,
+    last_day: open.year.last_day,
+    days_left: days_left.size,
+    obligation: Obligation.of(so_far, expected, rights),
+    taken: so_far.taken,
+    recovered,
+    prepaid: list_rights(contract, ledger.prepaid, recovered),
+    surplus: list_rights(contract, ledger.surplus, 0),
+    expiring_prepaid: excess(expiring, recovered),
+    meet_minimum: Target.of(expected, rights, 0, days_left),
+    save_expiring: Target.of(expected, rights, expiring, days_left),
+  }
+}
+
+fn Obligation.of(so_far: Totals, expected: Totals, rights: Rights) -> Obligation {
+  require expected.minimum == so_far.minimum and expected.undelivered >= so_far.undelivered
+
+  claim result.minimum == result.excused + result.announced_outages + result.surplus + result.net
+
+  net = expected.lowest_minimum(rights)
+  Obligation {
+    minimum: so_far.minimum,
+    excused: so_far.minimum - so_far.net_minimum(),
+    announced_outages: so_far.net_minimum() - expected.net_minimum(),
+    surplus: expected.net_minimum() - net,
+    net,
+  }
+}
+
+fn list_rights(contract: Contract, balance: Balance, used: Quantity) -> List<Right> {
+  var rights = List<Right>()
+  for index, quantity in balance.left_after(used) {
+    if quantity == 0 { continue }
+    last_day = contract.years[balance.last_year(index)].year.last_day
+    rights.push(Right { from_year: index + 1, quantity, last_day })
+  }
+
+  rights
+}

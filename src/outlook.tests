@@ -1,0 +1,62 @@
+import ./helpers { date, outage, take_daily, terms_with }
+
+fn outlook_on(contract: Contract, day: Str) -> Outlook {
+  Outlook.of(contract, contract.replay(date(day)), date(day)) else panic("the contract has ended")
+}
+
+// 2025 leaves 3,650 prepaid, which lasts through 2027. 2026 leaves 730.
+fn two_short_years() -> Contract {
+  var contract = Contract.new(terms_with(List.filled(5, 36_500)))
+  take_daily(edit contract, "2025-01-01", "2025-12-31", 90)
+  take_daily(edit contract, "2026-01-01", "2026-12-31", 98)
+  contract
+}
+
+test "expiring gas needs a faster pace than the minimum does" {
+  outlook = outlook_on(two_short_years(), "2027-01-01")
+  expect outlook.year == 3 and outlook.days_left == 365 and outlook.expiring_prepaid == 3650
+  expect outlook.prepaid == [
+    Right { from_year: 1, quantity: 3650, last_day: date("2027-12-31") },
+    Right { from_year: 2, quantity: 730, last_day: date("2028-12-31") },
+  ]
+  expect outlook.meet_minimum == Target { quantity: 36_500, pace: :daily(100) }
+  expect outlook.save_expiring == Target { quantity: 40_150, pace: :daily(110) }
+}
+
+test "recovery shows as soon as the minimum is met, and later records are left out" {
+  var contract = two_short_years()
+  take_daily(edit contract, "2027-01-01", "2027-12-31", 125)
+  expect outlook_on(contract, "2027-10-20").recovered == 0  // 292 days of 125 are the minimum.
+
+  outlook = outlook_on(contract, "2027-10-22")
+  expect outlook.recovered == 250 and outlook.expiring_prepaid == 3400
+  expect outlook.prepaid[0].quantity == 3400
+  expect outlook.meet_minimum == Target { quantity: 0, pace: :daily(0) }
+  expect outlook.save_expiring == Target { quantity: 3400, pace: :daily(48) }
+}
+
+test "an announced outage lowers the obligation, but recovers nothing yet" {
+  var contract = two_short_years()
+  take_daily(edit contract, "2027-01-01", "2027-12-21", 102)
+  contract.add_outage(outage("2027-12-22", "2027-12-30", :seller))
+  outlook = outlook_on(contract, "2027-12-22")
+  expect outlook.obligation
+    == Obligation { minimum: 36_500, excused: 0, announced_outages: 900, surplus: 0, net: 35_600 }
+  expect outlook.taken == 36_210 and outlook.recovered == 0
+  expect outlook.save_expiring == Target { quantity: 3040, pace: :out_of_reach_by(2890) }
+}
+
+test "a surplus lowers the obligation" {
+  var contract = Contract.new(terms_with([36_500, 36_500]))
+  take_daily(edit contract, "2025-01-01", "2025-12-31", 110)
+  outlook = outlook_on(contract, "2026-01-01")
+  expect outlook.obligation.surplus == 3650 and outlook.meet_minimum.pace == :daily(90)
+  expect outlook.surplus == [Right { from_year: 1, quantity: 3650, last_day: date("2026-12-31") }]
+}
+
+test "the first year is open before the start, and none is after the end" {
+  contract = Contract.new(terms_with([36_500]))
+  expect outlook_on(contract, "2020-06-01").days_left == 365
+  expect outlook_on(contract, "2025-12-31").days_left == 1
+  expect Outlook.of(contract, contract.replay(date("2026-01-01")), date("2026-01-01")) is none
+}
