@@ -3,6 +3,7 @@ import time { Date }
 import ./balance { Balance }
 import ./contract { Contract }
 import ./day { add_up }
+import ./forecast { Forecast }
 import ./ledger { Ledger }
 import ./plan { Target }
 import ./settlement { Rights, Totals, settle }
@@ -20,6 +21,8 @@ pub data Outlook {
   expiring_prepaid: Quantity,  // The part of `prepaid` that expires with this year.
   meet_minimum: Target,
   save_expiring: Target,
+  save_all: Target,  // Also recovers the prepaid gas that later years won't have room for.
+  unsavable_prepaid: Quantity,  // What will expire even if all that can flow is taken from now on.
 }
 
 // The contract's minimum, the three things that lower it, and what remains.
@@ -47,6 +50,8 @@ pub fn Outlook.of(contract: Contract, ledger: Ledger, today: Date) -> Outlook? {
   rights = ledger.rights()
   recovered = settle(so_far, rights).recovered
   expiring = ledger.prepaid.expiring()
+  forecast = Forecast.new(ledger, contract.years[index + 1..])
+  at_best = Totals { ..expected, taken: so_far.taken + days_left.sum(day => day.capacity()) }
 
   Outlook {
     year: index + 1,
@@ -60,6 +65,8 @@ pub fn Outlook.of(contract: Contract, ledger: Ledger, today: Date) -> Outlook? {
     expiring_prepaid: excess(expiring, recovered),
     meet_minimum: Target.of(expected, rights, 0, days_left),
     save_expiring: Target.of(expected, rights, expiring, days_left),
+    save_all: Target.of(expected, rights, forecast.must_recover(expected), days_left),
+    unsavable_prepaid: forecast.loss(at_best),
   }
 }
 

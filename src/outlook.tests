@@ -60,3 +60,26 @@ test "the first year is open before the start, and none is after the end" {
   expect outlook_on(contract, "2025-12-31").days_left == 1
   expect Outlook.of(contract, contract.replay(date("2026-01-01")), date("2026-01-01")) is none
 }
+
+// Nothing is taken in 2025. Each later year has room for 18,250 above its minimum.
+fn one_empty_year() -> Contract { Contract.new(terms_with(List.filled(5, 36_500))) }
+
+test "gas that next year has no room for has to be recovered in this one" {
+  outlook = outlook_on(one_empty_year(), "2026-01-01")
+  expect outlook.expiring_prepaid == 0 and outlook.save_expiring == outlook.meet_minimum
+  expect outlook.save_all == Target { quantity: 54_750, pace: :daily(150) }
+  expect outlook.unsavable_prepaid == 0
+}
+
+test "an outage next year can put prepaid gas out of reach" {
+  var contract = one_empty_year()
+  contract.add_outage(outage("2027-03-01", "2027-03-10", :seller))
+  outlook = outlook_on(contract, "2026-01-01")
+  expect outlook.save_all == Target { quantity: 55_250, pace: :out_of_reach_by(500) }
+  expect outlook.unsavable_prepaid == 500
+}
+
+test "gas that later years have room for adds nothing to this year" {
+  outlook = outlook_on(two_short_years(), "2027-01-01")
+  expect outlook.save_all == outlook.save_expiring and outlook.unsavable_prepaid == 0
+}
