@@ -19,6 +19,7 @@ pub data Outlook {
   prepaid: List<Right>,  // What's still to recover.
   surplus: List<Right>,  // What was carried in. How much is spent is known only at the year's end.
   expiring_prepaid: Quantity,  // The part of `prepaid` that expires with this year.
+  expiring_surplus: ExpiringSurplus?,
   meet_minimum: Target,
   save_expiring: Target,
   save_all: Target,  // Also recovers the prepaid gas that later years won't have room for.
@@ -32,6 +33,13 @@ pub data Obligation {
   announced_outages: Quantity,
   surplus: Quantity,
   net: Quantity,
+}
+
+// A surplus is saved by taking less gas, not more.
+pub data ExpiringSurplus {
+  quantity: Quantity,
+  usable: Quantity,         // The part that can still lower this year's minimum.
+  take_at_most: Quantity?,  // Each unit beyond this wastes a usable one. None if none is usable.
 }
 
 pub data Right { from_year: Int, quantity: Quantity, last_day: Date }
@@ -63,6 +71,7 @@ pub fn Outlook.of(contract: Contract, ledger: Ledger, today: Date) -> Outlook? {
     prepaid: list_rights(contract, ledger.prepaid, recovered),
     surplus: list_rights(contract, ledger.surplus, 0),
     expiring_prepaid: excess(expiring, recovered),
+    expiring_surplus: ExpiringSurplus.of(expected, rights, ledger.surplus.expiring()),
     meet_minimum: Target.of(expected, rights, 0, days_left),
     save_expiring: Target.of(expected, rights, expiring, days_left),
     save_all: Target.of(expected, rights, forecast.must_recover(expected), days_left),
@@ -83,6 +92,29 @@ fn Obligation.of(so_far: Totals, expected: Totals, rights: Rights) -> Obligation
     surplus: expected.net_minimum() - net,
     net,
   }
+}
+
+fn ExpiringSurplus.of(expected: Totals, rights: Rights, quantity: Quantity) -> ExpiringSurplus? {
+  claim (result is none) == (quantity == 0)
+
+  // The year's settlement agrees: the usable part is all spent up to that intake, and not beyond.
+  claim if result is some(expiring) and expiring.take_at_most is some(most) {
+    every more: Quantity {
+      if expected.taken + more <= Int.max_value() {
+        settled = settle(Totals { ..expected, taken: expected.taken + more }, rights)
+        (settled.surplus_used >= expiring.usable) == (more <= most)
+      }
+    }
+  }
+
+  if quantity == 0 { return none }
+  usable = min(quantity, settle(expected, rights).surplus_used)
+  if usable == 0 {
+    return ExpiringSurplus { quantity, usable, take_at_most: none }
+  }
+
+  take_at_most = expected.net_minimum() - usable + rights.prepaid - expected.taken
+  ExpiringSurplus { quantity, usable, take_at_most }
 }
 
 fn list_rights(contract: Contract, balance: Balance, used: Quantity) -> List<Right> {

@@ -83,3 +83,15 @@ test "gas that later years have room for adds nothing to this year" {
   outlook = outlook_on(two_short_years(), "2027-01-01")
   expect outlook.save_all == outlook.save_expiring and outlook.unsavable_prepaid == 0
 }
+
+test "an expiring surplus goes to waste as more gas is taken" {
+  var contract = Contract.new(terms_with(List.filled(3, 36_500)))
+  take_daily(edit contract, "2025-01-01", "2026-12-31", 125)
+  expect outlook_on(contract, "2025-12-31").expiring_surplus is none
+  expect outlook_on(contract, "2026-01-01").expiring_surplus
+    == ExpiringSurplus { quantity: 9125, usable: 9125, take_at_most: 27_375 }
+  expect outlook_on(contract, "2026-10-18").expiring_surplus
+    == ExpiringSurplus { quantity: 9125, usable: 250, take_at_most: 0 }
+  expect outlook_on(contract, "2026-10-20").expiring_surplus
+    == ExpiringSurplus { quantity: 9125, usable: 0, take_at_most: none }
+}
