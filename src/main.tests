@@ -38,7 +38,58 @@ test "closed years are shown with both balances" with scenarios {
       2           0        100      200     0        0     0        0     0
       3       1,000          0    1,000     0        0     0        0     0
 
+      The contract has ended, and no rights are left.
+
       """
+  })
+}
+
+test "the open year is shown from the day after the latest delivery" with scenarios {
+  with_tool(() => {
+    output = run_command("terms days").stdout
+    expect output.starts_with("Position on the morning of 2026-03-02\n")
+    expect output.ends_with("""
+      Year 2 ends on 2026-12-31, with 305 days left.
+
+      Contract minimum          1,000
+        less undelivered gas        0
+        less announced outages      0
+        less carried surplus        0
+      Obligation                1,000
+      Taken so far              1,100
+        of which prepaid          100
+
+      Rights held          Quantity    Last day
+      Prepaid from year 1       200  2026-12-31
+
+      To                                   Still to take  Each day
+      meet the minimum                                 0         0
+      and save the 200 expiring this year            200         1
+
+      """)
+  })
+}
+
+test "gas that can't be saved is reported" with scenarios {
+  with_tool(() => {
+    write_file("terms", terms_json.replace(`"prepaid_years": 1`, `"prepaid_years": 2`))
+    write_file("outages", "first_day,last_day,party,capacity\n2026-03-02,2027-12-31,buyer,0\n")
+    expect run_command("terms days --outages outages").stdout.ends_with("""
+      and save what later years have no room for            200  out of reach by 200
+
+      Even at full intake, 200 of the prepaid gas will expire.
+
+      """)
+  })
+}
+
+test "an expiring surplus is reported" with scenarios {
+  with_tool(() => {
+    write_file("days", header + "2025-03-01,1400,1400\n2026-03-01,700,700\n2026-03-02,300,300\n")
+    expect run_command("terms days --on 2026-03-02").stdout
+      .ends_with("A surplus of 400 expires this year. To use 300 of it, take at most 0 more.\n")
+    expect run_command("terms days").stdout
+      .ends_with("A surplus of 400 expires this year, and none of it can be used.\n")
   })
 }
 

@@ -1,5 +1,7 @@
 // Writes a report for people to read.
 import unicode
+import ./outlook { ExpiringSurplus, Outlook, Right }
+import ./plan { Target }
 import ./report { ClosedYear, Report }
 
 pub fn render(report: Report) -> Text {
@@ -14,7 +16,84 @@ pub fn render(report: Report) -> Text {
     sections.push(balances_table(report.closed_years))
   }
 
+  match report.outlook {
+    some(outlook) => sections.append(outlook_sections(outlook))
+    none => sections.push("The contract has ended, and no rights are left.\n")
+  }
+
   sections.join("\n")
+}
+
+fn outlook_sections(outlook: Outlook) -> List<Text> {
+  days_left = outlook.days_left.with_noun("day", "days")
+  var sections: List<Text> = [
+    "Year {outlook.year} ends on {outlook.last_day}, with {days_left} left.\n",
+    obligation_table(outlook),
+  ]
+
+  rights = outlook.prepaid.map(right => right_row("Prepaid", right))
+    + outlook.surplus.map(right => right_row("Surplus", right))
+  if not rights.is_empty() {
+    sections.push(table_of(["Rights held", "Quantity", "Last day"], rights))
+  }
+
+  sections.push(targets_table(outlook))
+  if outlook.unsavable_prepaid > 0 {
+    lost = outlook.unsavable_prepaid.with_commas()
+    sections.push("Even at full intake, {lost} of the prepaid gas will expire.\n")
+  }
+
+  if outlook.expiring_surplus is some(expiring) { sections.push(surplus_advice(expiring)) }
+  sections
+}
+
+fn obligation_table(outlook: Outlook) -> Text {
+  obligation = outlook.obligation
+  rows: List<List<Text>> = [
+    row("  less undelivered gas", [obligation.excused]),
+    row("  less announced outages", [obligation.announced_outages]),
+    row("  less carried surplus", [obligation.surplus]),
+    row("Obligation", [obligation.net]),
+    row("Taken so far", [outlook.taken]),
+    row("  of which prepaid", [outlook.recovered]),
+  ]
+
+  table_of(row("Contract minimum", [obligation.minimum]), rows)
+}
+
+fn right_row(kind: Str, right: Right) -> List<Text> {
+  ["{kind} from year {right.from_year}", right.quantity.with_commas(), "{right.last_day}"]
+}
+
+// Each target includes the ones above it, and is shown only if there's something more to save.
+fn targets_table(outlook: Outlook) -> Text {
+  var rows: List<List<Text>> = [target_row("meet the minimum", outlook.meet_minimum)]
+  if outlook.expiring_prepaid > 0 {
+    expiring = outlook.expiring_prepaid.with_commas()
+    rows.push(target_row("and save the {expiring} expiring this year", outlook.save_expiring))
+  }
+
+  if outlook.save_all.quantity > outlook.save_expiring.quantity {
+    rows.push(target_row("and save what later years have no room for", outlook.save_all))
+  }
+
+  table_of(["To", "Still to take", "Each day"], rows)
+}
+
+fn target_row(goal: Str, target: Target) -> List<Text> {
+  pace = match target.pace {
+    :daily(rate) => rate.with_commas()
+    :out_of_reach_by(missing) => "out of reach by {missing.with_commas()}"
+  }
+
+  [goal, target.quantity.with_commas(), pace]
+}
+
+fn surplus_advice(expiring: ExpiringSurplus) -> Text {
+  opening = "A surplus of {expiring.quantity.with_commas()} expires this year"
+  most = expiring.take_at_most else return "{opening}, and none of it can be used.\n"
+  usable = expiring.usable.with_commas()
+  "{opening}. To use {usable} of it, take at most {most.with_commas()} more.\n"
 }
 
 fn minimums_table(years: [ClosedYear]) -> Text {
