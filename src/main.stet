@@ -16,6 +16,7 @@ data Options {
   deliveries: cli.File,  // CSV with the columns date, requested and delivered
   outages: cli.File?,    // CSV with the columns first_day, last_day, party and capacity
   on: Date?,             // the morning to report on (default: the day after the latest delivery)
+  json: Bool,            // print the report as JSON
 }
 
 Options is cli.Cli {
@@ -72,7 +73,8 @@ fn run(options: Options) -> Text {
     read_rows<Outage>(file, outage => contract.add_outage(outage))
   }
 
-  render(Report.of(contract, options.on else contract.next_day()))
+  position = Report.of(contract, options.on else contract.next_day())
+  if options.json { json.pretty(json.encode(position)) + "\n" } else { render(position) }
 }
 
 fn report_error(exit_code: u8, message: Str) -> u8 {

@@ -93,6 +93,16 @@ test "an expiring surplus is reported" with scenarios {
   })
 }
 
+test "--json prints the same report for programs" with scenarios {
+  with_tool(() => {
+    output = json.parse(run_command("terms days --json").stdout)
+    first = output.at("closed_years").item(0)
+    expect first.at("statement").at("settled").at("shortfall").int() == 300
+    expect output.at("outlook").at("prepaid").item(0).at("last_day").text() == "2026-12-31"
+    expect output.at("outlook").at("save_expiring").at("pace").at("daily").int() == 1
+  })
+}
+
 test "bad terms are refused" with scenarios {
   with_tool(() => {
     expect refusal("bad days", terms_json.replace("surplus_years", "surplus_yeras"))

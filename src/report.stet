@@ -1,4 +1,5 @@
 // Where a contract stands on the morning of one day. This is the library's main answer.
+import json { Json }
 import time { Date }
 import ./contract { Contract }
 import ./ledger { Statement }
@@ -11,6 +12,8 @@ pub data Report {
   outlook: Outlook?,  // None once the contract has ended.
   unrecorded_days: Quantity,
 }
+
+pub Report is Json
 
 pub data ClosedYear { number: Int, first_day: Date, last_day: Date, statement: Statement }
 
