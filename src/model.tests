@@ -1,0 +1,141 @@
+// A slow, plain model of the rules, which follows each unit of energy by itself. It shares only its
+// input types with the library.
+import random
+import time { Date }
+import ./contract { Contract, Delivery, Outage, Party }
+import ./terms { Terms }
+
+pub data History { terms: Terms, deliveries: Map<Date, Delivery>, outages: List<Outage> }
+
+// Each right is one unit, written as the index of the year that earned it.
+pub data ModelYear {
+  shortfall: Int = 0,
+  recovered: Int = 0,
+  surplus_used: Int = 0,
+  surplus_earned: Int = 0,
+  prepaid_expired: List<Int> = [],
+  surplus_expired: List<Int> = [],
+  prepaid: List<Int> = [],
+  surplus: List<Int> = [],
+}
+
+// Up to five years from a leap year's gas year, in runs of alike days, with a few outages.
+pub fn History.random(edit rng: random.Rng) -> History {
+  terms = Terms {
+    start: Date { year: 2023, month: 10, day: 1 },
+    minimums: List.filled_by(1 + rng.below(5), _ => rng.below(1461)),
+    daily_maximum: 4,
+    prepaid_years: rng.below(4),
+    surplus_years: rng.below(4),
+    surplus_cap: if rng.below(2) == 0 { rng.below(200) } else { none },
+  }
+
+  var history = History { terms, deliveries: Map(), outages: [] }
+  dates = history.dates()
+  var requested = 0, delivered = 0
+  for date in dates {
+    if rng.below(100) == 0 {
+      requested = rng.below(6)
+      delivered = if rng.below(4) == 0 { rng.below(6) } else { requested }
+    }
+
+    if rng.below(50) > 0 {
+      history.deliveries[date] = Delivery { date, requested, delivered }
+    }
+  }
+
+  for _ in 0..rng.below(5) {
+    first = rng.below(dates.size)
+    history.outages.push(Outage {
+      first_day: dates[first],
+      last_day: dates[min(first + rng.below(200), dates.size - 1)],
+      party: Party.all[rng.below(2)],
+      capacity: rng.below(6),
+    })
+  }
+
+  history
+}
+
+pub fn History.contract(self) -> Contract {
+  var contract = Contract.new(@terms)
+  for outage in @outages { contract.add_outage(outage) }
+  for _, delivery in @deliveries { contract.record(delivery) }
+  contract
+}
+
+pub fn History.dates(self) -> List<Date> {
+  List.filled_by(@terms.minimums.size, year => @dates_of(year)).flat_map(dates => dates)
+}
+
+pub fn History.dates_of(self, year: Int) -> List<Date> {
+  first = Date { year: 2023 + year, month: 10, day: 1 }
+  first.through(Date { year: 2024 + year, month: 9, day: 30 })
+}
+
+pub fn History.limit(self, party: Party, date: Date) -> Int {
+  var limit = @terms.daily_maximum
+  for outage in @outages {
+    if outage.party == party and outage.first_day <= date <= outage.last_day {
+      limit = min(limit, outage.capacity)
+    }
+  }
+
+  limit
+}
+
+// Returns how many units were taken in a year, and how many the seller failed to deliver.
+fn History.count_units(self, year: Int) -> (Int, Int) {
+  minimum = @terms.minimums[year]
+  dates = @dates_of(year)
+  var taken = 0, failed = 0
+  for index, date in dates {
+    share = minimum * (index + 1) / dates.size - minimum * index / dates.size
+    day = @deliveries.get(date) else Delivery { date, requested: 0, delivered: 0 }
+    for unit in 1..=5 {
+      was_asked_for = unit <= day.requested and unit <= @limit(:buyer, date)
+      was_blocked = unit <= share and unit > @limit(:seller, date)
+      if unit <= day.delivered { taken += 1 } else if was_asked_for or was_blocked { failed += 1 }
+    }
+  }
+
+  (taken, failed)
+}
+
+pub fn History.settle(self) -> List<ModelYear> {
+  var years = List<ModelYear>(), prepaid = List<Int>(), surplus = List<Int>()
+  for index, minimum in @terms.minimums {
+    (taken, failed) = @count_units(index)
+    var year = ModelYear {}, owed = max(minimum - failed, 0)
+
+    // The surplus is set against the minimum at once, and handed back if gas takes its place.
+    year.surplus_used = min(min(owed, surplus.size), @terms.surplus_cap else owed)
+    owed -= year.surplus_used
+    for _ in 0..taken {
+      if owed > 0 {
+        owed -= 1
+      } else if year.recovered < prepaid.size {
+        year.recovered += 1
+      } else if year.surplus_used > 0 {
+        year.surplus_used -= 1
+      } else {
+        year.surplus_earned += 1
+      }
+    }
+
+    year.shortfall = owed
+    prepaid.remove_range(0, year.recovered)
+    surplus.remove_range(0, year.surplus_used)
+    prepaid.grow_by(year.shortfall, index)
+    surplus.grow_by(year.surplus_earned, index)
+
+    is_last = index == @terms.minimums.size - 1
+    year.prepaid_expired = prepaid.filter(from => is_last or index - from == @terms.prepaid_years)
+    year.surplus_expired = surplus.filter(from => is_last or index - from == @terms.surplus_years)
+    prepaid.remove_range(0, year.prepaid_expired.size)
+    surplus.remove_range(0, year.surplus_expired.size)
+    years.push(ModelYear { ..year, prepaid, surplus })
+  }
+
+  years
+}
