@@ -1,5 +1,8 @@
 import random
-import ./model { History }
+import ./contract { Delivery }
+import ./model { History, ModelYear }
+import ./outlook { Outlook, Right }
+import ./plan { Target }
 
 test "closed years match a model that follows each unit" (seed: u64) {
   var rng = random.new(seed)
@@ -19,4 +22,84 @@ test "closed years match a model that follows each unit" (seed: u64) {
     expect year.prepaid_left == expected.prepaid.size
     expect year.surplus_left == expected.surplus.size
   }
+}
+
+// The same past, and a future in which the buyer takes `rate` a day for the rest of the open year,
+// and all that can flow in later years.
+fn following(history: History, today: Date, year_end: Date, rate: Int) -> History {
+  var future = copy history
+  for date in history.dates().filter(date => date >= today) {
+    capacity = min(history.limit(:seller, date), history.limit(:buyer, date))
+    amount = if date <= year_end { min(rate, capacity) } else { capacity }
+    future.deliveries[date] = Delivery { date, requested: amount, delivered: amount }
+  }
+
+  future
+}
+
+// How much of the prepaid gas from before the year `open` expires in that year or later.
+fn prepaid_lost(years: [ModelYear], open: Int) -> Int {
+  years[open..].sum(year => year.prepaid_expired.count(from => from < open))
+}
+
+// `outcomes` has the model's years for each daily rate, from 0 to the daily maximum.
+fn expect_slowest(target: Target, outcomes: [List<ModelYear>], is_met: fn([ModelYear]) -> Bool) {
+  slowest = outcomes.find_where(years => is_met(years))
+  match target.pace {
+    :daily(rate) => expect slowest == rate
+    :out_of_reach_by(_) => expect slowest is none
+  }
+}
+
+test "each pace is the slowest that saves what it says, when the model plays it out" (seed: u64) {
+  var rng = random.new(seed)
+  history = History.random(edit rng)
+  dates = history.dates()
+  today = dates[rng.below(dates.size)]
+  outlook = Report.of(history.contract(), today).outlook else panic("the contract is running")
+  open = outlook.year - 1
+  outcomes = List.filled_by(5, rate => following(history, today, outlook.last_day, rate).settle())
+
+  expect_slowest(outlook.meet_minimum, outcomes, years => years[open].shortfall == 0)
+  expect_slowest(outlook.save_expiring, outcomes, years => {
+    years[open].shortfall == 0 and prepaid_lost(years[..open + 1], open) == 0
+  })
+
+  expect_slowest(outlook.save_all, outcomes, years => {
+    years[open].shortfall == 0 and prepaid_lost(years, open) == 0
+  })
+
+  expect outlook.unsavable_prepaid == prepaid_lost(outcomes[4], open)
+  expect outlook.meet_minimum.quantity == outcomes[0][open].shortfall
+
+  // The rights that are listed are the model's, less the oldest that were recovered.
+  carried = if open == 0 { ModelYear {} } else { outcomes[0][open - 1] }
+  expect units_of(outlook.prepaid) == carried.prepaid[outlook.recovered..]
+  expect units_of(outlook.surplus) == carried.surplus
+  if outlook.expiring_surplus is some(expiring) {
+    expect expiring.quantity - expiring.usable
+      == outcomes[0][open].surplus_expired.count(from => from < open)
+  }
+}
+
+fn units_of(rights: [Right]) -> List<Int> {
+  rights.flat_map(right => List.filled(right.quantity, right.from_year - 1))
+}
+
+test "the random contracts reach the rare cases" {
+  var rng = random.new(1), outlooks = List<Outlook>()
+  for _ in 0..500 {
+    history = History.random(edit rng)
+    today = history.dates()[rng.below(history.dates().size)]
+    outlooks.push(
+      Report.of(history.contract(), today).outlook else panic("the contract is running")
+    )
+  }
+
+  expect outlooks.any(
+    o => o.save_all.quantity > o.save_expiring.quantity and o.save_all.pace is :daily(_)
+  )
+  expect outlooks.any(o => o.unsavable_prepaid > o.expiring_prepaid)
+  expect outlooks.any(o => o.recovered > 0 and o.obligation.announced_outages > 0)
+  expect outlooks.any(o => not o.prepaid.is_empty() and not o.surplus.is_empty())
 }
