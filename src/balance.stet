@@ -49,6 +49,9 @@ pub fn Balance.close_year(edit self, used: Quantity, earned: Quantity) -> Quanti
   claim @lifetime == old @lifetime and @contract_years == old @contract_years
   claim @total() == (old self).total() - used + earned - result
 
+  // If the year earned nothing, it loses just the part of `expiring` that it didn't use.
+  claim if earned == 0 { result == max((old self).expiring() - used, 0) }
+
   // Until its last year ends, a right shrinks only by the use that older rights didn't cover.
   claim every y in 0..year {
     if year < y + @lifetime and year + 1 < @contract_years {
@@ -76,7 +79,7 @@ fn clear_first(edit left: List<Quantity>, count: Size) -> Quantity {
   require count <= left.size
 
   claim left.size == old left.size
-  claim left.sum() == (old left).sum() - result
+  claim result == (old left)[..count].sum() and left.sum() == (old left).sum() - result
   claim every y in 0..left.size {
     left[y] == if y < count { 0 } else { (old left)[y] }
   }
@@ -91,6 +94,7 @@ fn remove_oldest(edit left: List<Quantity>, amount: Quantity) {
 
   claim left.size == old left.size
   claim left.sum() == (old left).sum() - amount
+  claim every y in 0..=left.size { left[..y].sum() == max((old left)[..y].sum() - amount, 0) }
   claim every y in 0..left.size {
     left[y] == min((old left)[y], max((old left)[..y + 1].sum() - amount, 0))
   }

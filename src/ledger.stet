@@ -57,6 +57,11 @@ pub fn Ledger.close_year(edit self, totals: Totals) -> Statement {
   claim result.prepaid_left == @prepaid.total() and result.surplus_left == @surplus.total()
   claim if old @surplus_cap is some(cap) { result.settled.surplus_used <= cap }
 
+  // A year that meets its minimum and recovers what's expiring loses no prepaid gas.
+  claim if result.settled.shortfall == 0 {
+    result.prepaid_expired == max((old self).prepaid.expiring() - result.settled.recovered, 0)
+  }
+
   rights = @rights()
   settled = settle(totals, rights)
   prepaid_expired = @prepaid.close_year(used: settled.recovered, earned: settled.shortfall)
