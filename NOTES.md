@@ -15,3 +15,16 @@ Real contracts differ on each of these, and SPEC.md is silent. The answer given 
 4. No right vanishes or appears. All that I prepaid or carried is used, expired or still mine.
 5. A right lasts exactly as long as the contract says, and the oldest is used first.
 6. If I take the daily intake that the report gives, I save what it says I'll save. If that can't be done, it tells me.
+
+## Other rules
+- The seller fails to deliver whatever part of a valid request it leaves unfilled. A request is valid up to the daily maximum, or the buyer's own capacity during its outage. Each such unit takes one off that year's minimum, down to 0, and none carries into the next year.
+- All delivered gas counts as taken, even above the request, the daily maximum or an outage's capacity.
+- A day with no row has no request and no delivery, and the report warns of how many there are.
+- Where outages overlap, the lowest capacity holds. The seller's outage excuses its share even if the buyer is down too.
+- A delivery outside the contract is refused, and so is an outage wholly outside it.
+- A minimum that the daily maximum can't supply in its year is refused.
+- A contract that starts on February 29 has its anniversary on the 28th in other years.
+- A report leaves out deliveries dated that day or later, but uses every outage that it's given.
+- Announced outages lower the obligation and the targets at once. Prepaid gas shows as recovered only on the strength of days that have passed.
+- Targets suppose that the buyer requests only what can flow, and gets it. "What later years have no room for" supposes that those years take all that can flow.
+- The open year's surplus is shown as it was carried in, since how much is spent or earned is settled when the year closes.
