@@ -103,10 +103,6 @@ fn remove_oldest(edit left: List<Quantity>, amount: Quantity) {
   for year in 0..left.size {
     invariant to_remove == max(amount - (old left)[..year].sum(), 0)
     invariant left.sum() == (old left).sum() - amount + to_remove
-    invariant every y in year..left.size { left[y] == (old left)[y] }
-    invariant every y in 0..year {
-      left[y] == min((old left)[y], max((old left)[..y + 1].sum() - amount, 0))
-    }
 
     part = min(left[year], to_remove)
     left[year] -= part

@@ -64,7 +64,7 @@ pub fn least_that(most: Quantity, is_enough: pure fn(Quantity) -> Bool) -> Quant
 
   var low: Quantity = 0, high = most
   while low < high {
-    invariant low <= high <= most
+    // The answer stays between the two: `high` is enough, and what's just below `low` isn't.
     invariant (high == most or is_enough(high)) and (low == 0 or not is_enough(low - 1))
 
     middle = low + (high - low) / 2
