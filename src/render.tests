@@ -1,0 +1,128 @@
+// The reports here are made up, so that no two figures are alike and none can stand in for another.
+import ./helpers { date }
+import ./ledger { Statement }
+import ./outlook { Obligation }
+import ./settlement { Rights, Settlement, Totals }
+
+fn closed_year() -> ClosedYear {
+  ClosedYear {
+    number: 7,
+    first_day: date("2025-04-01"),
+    last_day: date("2026-03-31"),
+    statement: Statement {
+      totals: Totals { minimum: 1001, undelivered: 1002, taken: 1003 },
+      rights: Rights { prepaid: 1004, surplus: 1005 },
+      settled: Settlement {
+        excused: 1006,
+        surplus_used: 1007,
+        shortfall: 1008,
+        toward_minimum: 1009,
+        recovered: 1010,
+        surplus_earned: 1011,
+      },
+      prepaid_expired: 1012,
+      surplus_expired: 1013,
+      prepaid_left: 1014,
+      surplus_left: 1015,
+    },
+  }
+}
+
+fn open_year() -> Outlook {
+  Outlook {
+    year: 8,
+    last_day: date("2027-03-31"),
+    days_left: 83,
+    obligation: Obligation {
+      minimum: 2001,
+      excused: 2002,
+      announced_outages: 2003,
+      surplus: 2004,
+      net: 2005,
+    },
+    taken: 2006,
+    recovered: 2007,
+    prepaid: [
+      Right { from_year: 4, quantity: 2008, last_day: date("2028-03-31") },
+      Right { from_year: 5, quantity: 2009, last_day: date("2029-03-31") },
+    ],
+    surplus: [Right { from_year: 6, quantity: 2010, last_day: date("2030-03-31") }],
+    expiring_prepaid: 2011,
+    expiring_surplus: ExpiringSurplus { quantity: 2012, usable: 2013, take_at_most: 2014 },
+    meet_minimum: Target { quantity: 2015, pace: :daily(2016) },
+    save_expiring: Target { quantity: 2017, pace: :daily(2018) },
+    save_all: Target { quantity: 2019, pace: :out_of_reach_by(2020) },
+    unsavable_prepaid: 2021,
+  }
+}
+
+fn render_open(take outlook: Outlook, unrecorded_days: Size = 0) -> Text {
+  render(Report { today: date("2027-01-08"), closed_years: [], outlook, unrecorded_days })
+}
+
+test "each figure is printed under its own label" {
+  report = Report {
+    today: date("2027-01-08"),
+    closed_years: [closed_year()],
+    outlook: open_year(),
+    unrecorded_days: 12,
+  }
+
+  expect render(report) == """
+    Position on the morning of 2027-01-08
+
+    Warning: 12 earlier days have no record, so no request or delivery is counted.
+
+    Year              Minimum  Excused  Surplus used  Taken  Shortfall
+    7, to 2026-03-31    1,001    1,006         1,007  1,003      1,008
+
+    Year  Prepaid  recovered  expired   left  Surplus   used  expired   left
+    7       1,008      1,010    1,012  1,014    1,011  1,007    1,013  1,015
+
+    Year 8 ends on 2027-03-31, with 83 days left.
+
+    Contract minimum          2,001
+      less undelivered gas    2,002
+      less announced outages  2,003
+      less carried surplus    2,004
+    Obligation                2,005
+    Taken so far              2,006
+      of which prepaid        2,007
+
+    Rights held          Quantity    Last day
+    Prepaid from year 4     2,008  2028-03-31
+    Prepaid from year 5     2,009  2029-03-31
+    Surplus from year 6     2,010  2030-03-31
+
+    To                                          Still to take               Each day
+    meet the minimum                                    2,015                  2,016
+    and save the 2,011 expiring this year               2,017                  2,018
+    and save what later years have no room for          2,019  out of reach by 2,020
+
+    Even at full intake, 2,021 of the prepaid gas will expire.
+
+    A surplus of 2,012 expires this year. To use 2,013 of it, take at most 2,014 more.
+
+    """
+}
+
+test "each warning is printed for a single unit or day, and not for none" {
+  missing_days = each(0, 1)
+  expiring = each(0, 1)
+  no_room_for = each(0, 1)
+  unsavable = each(0, 1)
+  var outlook = Outlook { ..open_year(), expiring_prepaid: expiring, unsavable_prepaid: unsavable }
+  outlook.save_all.quantity = outlook.save_expiring.quantity + no_room_for
+
+  text = render_open(outlook, missing_days)
+  expect text.count("no record") == missing_days
+  expect text.count("expiring this year") == expiring
+  expect text.count("no room for") == no_room_for
+  expect text.count("Even at full intake") == unsavable
+}
+
+test "rights are listed if either kind is held" {
+  expect render_open(Outlook { ..open_year(), prepaid: [] }).contains("Surplus from year 6")
+  expect render_open(Outlook { ..open_year(), surplus: [] }).contains("Prepaid from year 4")
+  expect not render_open(Outlook { ..open_year(), prepaid: [], surplus: [] }).contains("Rights")
+}
