@@ -9,6 +9,9 @@ pub data History { terms: Terms, deliveries: Map<Date, Delivery>, outages: List<
 
 // Each right is one unit, written as the index of the year that earned it.
 pub data ModelYear {
+  taken: Int = 0,
+  excused: Int = 0,
+  obligation: Int = 0,  // What had to be taken to avoid a shortfall.
   shortfall: Int = 0,
   recovered: Int = 0,
   surplus_used: Int = 0,
@@ -64,6 +67,21 @@ pub fn History.contract(self) -> Contract {
   contract
 }
 
+// The same past, and then no request, delivery or outage from `today` on.
+pub fn History.before(self, today: Date) -> History {
+  var past = copy self
+  yesterday = today.plus_days(-1) else panic("the calendar has no earlier day")
+  past.deliveries.retain((date, _) => date < today)
+  past.outages.retain(outage => outage.first_day < today)
+  for edit outage in past.outages { outage.last_day = min(outage.last_day, yesterday) }
+  past
+}
+
+// The last day on which a right from the year `from` can be used.
+pub fn History.last_day(self, from: Int, lifetime: Int) -> Date {
+  Date { year: 2024 + min(from + lifetime, @terms.minimums.size - 1), month: 9, day: 30 }
+}
+
 pub fn History.dates(self) -> List<Date> {
   List.filled_by(@terms.minimums.size, year => @dates_of(year)).flat_map(dates => dates)
 }
@@ -106,11 +124,12 @@ pub fn History.settle(self) -> List<ModelYear> {
   var years = List<ModelYear>(), prepaid = List<Int>(), surplus = List<Int>()
   for index, minimum in @terms.minimums {
     (taken, failed) = @count_units(index)
-    var year = ModelYear {}, owed = max(minimum - failed, 0)
+    var year = ModelYear { taken, excused: min(failed, minimum) }, owed = max(minimum - failed, 0)
 
     // The surplus is set against the minimum at once, and handed back if gas takes its place.
     year.surplus_used = min(min(owed, surplus.size), @terms.surplus_cap else owed)
     owed -= year.surplus_used
+    year.obligation = owed
     for _ in 0..taken {
       if owed > 0 {
         owed -= 1

@@ -1,4 +1,5 @@
 import ./helpers { date, outage, take_daily, terms_with }
+import ./terms { Terms }
 
 fn outlook_on(contract: Contract, day: Str) -> Outlook {
   Outlook.of(contract, contract.replay(date(day)), date(day)) else panic("the contract has ended")
@@ -94,4 +95,33 @@ test "an expiring surplus goes to waste as more gas is taken" {
     == ExpiringSurplus { quantity: 9125, usable: 250, take_at_most: 0 }
   expect outlook_on(contract, "2026-10-20").expiring_surplus
     == ExpiringSurplus { quantity: 9125, usable: 0, take_at_most: none }
+}
+
+// 2025 leaves 9,125 of surplus, of which 1,000 a year may be used. 2026 leaves 2,650 prepaid.
+fn capped_surplus() -> Contract {
+  terms = terms_with(List.filled(6, 36_500))
+  var contract =
+    Contract.new(Terms { ..terms, prepaid_years: 1, surplus_years: 4, surplus_cap: 1000 })
+  take_daily(edit contract, "2025-01-01", "2025-12-31", 125)
+  take_daily(edit contract, "2026-01-01", "2026-12-31", 90)
+  take_daily(edit contract, "2027-01-01", "2027-12-31", 100)
+  contract
+}
+
+test "a surplus lowers the obligation only as far as its cap" {
+  outlook = outlook_on(capped_surplus(), "2027-01-01")
+  expect outlook.obligation.surplus == 1000 and outlook.obligation.net == 35_500
+  expect outlook.meet_minimum.quantity == 35_500
+}
+
+test "nothing is recovered below the minimum that a capped surplus leaves" {
+  contract = capped_surplus()
+  expect outlook_on(contract, "2027-12-22").recovered == 0  // 355 days of 100 are the obligation.
+  expect outlook_on(contract, "2027-12-23").recovered == 100
+}
+
+test "each kind of right has its own term" {
+  outlook = outlook_on(capped_surplus(), "2027-01-01")
+  expect outlook.prepaid == [Right { from_year: 2, quantity: 2650, last_day: date("2027-12-31") }]
+  expect outlook.surplus == [Right { from_year: 1, quantity: 8125, last_day: date("2029-12-31") }]
 }

@@ -1,7 +1,7 @@
 import random
 import ./contract { Delivery }
 import ./model { History, ModelYear }
-import ./outlook { Outlook, Right }
+import ./outlook { Obligation, Outlook, Right }
 import ./plan { Target }
 
 test "closed years match a model that follows each unit" (seed: u64) {
@@ -12,7 +12,14 @@ test "closed years match a model that follows each unit" (seed: u64) {
   expect report.outlook is none and report.closed_years.size == expected_years.size
   expect report.unrecorded_days == history.dates().size - history.deliveries.size
   for index, expected in expected_years {
-    year = report.closed_years[index].statement
+    closed = report.closed_years[index]
+    expect closed.number == index + 1
+    expect closed.first_day.through(closed.last_day) == history.dates_of(index)
+
+    year = closed.statement
+    expect year.totals.minimum == history.terms.minimums[index]
+    expect year.totals.taken == expected.taken
+    expect year.settled.excused == expected.excused
     expect year.settled.shortfall == expected.shortfall
     expect year.settled.recovered == expected.recovered
     expect year.settled.surplus_used == expected.surplus_used
@@ -80,6 +87,46 @@ test "each pace is the slowest that saves what it says, when the model plays it 
     expect expiring.quantity - expiring.usable
       == outcomes[0][open].surplus_expired.count(from => from < open)
   }
+}
+
+test "the open year's figures match the model" (seed: u64) {
+  var rng = random.new(seed)
+  history = History.random(edit rng)
+  dates = history.dates()
+  today = dates[rng.below(dates.size)]
+  report = Report.of(history.contract(), today)
+  outlook = report.outlook else panic("the contract is running")
+  open = report.closed_years.size
+  past = history.before(today)
+  expect report.today == today and outlook.year == open + 1
+  expect report.unrecorded_days == dates.count(date => date < today) - past.deliveries.size
+  expect today.through(outlook.last_day) == history.dates_of(open).last_items(outlook.days_left)
+
+  so_far = past.settle()[open]
+  expect outlook.taken == so_far.taken and outlook.recovered == so_far.recovered
+  expect outlook.expiring_prepaid == so_far.prepaid_expired.count(from => from < open)
+
+  // Announced outages count here, as they would if nothing more were taken.
+  expected = following(history, today, outlook.last_day, 0).settle()[open]
+  minimum = history.terms.minimums[open]
+  expect outlook.obligation == Obligation {
+    minimum,
+    excused: so_far.excused,
+    announced_outages: expected.excused - so_far.excused,
+    surplus: minimum - expected.excused - expected.obligation,
+    net: expected.obligation,
+  }
+
+  for right in outlook.prepaid {
+    expect right.last_day == history.last_day(right.from_year - 1, history.terms.prepaid_years)
+  }
+
+  for right in outlook.surplus {
+    expect right.last_day == history.last_day(right.from_year - 1, history.terms.surplus_years)
+  }
+
+  expect (outlook.expiring_surplus?.quantity else 0)
+    == outlook.surplus.filter(right => right.last_day == outlook.last_day).sum(r => r.quantity)
 }
 
 fn units_of(rights: [Right]) -> List<Int> {
