@@ -1,6 +1,6 @@
 // What the two sides agreed, and the contract years that follow from it.
 import json { Json }
-import time { Date }
+import time { Date, epoch_day }
 import ./units { DailyQuantity, Quantity }
 
 pub data Terms {
@@ -29,16 +29,56 @@ pub InvalidTerms is Shown {
   }
 }
 
+// The day that's this many years after the start, numbered as by `epoch_day`.
+pub spec fn Terms.anniversary(self, years: Int) -> Int {
+  year = @start.year + years
+  if not (0 <= year <= 9999) { return 0 }
+  day = min(@start.day, time.month_length(year, @start.month))
+  epoch_day(Date { year, month: @start.month, day })
+}
+
+// Whether this is the year that the terms give for `index`, which counts from 0.
+pub spec fn Terms.has_year(self, index: Int, year: Year) -> Bool {
+  0 <= index < @minimums.size
+    and year.minimum == @minimums[index]
+    and epoch_day(year.first_day) == @anniversary(index)
+    and epoch_day(year.last_day) + 1 == @anniversary(index + 1) > @anniversary(index)
+}
+
+// Whether the daily maximum can supply that year's minimum.
+pub spec fn Terms.can_supply(self, index: Int) -> Bool {
+  0 <= index < @minimums.size
+    and @minimums[index] <= @daily_maximum * (@anniversary(index + 1) - @anniversary(index))
+}
+
+pub spec fn Terms.can_be_kept(self) -> Bool {
+  0 < @minimums.size <= 9999 - @start.year
+    and every index in 0..@minimums.size { @can_supply(index) }
+}
+
 // Lists the contract's years. A minimum that the seller needn't ever deliver in full is refused,
 // since the buyer would fall short through no fault of its own.
 pub fn Terms.years(self) -> List<Year> {
+  claim succeeds == @can_be_kept()
+  claim if succeeds {
+    result.size == @minimums.size and every index, year in result { @has_year(index, year) }
+  }
+
   if @minimums.is_empty() { fail InvalidTerms.no_years }
 
   var years = List<Year>(), first_day = @start
   for index, minimum in @minimums {
+    invariant years.size == index and epoch_day(first_day) == @anniversary(index)
+    invariant first_day.year == @start.year + index
+    invariant every y in 0..index { @has_year(y, years[y]) }
+    invariant every y in 0..index { @can_supply(y) }
+
     next_start = @start.plus_months(12 * (index + 1)) else fail InvalidTerms.ends_too_late
     year = Year { first_day, last_day: Date.from_day_number(next_start.day_number() - 1), minimum }
+    proof time.date_round_trip_from_day(epoch_day(next_start) - 1)
+    proof time.epoch_day_is_monotonic(first_day, next_start)
     most = @daily_maximum * year.day_count()
+    prove @can_supply(index) == (minimum <= most)
     if minimum > most { fail InvalidTerms.minimum_out_of_reach(index + 1, most) }
     years.push(year)
     first_day = next_start
@@ -54,6 +94,9 @@ pub fn Year.shares(self) -> List<Quantity> {
   require @day_count() > 0
 
   claim result.sum() == @minimum and result.size == @day_count()
+  claim every share in result {
+    @minimum / @day_count() <= share <= @minimum.ceil_div(@day_count())
+  }
 
   day_count = @day_count()
   var shares = List<Quantity>(), shared = 0
