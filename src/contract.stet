@@ -1,7 +1,7 @@
 // A contract and all that has been recorded under it. The balances are replayed from the records,
 // so those may come in any order.
 import csv
-import time { Date }
+import time { Date, epoch_day }
 import ./day { Day, add_up }
 import ./ledger { Ledger }
 import ./terms { Terms, Year }
@@ -34,20 +34,82 @@ pub InvalidRecord is Shown {
 pub data RecordedYear { year: Year, days: List<Day> }
 
 pub type Contract { pub readonly terms: Terms, pub readonly years: List<RecordedYear> }
+  claim @years.size == @terms.minimums.size > 0
+  claim every y, recorded in @years { @terms.has_year(y, recorded.year) }
+  claim every recorded in @years { recorded.is_laid_out(@terms.daily_maximum) }
+
+// The year has a Day for each date. Their shares make up its minimum, and none is more than the
+// seller has to deliver.
+pub spec fn RecordedYear.is_laid_out(self, daily_maximum: Int) -> Bool {
+  @days.size == epoch_day(@year.last_day) - epoch_day(@year.first_day) + 1
+    and @days.sum(day => day.share) == @year.minimum
+    and every day in @days { day.share <= daily_maximum }
+}
+
+// The date of the year's day at `index`, numbered as by `epoch_day`.
+pub spec fn RecordedYear.date_at(self, index: Int) -> Int { epoch_day(@year.first_day) + index }
 
 pub fn Contract.new(take terms: Terms) -> Contract {
-  limit = terms.daily_maximum
-  years = terms.years().map(year => RecordedYear {
-    year,
-    days: year.shares().map(share => Day { share, seller_limit: limit, buyer_limit: limit }),
-  })
+  claim succeeds == terms.can_be_kept()
+  claim if succeeds {
+    result.terms == terms and every recorded in result.years {
+      every day in recorded.days { is_blank(day, terms.daily_maximum) }
+    }
+  }
 
+  years = terms.years().map(year => RecordedYear.new(year, terms.daily_maximum))
   Contract { terms, years }
+}
+
+fn RecordedYear.new(year: Year, limit: DailyQuantity) -> RecordedYear {
+  proved require year.minimum <= limit * year.day_count()
+
+  claim result.year == year and result.is_laid_out(limit)
+  claim every day in result.days { is_blank(day, limit) }
+
+  days = year.shares().map(share => Day { share, seller_limit: limit, buyer_limit: limit })
+  RecordedYear { year, days }
+}
+
+// Nothing has been recorded for the day, and neither side has an outage.
+spec fn is_blank(day: Day, daily_maximum: Int) -> Bool {
+  day.seller_limit == day.buyer_limit == daily_maximum
+    and day.requested == day.delivered == 0
+    and not day.is_recorded
 }
 
 // A second record for a day is refused, so that a repeated row can't count its gas twice.
 pub fn Contract.record(edit self, delivery: Delivery) {
+  spec before = old @years
+
   claim if fails { identical(self, old self) }
+  claim @terms == old @terms
+
+  // The delivery goes on its own date, and no other day changes.
+  claim if succeeds {
+    every y, recorded in before {
+      every d, day in recorded.days {
+        @years[y].days[d]
+          == if recorded.date_at(d) == epoch_day(delivery.date) {
+            Day {
+              ..day,
+              requested: delivery.requested,
+              delivered: delivery.delivered,
+              is_recorded: true,
+            }
+          } else {
+            day
+          }
+      }
+    }
+  }
+
+  // It's accepted just if the contract has that date, and no record for it yet.
+  claim succeeds == any recorded in before {
+    any d, day in recorded.days {
+      recorded.date_at(d) == epoch_day(delivery.date) and not day.is_recorded
+    }
+  }
 
   date = delivery.date
   index = @years_before(date)
@@ -61,9 +123,36 @@ pub fn Contract.record(edit self, delivery: Delivery) {
   day.is_recorded = true
 }
 
+spec fn Outage.turns(self, before: RecordedYear, after: RecordedYear) -> Bool {
+  after.year == before.year
+    and after.days.size == before.days.size
+    and every d, day in before.days {
+      is_within = epoch_day(@first_day) <= before.date_at(d) <= epoch_day(@last_day)
+      after.days[d] == if is_within { @limiting(day) } else { day }
+    }
+}
+
+spec fn Outage.limiting(self, day: Day) -> Day {
+  match @party {
+    :seller => Day { ..day, seller_limit: min(day.seller_limit, @capacity) }
+    :buyer => Day { ..day, buyer_limit: min(day.buyer_limit, @capacity) }
+  }
+}
+
 // Where outages overlap, the lowest capacity holds. One may reach past either end of the contract.
 pub fn Contract.add_outage(edit self, outage: Outage) {
   claim if fails { identical(self, old self) }
+  claim @terms == old @terms
+
+  // It limits each of its own days, and no other.
+  claim if succeeds {
+    every y, recorded in old @years { outage.turns(recorded, @years[y]) }
+  }
+
+  claim succeeds
+    == (outage.first_day <= outage.last_day
+      and @terms.start <= outage.last_day
+      and epoch_day(outage.first_day) < @terms.anniversary(@years.size))
 
   if outage.last_day < outage.first_day { fail InvalidRecord.ends_before_it_starts }
   first_year = @years_before(outage.first_day)
@@ -71,15 +160,27 @@ pub fn Contract.add_outage(edit self, outage: Outage) {
     fail InvalidRecord.outside_contract(outage.first_day)
   }
 
-  for edit recorded in @years[first_year..] {
-    if recorded.year.first_day > outage.last_day { break }
-    from = recorded.days_before(outage.first_day)
-    to = min(time.days_between(recorded.year.first_day, outage.last_day) + 1, recorded.days.size)
-    for edit day in recorded.days[from..to] {
-      match outage.party {
-        :seller => day.seller_limit = min(day.seller_limit, outage.capacity)
-        :buyer => day.buyer_limit = min(day.buyer_limit, outage.capacity)
-      }
+  proof years_are_in_order(self)
+  for y in first_year..@years.size {
+    invariant @years.size == old @years.size
+    invariant every later in y..@years.size { @years[later] == (old @years)[later] }
+    invariant every done in 0..y { outage.turns((old @years)[done], @years[done]) }
+
+    if @years[y].year.first_day > outage.last_day { break }
+    @years[y].add_outage(outage)
+  }
+}
+
+fn RecordedYear.add_outage(edit self, outage: Outage) {
+  claim outage.turns(old self, self)
+  claim @days.sum(day => day.share) == (old @days).sum(day => day.share)
+
+  from = @days_before(outage.first_day)
+  to = min(time.days_between(@year.first_day, outage.last_day) + 1, @days.size)
+  for edit day in @days[from..to] {
+    match outage.party {
+      :seller => day.seller_limit = min(day.seller_limit, outage.capacity)
+      :buyer => day.buyer_limit = min(day.buyer_limit, outage.capacity)
     }
   }
 }
@@ -120,10 +221,25 @@ pub fn Contract.next_day(self) -> Date {
 
 // How many contract years ended before `date`.
 pub fn Contract.years_before(self, date: Date) -> Size {
+  claim result <= @years.size
+  claim every y, recorded in @years { (y < result) == (recorded.year.last_day < date) }
+
+  proof years_are_in_order(self)
   @years.partition_point(recorded => recorded.year.last_day < date)
 }
 
 // How many of the year's days come before `date`.
 pub fn RecordedYear.days_before(self, date: Date) -> Size {
+  claim result <= @days.size
+  claim every d in 0..@days.size { (d < result) == (@date_at(d) < epoch_day(date)) }
+
   time.days_between(@year.first_day, date).clamp(0, @days.size)
+}
+
+proof fn years_are_in_order(contract: Contract) {
+  claim every a in 0..contract.years.size {
+    every b in a + 1..contract.years.size {
+      epoch_day(contract.years[a].year.last_day) < epoch_day(contract.years[b].year.first_day)
+    }
+  }
 }
