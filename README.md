@@ -55,7 +55,7 @@ Make a `Contract.new(terms)`, give it deliveries with `record` and outages with 
 
 ## What's proved, and what's tested
 Proved, for every call that returns:
-- A closed year's shortfall is never more than the part of its minimum that the buyer didn't validly request, whatever the seller delivered. A day's excused and delivered gas together never exceed its request or its share of the minimum, whichever is more.
+- A closed year's shortfall is never more than the part of its minimum that the buyer didn't validly request, whatever the seller delivered. Nor is it more than the gas that the seller had and the buyer passed up. A year excuses no more than its unfilled requests and the shares that the seller's outages blocked. A day excuses no more than its delivery fell short of its request or its share, whichever is more.
 - A year that recovers prepaid gas has no shortfall, and recovers only what it took above its lowered minimum.
 - Each unit taken, and each unit of a minimum, counts toward exactly one purpose.
 - Every unit that was prepaid or carried is used, expired or still held. The oldest is used first, and none expires early or outlives its term.

@@ -4,6 +4,7 @@ import csv
 import time { Date, epoch_day }
 import ./day { Day, add_up }
 import ./ledger { Ledger }
+import ./settlement { Settlement, Totals }
 import ./terms { Terms, Year }
 import ./units { DailyQuantity }
 
@@ -185,20 +186,29 @@ fn RecordedYear.add_outage(edit self, outage: Outage) {
   }
 }
 
+pub spec fn RecordedYear.adds_up_to(self, totals: Totals) -> Bool {
+  totals.minimum == @year.minimum
+    and totals.taken == @days.sum(day => day.delivered)
+    and totals.undelivered == @days.sum(day => day.seller_failure())
+}
+
+// Neither side pays for the other's fault.
+pub spec fn RecordedYear.blames_fairly(self, settled: Settlement) -> Bool {
+  // The buyer is never short by more than it left unasked for, whatever the seller delivered.
+  settled.shortfall <= max(@year.minimum - @days.sum(day => min(day.requested, day.buyer_limit)), 0)
+    // Nor is it short of gas that the seller didn't have, whether it asked for that or not.
+    and settled.shortfall <= @days.sum(day => day.passed_up())
+    // Nothing is excused but unfilled requests, and the shares that an outage blocked.
+    and settled.excused
+      <= @days.sum(day => max(min(day.requested, day.buyer_limit) - day.delivered, 0))
+        + @days.sum(day => max(day.share - day.seller_limit, 0))
+}
+
 // Settles each year that ended before `today`.
 pub fn Contract.replay(self, today: Date) -> Ledger {
   claim result.statements.size == @years_before(today) <= @years.size
-  claim every y in 0..result.statements.size {
-    result.statements[y].totals.taken == @years[y].days.sum(day => day.delivered)
-  }
-
-  // The buyer is never short by more than it left unasked for, whatever the seller delivered.
-  claim every y in 0..result.statements.size {
-    result.statements[y].settled.shortfall <= max(
-      @years[y].year.minimum - @years[y].days.sum(day => min(day.requested, day.buyer_limit)),
-      0,
-    )
-  }
+  claim every y, statement in result.statements { @years[y].adds_up_to(statement.totals) }
+  claim every y, statement in result.statements { @years[y].blames_fairly(statement.settled) }
 
   var ledger =
     Ledger.new(@years.size, @terms.prepaid_years, @terms.surplus_years, @terms.surplus_cap)

@@ -18,9 +18,26 @@ pub fn Day.capacity(self) -> DailyQuantity { min(@seller_limit, @buyer_limit) }
 // The part of the request that binds the seller, who owes no more than the buyer can accept.
 pub fn Day.valid_request(self) -> DailyQuantity { min(@requested, @buyer_limit) }
 
+// The part of the day's share that the seller had, and that the buyer neither asked for nor got.
+pub spec fn Day.passed_up(self) -> Int {
+  max(min(@share, @seller_limit) - max(min(@requested, @buyer_limit), @delivered), 0)
+}
+
+// What the day was to bring: its share, or more if more was properly asked for or was delivered.
+pub spec fn Day.due(self) -> Int { max(max(@share, min(@requested, @buyer_limit)), @delivered) }
+
+// Each unit that was due was delivered, was passed up by the buyer, or is the seller's failure.
+pub spec fn Day.seller_failure(self) -> Int {
+  claim result >= 0
+
+  @due() - @delivered - @passed_up()
+}
+
 // What the seller failed to deliver: the valid request that went unfilled, and the part of the
 // day's share that an outage put out of reach.
 pub fn Day.undelivered(self) -> DailyQuantity {
+  claim result == @seller_failure()
+
   // The buyer gets credit for all that it properly asked for.
   claim @delivered + result >= min(@requested, @buyer_limit)
 
@@ -49,7 +66,10 @@ pub fn Day.taking(self, rate: DailyQuantity) -> Day {
 
 pub fn add_up(minimum: Quantity, days: [Day]) -> Totals {
   claim result.minimum == minimum and result.taken == days.sum(day => day.delivered)
+  claim result.undelivered == days.sum(day => day.seller_failure())
   claim result.taken + result.undelivered >= days.sum(day => min(day.requested, day.buyer_limit))
+  claim result.taken + result.undelivered
+    >= days.sum(day => day.share) - days.sum(day => day.passed_up())
 
   Totals {
     minimum,

@@ -24,3 +24,24 @@ test "a year's totals are the sums of its days" {
   days = [Day { ..normal, requested: 120, delivered: 90 }, Day { ..normal, seller_limit: 60 }]
   expect add_up(200, days) == Totals { minimum: 200, undelivered: 70, taken: 90 }
 }
+
+test "each unit is excused just if it was asked for or blocked, and didn't come" {
+  day = Day {
+    share: each(0..4),
+    seller_limit: each(0..4),
+    buyer_limit: each(0..4),
+    requested: each(0..4),
+    delivered: each(0..4),
+  }
+
+  expect day.undelivered() == [1, 2, 3].count(unit => {
+    was_asked_for = unit <= day.requested and unit <= day.buyer_limit
+    was_blocked = day.seller_limit < unit <= day.share
+    unit > day.delivered and (was_asked_for or was_blocked)
+  })
+}
+
+test "gas above both the request and the share counts as taken, and excuses nothing" {
+  day = Day { ..normal, requested: 100, delivered: 200 }
+  expect add_up(100, [day]) == Totals { minimum: 100, undelivered: 0, taken: 200 }
+}
