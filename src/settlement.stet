@@ -39,6 +39,17 @@ pub spec fn is_fair(totals: Totals, rights: Rights, settled: Settlement) -> Bool
     and settled.recovered <= rights.prepaid
     and settled.surplus_used <= rights.surplus
     and (settled.recovered == 0 or settled.shortfall == 0)
+    and recovers_first(totals, rights, settled)
+}
+
+// Every unit above the lowest minimum recovers prepaid gas, while there's any left. So nobody pays
+// for extra gas while they have prepaid gas, or renews a surplus by spending it.
+spec fn recovers_first(totals: Totals, rights: Rights, settled: Settlement) -> Bool {
+  lowest_minimum = max(totals.minimum - totals.undelivered - rights.surplus, 0)
+  settled.recovered == min(max(totals.taken - lowest_minimum, 0), rights.prepaid)
+    and if settled.surplus_earned > 0 {
+      settled.recovered == rights.prepaid and settled.surplus_used == 0 and settled.shortfall == 0
+    }
 }
 
 spec fn counts_each_unit_once(totals: Totals, settled: Settlement) -> Bool {
@@ -49,17 +60,6 @@ spec fn counts_each_unit_once(totals: Totals, settled: Settlement) -> Bool {
 
 pub fn settle(totals: Totals, rights: Rights) -> Settlement {
   claim is_fair(totals, rights, result)
-
-  // Every unit above the lowest minimum recovers prepaid gas, while there's any left.
-  claim result.recovered == min(
-    max(totals.taken - max(totals.minimum - totals.undelivered - rights.surplus, 0), 0),
-    rights.prepaid,
-  )
-
-  // Nobody pays for extra gas while they have prepaid gas, or renews a surplus by spending it.
-  claim if result.surplus_earned > 0 {
-    result.recovered == rights.prepaid and result.surplus_used == 0 and result.shortfall == 0
-  }
 
   net_minimum = totals.net_minimum()
   lowest_minimum = totals.lowest_minimum(rights)
