@@ -23,9 +23,16 @@ pub fn Balance.last_year(self, earned_in: Size) -> Int {
   min(earned_in + @lifetime, @contract_years - 1)
 }
 
+// What could still be used after the open year.
+pub spec fn Balance.lasting(self) -> Int {
+  if @left.size + 1 >= @contract_years { return 0 }
+  @left[min(max(@left.size + 1 - @lifetime, 0), @left.size)..].sum()
+}
+
 // What expires at the end of the open year, unless that year uses it.
 pub fn Balance.expiring(self) -> Quantity {
   claim result <= @total()
+  claim result == @left.sum() - @lasting()
 
   @left.first_items(@ending_years(@left.size)).sum()
 }
@@ -61,9 +68,24 @@ pub fn Balance.close_year(edit self, used: Quantity, earned: Quantity) -> Quanti
 
   claim if @lifetime > 0 and year + 1 < @contract_years { @left[year] == earned }
 
+  // It loses the expiring rights that it didn't use, and a new one that no later year can use.
+  claim result
+    == max((old @left).sum() - (old self).lasting() - used, 0)
+      + (if @lifetime == 0 or year + 1 >= @contract_years { earned } else { 0 })
+
+  // What's kept is the newest.
+  claim @left.sum() == (old @left).sum() - used + earned - result
+  claim every y in 0..=year {
+    @left[y..].sum() == min((old @left)[y..].sum() + earned, @left.sum())
+  }
+
   var left = @left
   remove_oldest(edit left, used)
   left.push(earned)
+  prove every y in 0..=year {
+    left[y..].sum() == min(@left[y..].sum() + earned, left.sum())
+  }
+
   expired = clear_first(edit left, @ending_years(@left.size))
   @left = left
   expired
@@ -84,6 +106,8 @@ fn clear_first(edit left: List<Quantity>, count: Size) -> Quantity {
     left[y] == if y < count { 0 } else { (old left)[y] }
   }
 
+  claim every y in 0..=left.size { left[y..].sum() == min((old left)[y..].sum(), left.sum()) }
+
   var cleared: Quantity = 0
   for year in 0..count { cleared += replace(edit left[year], 0) }
   cleared
@@ -95,6 +119,7 @@ fn remove_oldest(edit left: List<Quantity>, amount: Quantity) {
   claim left.size == old left.size
   claim left.sum() == (old left).sum() - amount
   claim every y in 0..=left.size { left[..y].sum() == max((old left)[..y].sum() - amount, 0) }
+  claim every y in 0..=left.size { left[y..].sum() == min((old left)[y..].sum(), left.sum()) }
   claim every y in 0..left.size {
     left[y] == min((old left)[y], max((old left)[..y + 1].sum() - amount, 0))
   }

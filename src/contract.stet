@@ -3,8 +3,8 @@
 import csv
 import time { Date, epoch_day }
 import ./day { Day, add_up }
-import ./ledger { Ledger }
-import ./settlement { Settlement, Totals }
+import ./ledger { Ledger, Statement }
+import ./settlement { Settlement, Totals, is_fair }
 import ./terms { Terms, Year }
 import ./units { DailyQuantity }
 
@@ -207,8 +207,11 @@ pub spec fn RecordedYear.blames_fairly(self, settled: Settlement) -> Bool {
 // Settles each year that ended before `today`.
 pub fn Contract.replay(self, today: Date) -> Ledger {
   claim result.statements.size == @years_before(today) <= @years.size
+  claim result.carry() == @terms.carry()
   claim every y, statement in result.statements { @years[y].adds_up_to(statement.totals) }
-  claim every y, statement in result.statements { @years[y].blames_fairly(statement.settled) }
+  claim every y, statement in result.statements { @years[y].blames_fairly(statement.settled) } by {
+    blame_is_fair(@years[y], statement, @terms.daily_maximum)
+  }
 
   var ledger =
     Ledger.new(@years.size, @terms.prepaid_years, @terms.surplus_years, @terms.surplus_cap)
@@ -252,4 +255,11 @@ proof fn years_are_in_order(contract: Contract) {
       epoch_day(contract.years[a].year.last_day) < epoch_day(contract.years[b].year.first_day)
     }
   }
+}
+
+proof fn blame_is_fair(recorded: RecordedYear, statement: Statement, daily_maximum: Int) {
+  require recorded.is_laid_out(daily_maximum) and recorded.adds_up_to(statement.totals)
+  require is_fair(statement.totals, statement.rights, statement.settled)
+
+  claim recorded.blames_fairly(statement.settled)
 }

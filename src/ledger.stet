@@ -1,5 +1,6 @@
 // Carries both balances from one contract year to the next.
 import ./balance { Balance }
+import ./carry { Carry, Kind }
 import ./settlement { Rights, Settlement, Totals, is_fair, settle }
 import ./units { Quantity }
 
@@ -32,6 +33,29 @@ pub type Ledger {
       + @statements.sum(year => year.surplus_expired)
       + @surplus.left.sum()
 
+  claim @prepaid.contract_years == @surplus.contract_years
+  claim @carry().is_kept_by(@statements)
+  claim holds_newest(@prepaid, :prepaid, @statements)
+  claim holds_newest(@surplus, :surplus, @statements)
+
+pub spec fn Ledger.carry(self) -> Carry {
+  Carry {
+    contract_years: @prepaid.contract_years,
+    prepaid_years: @prepaid.lifetime,
+    surplus_years: @surplus.lifetime,
+    surplus_cap: @surplus_cap,
+  }
+}
+
+// The balance holds what the statements left, and that's the newest of what they earned.
+pub spec fn holds_newest(balance: Balance, kind: Kind, years: [Statement]) -> Bool {
+  balance.left.size == years.size
+    and balance.left.sum() == kind.held(years)
+    and every y in 0..=years.size {
+      balance.left[y..].sum() == min(kind.earned_since(years, y), kind.held(years))
+    }
+}
+
 pub fn Ledger.new(
   contract_years: Size,
   prepaid_years: Size,
@@ -52,7 +76,8 @@ pub fn Ledger.rights(self) -> Rights {
 }
 
 pub fn Ledger.close_year(edit self, totals: Totals) -> Statement {
-  claim @statements == old @statements + [result]
+  claim @statements == old @statements + [result] and @carry() == (old self).carry()
+  claim @carry().follows(old @statements, result)
   claim result.totals == totals and result.rights == (old self).rights()
   claim result.prepaid_left == @prepaid.total() and result.surplus_left == @surplus.total()
   claim if old @surplus_cap is some(cap) { result.settled.surplus_used <= cap }

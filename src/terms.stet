@@ -1,6 +1,7 @@
 // What the two sides agreed, and the contract years that follow from it.
 import json { Json }
 import time { Date, epoch_day }
+import ./carry { Carry }
 import ./units { DailyQuantity, Quantity }
 
 pub data Terms {
@@ -26,6 +27,15 @@ pub InvalidTerms is Shown {
       :minimum_out_of_reach(year, most) =>
         "year {year}'s minimum is above {most}, which is all that the daily maximum allows"
     }
+  }
+}
+
+pub spec fn Terms.carry(self) -> Carry {
+  Carry {
+    contract_years: @minimums.size,
+    prepaid_years: @prepaid_years,
+    surplus_years: @surplus_years,
+    surplus_cap: @surplus_cap,
   }
 }
 
