@@ -41,6 +41,10 @@ pub fn Balance.expiring(self) -> Quantity {
 pub fn Balance.left_after(self, used: Quantity) -> List<Quantity> {
   require used <= @total()
 
+  claim result.size == @left.size and result.sum() == @left.sum() - used
+  claim every y in 0..=result.size { result[y..].sum() == min(@left[y..].sum(), result.sum()) }
+  claim every y in 0..result.size { result[y] <= @left[y] }
+
   var left = @left
   remove_oldest(edit left, used)
   left

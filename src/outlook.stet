@@ -1,10 +1,12 @@
 // The open year: what the buyer owes, which rights it holds, and what it takes to save them.
-import time { Date }
+import time { Date, epoch_day }
 import ./balance { Balance }
+import ./carry { Kind }
 import ./contract { Contract }
 import ./day { add_up }
 import ./forecast { Forecast }
-import ./ledger { Ledger }
+import ./ledger { Ledger, holds_newest }
+import ./open_year { OpenYear }
 import ./plan { Target }
 import ./settlement { Rights, Totals, settle }
 import ./units { Quantity, excess }
@@ -46,6 +48,13 @@ pub data Right { from_year: Int, quantity: Quantity, last_day: Date }
 
 // `ledger` is the contract's replay up to `today`. Returns none if that has closed every year.
 pub fn Outlook.of(contract: Contract, ledger: Ledger, today: Date) -> Outlook? {
+  proved require ledger.carry() == contract.terms.carry()
+
+  claim (result is none) == (ledger.statements.size >= contract.years.size)
+  claim if result is some(outlook) {
+    OpenYear.of(contract, ledger.statements, today).is_stated_by(outlook)
+  }
+
   index = ledger.statements.size
   open = try contract.years.get(index)
   days_gone = open.days_before(today)
@@ -57,9 +66,20 @@ pub fn Outlook.of(contract: Contract, ledger: Ledger, today: Date) -> Outlook? {
   expected = Totals { ..so_far, undelivered: so_far.undelivered + announced }
   rights = ledger.rights()
   recovered = settle(so_far, rights).recovered
+  prepaid = list_rights(contract, ledger.prepaid, recovered)
+  surplus = list_rights(contract, ledger.surplus, 0)
   expiring = ledger.prepaid.expiring()
   forecast = Forecast.new(ledger, contract.years[index + 1..])
   at_best = Totals { ..expected, taken: so_far.taken + days_left.sum(day => day.capacity()) }
+
+  spec year = OpenYear.of(contract, ledger.statements, today)
+  prove year.days_gone == open.days[..days_gone] and year.days_left == days_left
+  prove so_far.taken == year.taken() and so_far.undelivered == year.failed()
+  prove expected.undelivered == year.will_fail()
+  prove rights.surplus == year.usable_surplus() and rights.prepaid == Kind.prepaid.held(year.closed)
+  prove expiring == year.expiring(:prepaid)
+  proof lists_the_rights(contract, year, :prepaid, ledger.prepaid, recovered, prepaid)
+  proof lists_the_rights(contract, year, :surplus, ledger.surplus, 0, surplus)
 
   Outlook {
     year: index + 1,
@@ -68,8 +88,8 @@ pub fn Outlook.of(contract: Contract, ledger: Ledger, today: Date) -> Outlook? {
     obligation: Obligation.of(so_far, expected, rights),
     taken: so_far.taken,
     recovered,
-    prepaid: list_rights(contract, ledger.prepaid, recovered),
-    surplus: list_rights(contract, ledger.surplus, 0),
+    prepaid,
+    surplus,
     expiring_prepaid: excess(expiring, recovered),
     expiring_surplus: ExpiringSurplus.of(expected, rights, ledger.surplus.expiring()),
     meet_minimum: Target.of(expected, rights, 0, days_left),
@@ -118,12 +138,57 @@ fn ExpiringSurplus.of(expected: Totals, rights: Rights, quantity: Quantity) -> E
 }
 
 fn list_rights(contract: Contract, balance: Balance, used: Quantity) -> List<Right> {
+  claim result.sum(right => right.quantity) == balance.left.sum() - used
+  claim every i in 1..result.size { result[i - 1].from_year < result[i].from_year }
+  claim every right in result { is_listed_from(contract, balance, used, right) }
+
   var rights = List<Right>()
-  for index, quantity in balance.left_after(used) {
+  left = balance.left_after(used)
+  for index, quantity in left {
+    invariant rights.sum(right => right.quantity) == left[..index].sum()
+    invariant every i in 1..rights.size { rights[i - 1].from_year < rights[i].from_year }
+    invariant every right in rights {
+      right.from_year <= index and is_listed_from(contract, balance, used, right)
+    }
+
     if quantity == 0 { continue }
+    prove left[index..].sum() == quantity + left[index + 1..].sum()
     last_day = contract.years[balance.last_year(index)].year.last_day
     rights.push(Right { from_year: index + 1, quantity, last_day })
   }
 
   rights
+}
+
+spec fn is_listed_from(contract: Contract, balance: Balance, used: Int, right: Right) -> Bool {
+  last_year = min(right.from_year + balance.lifetime, balance.contract_years)
+  1 <= right.from_year <= balance.left.size < last_year
+    and 0
+      < right.quantity
+      == min(
+        balance.left[right.from_year - 1],
+        balance.left.sum() - used - balance.left[right.from_year..].sum(),
+      )
+    and epoch_day(right.last_day) + 1 == contract.terms.anniversary(last_year)
+}
+
+proof fn lists_the_rights(
+  contract: Contract,
+  year: OpenYear,
+  kind: Kind,
+  balance: Balance,
+  used: Quantity,
+  rights: [Right],
+) {
+  require year.terms == contract.terms and holds_newest(balance, kind, year.closed)
+  require balance.lifetime == year.terms.carry().lifetime(kind)
+  require balance.contract_years == year.terms.minimums.size
+  require every right in rights { is_listed_from(contract, balance, used, right) }
+
+  claim every right in rights { year.has_right(kind, used, right) } by {
+    y = right.from_year - 1
+    prove balance.left[y..].sum() == balance.left[y] + balance.left[y + 1..].sum()
+    prove kind.earned_since(year.closed, y)
+      == kind.earned(year.closed[y]) + kind.earned_since(year.closed, y + 1)
+  }
 }

@@ -1,0 +1,102 @@
+// What an outlook has to say, told from the contract and the closed years' statements. Only claims
+// use this module, and it calls none of the code that they judge.
+import time { Date, epoch_day }
+import ./carry { Kind }
+import ./contract { Contract }
+import ./day { Day }
+import ./ledger { Statement }
+import ./outlook { Obligation, Outlook, Right }
+import ./terms { Terms }
+
+pub spec data OpenYear {
+  terms: Terms,
+  closed: List<Statement>,
+  minimum: Int,
+  days_gone: List<Day>,
+  days_left: List<Day>,
+}
+
+// The year after the `closed` ones, on the morning of `today`.
+pub spec fn OpenYear.of(contract: Contract, closed: [Statement], today: Date) -> OpenYear {
+  require closed.size < contract.years.size
+
+  open = contract.years[closed.size]
+  gone = min(max(epoch_day(today) - open.date_at(0), 0), open.days.size)
+  OpenYear {
+    terms: contract.terms,
+    closed,
+    minimum: open.year.minimum,
+    days_gone: open.days[..gone],
+    days_left: open.days[gone..],
+  }
+}
+
+pub spec fn OpenYear.taken(self) -> Int { @days_gone.sum(day => day.delivered) }
+
+// What the seller has failed to deliver so far.
+pub spec fn OpenYear.failed(self) -> Int { @days_gone.sum(day => day.seller_failure()) }
+
+// The same, and the shares that its outages will block in the days that are left.
+pub spec fn OpenYear.will_fail(self) -> Int {
+  @failed() + @days_left.sum(day => max(day.share - day.seller_limit, 0))
+}
+
+pub spec fn OpenYear.usable_surplus(self) -> Int {
+  carried = Kind.surplus.held(@closed)
+  min(carried, @terms.surplus_cap else carried)
+}
+
+// What has to be taken in the whole year, if the seller fails to deliver this much.
+pub spec fn OpenYear.owed(self, failed: Int) -> Int {
+  max(@minimum - failed - @usable_surplus(), 0)
+}
+
+pub spec fn OpenYear.expiring(self, kind: Kind) -> Int { @terms.carry().expiring(kind, @closed) }
+
+pub spec fn OpenYear.is_dated_by(self, outlook: Outlook) -> Bool {
+  outlook.year == @closed.size + 1
+    and epoch_day(outlook.last_day) + 1 == @terms.anniversary(outlook.year)
+    and outlook.days_left == @days_left.size
+}
+
+pub spec fn OpenYear.has_obligation(self, obligation: Obligation) -> Bool {
+  lowered_by = obligation.excused + obligation.announced_outages
+  obligation.minimum == @minimum
+    and obligation.excused == min(@failed(), @minimum)
+    and lowered_by == min(@will_fail(), @minimum)
+    and obligation.net == @owed(@will_fail())
+    and obligation.minimum == lowered_by + obligation.surplus + obligation.net
+}
+
+// Only gas above the minimum has recovered anything, and outages still to come don't lower that.
+pub spec fn OpenYear.has_recovery(self, outlook: Outlook) -> Bool {
+  outlook.taken == @taken()
+    and outlook.recovered == min(max(@taken() - @owed(@failed()), 0), Kind.prepaid.held(@closed))
+    and outlook.expiring_prepaid == max(@expiring(:prepaid) - outlook.recovered, 0)
+}
+
+// The list has all that's held, less the oldest `used` units, by year and in order.
+pub spec fn OpenYear.has_rights(self, kind: Kind, used: Int, rights: [Right]) -> Bool {
+  rights.sum(right => right.quantity) == kind.held(@closed) - used
+    and (every i in 1..rights.size { rights[i - 1].from_year < rights[i].from_year })
+    and every right in rights { @has_right(kind, used, right) }
+}
+
+pub spec fn OpenYear.has_right(self, kind: Kind, used: Int, right: Right) -> Bool {
+  newer = kind.earned_since(@closed, right.from_year)
+  last_year = min(right.from_year + @terms.carry().lifetime(kind), @terms.minimums.size)
+  1 <= right.from_year <= @closed.size < last_year
+    and 0
+      < right.quantity
+      == min(kind.held(@closed) - used - newer, kind.earned(@closed[right.from_year - 1]))
+    and epoch_day(right.last_day) + 1 == @terms.anniversary(last_year)
+}
+
+// Whether the outlook is right about where the year stands.
+pub spec fn OpenYear.is_stated_by(self, outlook: Outlook) -> Bool {
+  @is_dated_by(outlook)
+    and @has_obligation(outlook.obligation)
+    and @has_recovery(outlook)
+    and @has_rights(:prepaid, outlook.recovered, outlook.prepaid)
+    and @has_rights(:surplus, 0, outlook.surplus)
+}
