@@ -50,6 +50,11 @@ pub spec fn RecordedYear.is_laid_out(self, daily_maximum: Int) -> Bool {
 // The date of the year's day at `index`, numbered as by `epoch_day`.
 pub spec fn RecordedYear.date_at(self, index: Int) -> Int { epoch_day(@year.first_day) + index }
 
+// The year's days that come before `today`.
+pub spec fn RecordedYear.days_gone(self, today: Date) -> [Day] {
+  @days[..min(max(epoch_day(today) - @date_at(0), 0), @days.size)]
+}
+
 pub fn Contract.new(take terms: Terms) -> Contract {
   claim succeeds == terms.can_be_kept()
   claim if succeeds {

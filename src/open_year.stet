@@ -21,13 +21,13 @@ pub spec fn OpenYear.of(contract: Contract, closed: [Statement], today: Date) ->
   require closed.size < contract.years.size
 
   open = contract.years[closed.size]
-  gone = min(max(epoch_day(today) - open.date_at(0), 0), open.days.size)
+  days_gone = open.days_gone(today)
   OpenYear {
     terms: contract.terms,
     closed,
     minimum: open.year.minimum,
-    days_gone: open.days[..gone],
-    days_left: open.days[gone..],
+    days_gone,
+    days_left: open.days[days_gone.size..],
   }
 }
 

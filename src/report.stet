@@ -1,8 +1,9 @@
 // Where a contract stands on the morning of one day. This is the library's main answer.
 import json { Json }
 import time { Date }
-import ./contract { Contract }
+import ./contract { Contract, RecordedYear }
 import ./ledger { Statement }
+import ./open_year { OpenYear }
 import ./outlook { Outlook }
 import ./units { Quantity }
 
@@ -17,11 +18,49 @@ pub Report is Json
 
 pub data ClosedYear { number: Int, first_day: Date, last_day: Date, statement: Statement }
 
+// It has that year's number and dates, and the totals of its days.
+pub spec fn ClosedYear.is_of(self, index: Int, recorded: RecordedYear) -> Bool {
+  @number == index + 1
+    and @first_day == recorded.year.first_day
+    and @last_day == recorded.year.last_day
+    and recorded.adds_up_to(@statement.totals)
+}
+
+pub spec fn Report.statements(self) -> [Statement] { @closed_years.map(closed => closed.statement) }
+
 // Deliveries dated `today` or later are left out, so any past day's report can be made again.
 pub fn Report.of(contract: Contract, today: Date) -> Report {
+  // The years that are closed are those that ended before today, and the next one is open.
+  claim result.today == today and result.closed_years.size <= contract.years.size
+  claim every y, recorded in contract.years {
+    (y < result.closed_years.size) == (recorded.year.last_day < today)
+  }
+
+  claim (result.outlook is none) == (result.closed_years.size == contract.years.size)
+  claim every y, closed in result.closed_years { closed.is_of(y, contract.years[y]) }
+
+  // Rule 1 of NOTES.md: the seller's failures are excused, and nothing else is.
+  claim every y, closed in result.closed_years {
+    contract.years[y].blames_fairly(closed.statement.settled)
+  }
+
+  // Rules 2 to 5, in the closed years and in the open one.
+  claim contract.terms.carry().is_kept_by(result.statements())
+  claim if result.outlook is some(outlook) {
+    OpenYear.of(contract, result.statements(), today).is_stated_by(outlook)
+  }
+
+  claim result.unrecorded_days
+    == contract.years.sum(recorded => recorded.days_gone(today).count(day => not day.is_recorded))
+
   ledger = contract.replay(today)
   var closed_years = List<ClosedYear>()
   for index, statement in ledger.statements {
+    invariant closed_years.size == index
+    invariant every y, closed in closed_years {
+      closed.statement == ledger.statements[y] and closed.is_of(y, contract.years[y])
+    }
+
     year = contract.years[index].year
     closed_years.push(ClosedYear {
       number: index + 1,
@@ -31,6 +70,7 @@ pub fn Report.of(contract: Contract, today: Date) -> Report {
     })
   }
 
+  prove closed_years.map(closed => closed.statement) == ledger.statements
   outlook = Outlook.of(contract, ledger, today)
   Report { today, closed_years, outlook, unrecorded_days: unrecorded_days(contract, today) }
 }
