@@ -104,3 +104,10 @@ pub fn Ledger.close_year(edit self, totals: Totals) -> Statement {
   @statements.push(statement)
   statement
 }
+
+pub proof fn expires_as_carried(ledger: Ledger) {
+  claim ledger.prepaid.left.sum() - ledger.prepaid.lasting()
+    == ledger.carry().expiring(:prepaid, ledger.statements)
+  claim ledger.surplus.left.sum() - ledger.surplus.lasting()
+    == ledger.carry().expiring(:surplus, ledger.statements)
+}

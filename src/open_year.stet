@@ -5,7 +5,8 @@ import ./carry { Kind }
 import ./contract { Contract }
 import ./day { Day }
 import ./ledger { Statement }
-import ./outlook { Obligation, Outlook, Right }
+import ./outlook { ExpiringSurplus, Obligation, Outlook, Right }
+import ./plan { Target, is_slowest }
 import ./terms { Terms }
 
 pub spec data OpenYear {
@@ -99,4 +100,31 @@ pub spec fn OpenYear.is_stated_by(self, outlook: Outlook) -> Bool {
     and @has_recovery(outlook)
     and @has_rights(:prepaid, outlook.recovered, outlook.prepaid)
     and @has_rights(:surplus, 0, outlook.surplus)
+}
+
+// The target is the rest of what's owed, and then `prepaid` units more.
+pub spec fn OpenYear.has_target(self, prepaid: Int, target: Target) -> Bool {
+  target.quantity == max(@owed(@will_fail()) + prepaid - @taken(), 0)
+    and is_slowest(target.pace, target.quantity, @days_left)
+}
+
+// Once all prepaid gas is recovered, each unit that's taken displaces a unit of surplus.
+pub spec fn OpenYear.has_expiring_surplus(self, expiring: ExpiringSurplus?) -> Bool {
+  surplus = expiring else return @expiring(:surplus) == 0
+  net_minimum = max(@minimum - @will_fail(), 0)
+  room = net_minimum - max(@taken() - Kind.prepaid.held(@closed), 0)
+  surplus.quantity == @expiring(:surplus) > 0
+    and surplus.usable == max(min(min(surplus.quantity, @usable_surplus()), room), 0)
+    and match surplus.take_at_most {
+      some(most) => surplus.usable > 0
+        and @taken() + most == net_minimum - surplus.usable + Kind.prepaid.held(@closed)
+      none => surplus.usable == 0
+    }
+}
+
+// Whether the outlook is right about what to take. proved.stet shows what comes of following it.
+pub spec fn OpenYear.is_advised_by(self, outlook: Outlook) -> Bool {
+  @has_target(0, outlook.meet_minimum)
+    and @has_target(@expiring(:prepaid), outlook.save_expiring)
+    and @has_expiring_surplus(outlook.expiring_surplus)
 }

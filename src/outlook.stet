@@ -5,7 +5,7 @@ import ./carry { Kind }
 import ./contract { Contract }
 import ./day { add_up }
 import ./forecast { Forecast }
-import ./ledger { Ledger, holds_newest }
+import ./ledger { Ledger, expires_as_carried, holds_newest }
 import ./open_year { OpenYear }
 import ./plan { Target }
 import ./settlement { Rights, Totals, settle }
@@ -55,6 +55,10 @@ pub fn Outlook.of(contract: Contract, ledger: Ledger, today: Date) -> Outlook? {
     OpenYear.of(contract, ledger.statements, today).is_stated_by(outlook)
   }
 
+  claim if result is some(outlook) {
+    OpenYear.of(contract, ledger.statements, today).is_advised_by(outlook)
+  }
+
   index = ledger.statements.size
   open = try contract.years.get(index)
   days_gone = open.days_before(today)
@@ -69,6 +73,7 @@ pub fn Outlook.of(contract: Contract, ledger: Ledger, today: Date) -> Outlook? {
   prepaid = list_rights(contract, ledger.prepaid, recovered)
   surplus = list_rights(contract, ledger.surplus, 0)
   expiring = ledger.prepaid.expiring()
+  expiring_surplus = ExpiringSurplus.of(expected, rights, ledger.surplus.expiring())
   forecast = Forecast.new(ledger, contract.years[index + 1..])
   at_best = Totals { ..expected, taken: so_far.taken + days_left.sum(day => day.capacity()) }
 
@@ -77,7 +82,9 @@ pub fn Outlook.of(contract: Contract, ledger: Ledger, today: Date) -> Outlook? {
   prove so_far.taken == year.taken() and so_far.undelivered == year.failed()
   prove expected.undelivered == year.will_fail()
   prove rights.surplus == year.usable_surplus() and rights.prepaid == Kind.prepaid.held(year.closed)
+  proof expires_as_carried(ledger)
   prove expiring == year.expiring(:prepaid)
+  prove year.has_expiring_surplus(expiring_surplus)
   proof lists_the_rights(contract, year, :prepaid, ledger.prepaid, recovered, prepaid)
   proof lists_the_rights(contract, year, :surplus, ledger.surplus, 0, surplus)
 
@@ -91,7 +98,7 @@ pub fn Outlook.of(contract: Contract, ledger: Ledger, today: Date) -> Outlook? {
     prepaid,
     surplus,
     expiring_prepaid: excess(expiring, recovered),
-    expiring_surplus: ExpiringSurplus.of(expected, rights, ledger.surplus.expiring()),
+    expiring_surplus,
     meet_minimum: Target.of(expected, rights, 0, days_left),
     save_expiring: Target.of(expected, rights, expiring, days_left),
     save_all: Target.of(expected, rights, forecast.must_recover(expected), days_left),

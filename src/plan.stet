@@ -23,17 +23,21 @@ pub fn Target.of(expected: Totals, rights: Rights, prepaid: Quantity, days_left:
     }
   }
 
+  claim result.quantity == max(
+    max(expected.minimum - expected.undelivered - rights.surplus, 0) + prepaid - expected.taken,
+    0,
+  )
   claim is_slowest(result.pace, result.quantity, days_left)
 
   quantity = excess(expected.lowest_minimum(rights) + prepaid, expected.taken)
   Target { quantity, pace: slowest_pace(quantity, days_left) }
 }
 
-spec fn flow(days: [Day], rate: Int) -> Int {
+pub spec fn flow(days: [Day], rate: Int) -> Int {
   days.sum(day => min(rate, min(day.seller_limit, day.buyer_limit)))
 }
 
-spec fn is_slowest(pace: Pace, quantity: Int, days: [Day]) -> Bool {
+pub spec fn is_slowest(pace: Pace, quantity: Int, days: [Day]) -> Bool {
   match pace {
     :daily(rate) => flow(days, rate) >= quantity and (rate == 0 or flow(days, rate - 1) < quantity)
     :out_of_reach_by(missing) =>

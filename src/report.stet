@@ -50,6 +50,11 @@ pub fn Report.of(contract: Contract, today: Date) -> Report {
     OpenYear.of(contract, result.statements(), today).is_stated_by(outlook)
   }
 
+  // Rule 6.
+  claim if result.outlook is some(outlook) {
+    OpenYear.of(contract, result.statements(), today).is_advised_by(outlook)
+  }
+
   claim result.unrecorded_days
     == contract.years.sum(recorded => recorded.days_gone(today).count(day => not day.is_recorded))
 
