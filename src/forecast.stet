@@ -5,12 +5,17 @@ import ./day { add_up }
 import ./ledger { Ledger }
 import ./plan { least_that }
 import ./settlement { Totals }
+import ./stock { Intake, Stock, keeps_step }
 import ./units { Quantity, max_daily_quantity }
 
 // The ledger so far, and the best that each year after the open one could do.
 pub type Forecast { ledger: read Ledger, later: List<Totals> }
 
 pub fn Forecast.new(ledger: Ledger, later_years: [RecordedYear]) -> Forecast {
+  claim identical(result.ledger, ledger)
+    and result.later.size == min(later_years.size, ledger.prepaid.lifetime)
+  claim every y, totals in result.later { Intake.of(totals) == Intake.at_best(later_years[y]) }
+
   later = later_years.first_items(ledger.prepaid.lifetime).map(recorded => {
     add_up(recorded.year.minimum, recorded.days.map(day => day.taking(max_daily_quantity)))
   })
@@ -18,16 +23,35 @@ pub fn Forecast.new(ledger: Ledger, later_years: [RecordedYear]) -> Forecast {
   Forecast { ledger, later }
 }
 
+// What `loss` has to return.
+pub spec fn Forecast.true_loss(self, open_year: Intake) -> Int {
+  Stock.of(@ledger.carry(), @ledger.statements)
+    .loss([open_year] + @later.map(totals => Intake.of(totals)))
+}
+
 // How much of the prepaid gas that's held now would expire, if the open year ended with these
 // totals and every later year took all that can flow.
 pub fn Forecast.loss(self, open_year: Totals) -> Quantity {
+  claim result == @true_loss(Intake.of(open_year))
+
   var ledger = copy @ledger
   var held = ledger.prepaid.total(), lost: Quantity = 0
-  for totals in [open_year] + @later {
+  spec intakes = [Intake.of(open_year)] + @later.map(totals => Intake.of(totals))
+  spec var stock = Stock.of(@ledger.carry(), @ledger.statements)
+  for index, totals in [open_year] + @later {
+    invariant stock.carry == ledger.carry()
+      and stock.prepaid == held
+      and stock.agrees_with(ledger.statements)
+    invariant lost + stock.loss(intakes[index..]) == @true_loss(Intake.of(open_year))
+
     if held == 0 { break }
 
     // What's held now is older than any shortfall to come, so it's used first and expires first.
+    spec earlier = ledger.statements
     statement = ledger.close_year(totals)
+    prove intakes[index] == Intake.of(totals) and intakes[index..][1..] == intakes[index + 1..]
+    proof keeps_step(stock, earlier, statement)
+    spec stock = stock.after(Intake.of(totals))
     held -= min(held, statement.settled.recovered)
     expired = min(held, statement.prepaid_expired)
     held -= expired
@@ -40,8 +64,18 @@ pub fn Forecast.loss(self, open_year: Totals) -> Quantity {
 // The least prepaid gas that the open year has to recover, so that none need ever expire.
 // `expected` is how that year would end if nothing more were taken.
 pub fn Forecast.must_recover(self, expected: Totals) -> Quantity {
+  spec net_minimum = Intake.of(expected).net_minimum
+  spec owed = max(net_minimum - @ledger.rights().surplus, 0)
+
+  claim result <= @ledger.prepaid.left.sum()
+  claim @true_loss(Intake { net_minimum, taken: owed + result }) == 0
+  claim result == 0 or @true_loss(Intake { net_minimum, taken: owed + result - 1 }) > 0
+
   rights = @ledger.rights()
+  prove @true_loss(Intake { net_minimum, taken: owed + rights.prepaid }) == 0
+  lowest_minimum = expected.lowest_minimum(rights)
+  prove lowest_minimum == owed
   least_that(rights.prepaid, recovered => {
-    @loss(Totals { ..expected, taken: expected.lowest_minimum(rights) + recovered }) == 0
+    @loss(Totals { ..expected, taken: lowest_minimum + recovered }) == 0
   })
 }

@@ -1,0 +1,158 @@
+// How much of the prepaid gas that's held now would expire in years to come. Only claims use this
+// module. It's simpler than a ledger, since while any of that gas is left, a year recovers all that
+// it can, spends all the surplus that it may, and earns none.
+import ./carry { Carry, Kind }
+import ./contract { RecordedYear }
+import ./ledger { Statement }
+import ./settlement { Totals }
+
+// One year's minimum, less what the seller fails to deliver, and the gas that's taken in it.
+pub spec data Intake { net_minimum: Int, taken: Int }
+
+pub spec fn Intake.of(totals: Totals) -> Intake {
+  Intake { net_minimum: max(totals.minimum - totals.undelivered, 0), taken: totals.taken }
+}
+
+// A year in which the buyer takes all that can flow.
+pub spec fn Intake.at_best(recorded: RecordedYear) -> Intake {
+  blocked = recorded.days.sum(day => max(day.share - day.seller_limit, 0))
+  Intake {
+    net_minimum: max(recorded.year.minimum - blocked, 0),
+    taken: recorded.days.sum(day => min(day.seller_limit, day.buyer_limit)),
+  }
+}
+
+// What's left, at the start of `year`, of the rights that the `closed` years earned.
+pub spec data Stock { carry: Carry, closed: List<Statement>, year: Int, prepaid: Int, surplus: Int }
+
+pub spec fn Stock.of(carry: Carry, closed: [Statement]) -> Stock {
+  Stock {
+    carry,
+    closed,
+    year: closed.size,
+    prepaid: Kind.prepaid.held(closed),
+    surplus: Kind.surplus.held(closed),
+  }
+}
+
+pub spec fn Stock.surplus_spent(self, intake: Intake) -> Int {
+  min(min(@surplus, @carry.surplus_cap else @surplus), intake.net_minimum)
+}
+
+pub spec fn Stock.unrecovered(self, intake: Intake) -> Int {
+  max(@prepaid - max(intake.taken - (intake.net_minimum - @surplus_spent(intake)), 0), 0)
+}
+
+// The most that can outlast the year.
+pub spec fn Stock.lasting(self, kind: Kind) -> Int {
+  if @year + 1 >= @carry.contract_years { return 0 }
+  kind.earned_since(@closed, @year + 1 - @carry.lifetime(kind))
+}
+
+pub spec fn Stock.after(self, intake: Intake) -> Stock {
+  Stock {
+    ..self,
+    year: @year + 1,
+    prepaid: min(@unrecovered(intake), @lasting(:prepaid)),
+    surplus: min(@surplus - @surplus_spent(intake), @lasting(:surplus)),
+  }
+}
+
+// How much of the prepaid gas expires if the years go like this.
+pub spec fn Stock.loss(self, years: [Intake]) -> Int {
+  decreases years.size
+
+  claim result >= 0
+
+  if years.size == 0 or @prepaid <= 0 { return 0 }
+  next = @after(years[0])
+  @unrecovered(years[0]) - next.prepaid + next.loss(years[1..])
+}
+
+// Whether this is what a ledger with these statements has left of the closed years' rights.
+pub spec fn Stock.agrees_with(self, years: [Statement]) -> Bool {
+  @closed.size <= years.size == @year
+    and years[..@closed.size] == @closed
+    and @prepaid >= 0
+    and if @prepaid > 0 {
+      Kind.prepaid.held(years) == @prepaid + Kind.prepaid.earned_since(years, @closed.size)
+        and Kind.surplus.held(years) == @surplus
+        and Kind.surplus.earned_since(years, @closed.size) == 0
+    }
+}
+
+// The stock goes on agreeing with the ledger.
+pub proof fn keeps_step(stock: Stock, years: [Statement], year: Statement) {
+  require stock.agrees_with(years) and stock.prepaid > 0 and stock.carry.follows(years, year)
+  require stock.carry.prepaid_years >= 0 and stock.carry.surplus_years >= 0
+
+  spec intake = Intake.of(year.totals)
+  spec unrecovered = stock.unrecovered(intake)
+
+  claim unrecovered == max(stock.prepaid - year.settled.recovered, 0)
+  claim stock.after(intake).prepaid == max(unrecovered - year.prepaid_expired, 0)
+  claim stock.after(intake).agrees_with(years + [year])
+
+  earnings_split(:prepaid, stock.closed, years, stock.year + 1 - stock.carry.prepaid_years)
+  earnings_split(:surplus, stock.closed, years, stock.year + 1 - stock.carry.surplus_years)
+  earnings_grow(:prepaid, years, year, stock.closed.size)
+  earnings_grow(:surplus, years, year, stock.closed.size)
+  prove (years + [year])[..stock.closed.size] == stock.closed
+}
+
+proof fn earnings_split(kind: Kind, closed: [Statement], years: [Statement], first: Int) {
+  require closed.size <= years.size and years[..closed.size] == closed
+
+  spec newer = kind.earned_since(years, closed.size)
+
+  claim if first <= closed.size {
+    kind.earned_since(years, first) == kind.earned_since(closed, first) + newer
+  } else {
+    kind.earned_since(years, first) <= newer and kind.earned_since(closed, first) == 0
+  }
+}
+
+proof fn earnings_grow(kind: Kind, years: [Statement], year: Statement, first: Int) {
+  require 0 <= first <= years.size
+
+  claim kind.earned_since(years + [year], first)
+    == kind.earned_since(years, first) + kind.earned(year)
+}
+
+// Taking more in the first year never loses more.
+pub proof fn more_loses_no_more(stock: Stock, less: Intake, more: Intake, later: [Intake]) {
+  require less.net_minimum == more.net_minimum and less.taken <= more.taken
+
+  claim stock.loss([more] + later) <= stock.loss([less] + later)
+
+  prove ([more] + later)[1..] == later and ([less] + later)[1..] == later
+
+  less_loses_no_more(stock.after(more), stock.after(less), later)
+}
+
+proof fn less_loses_no_more(less: Stock, more: Stock, years: [Intake]) {
+  require less == Stock { ..more, prepaid: less.prepaid } and less.prepaid <= more.prepaid
+  decreases years.size
+
+  claim less.loss(years) <= more.loss(years)
+
+  if years.size > 0 {
+    less_loses_no_more(less.after(years[0]), more.after(years[0]), years[1..])
+  }
+}
+
+// The years after the gas's term don't matter.
+pub proof fn ends_with_its_term(stock: Stock, years: [Intake], count: Int) {
+  require 1 <= count <= years.size
+  require stock.year + count >= stock.closed.size + stock.carry.prepaid_years
+  decreases count
+
+  claim stock.loss(years[..count]) == stock.loss(years)
+
+  if count > 1 {
+    ends_with_its_term(stock.after(years[0]), years[1..], count - 1)
+    prove years[..count][1..] == years[1..][..count - 1]
+  } else {
+    prove stock.after(years[0]).prepaid == 0
+  }
+}
