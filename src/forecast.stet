@@ -9,7 +9,7 @@ import ./stock { Intake, Stock, keeps_step }
 import ./units { Quantity, max_daily_quantity }
 
 // The ledger so far, and the best that each year after the open one could do.
-pub type Forecast { ledger: read Ledger, later: List<Totals> }
+pub type Forecast { pub readonly ledger: read Ledger, pub readonly later: List<Totals> }
 
 pub fn Forecast.new(ledger: Ledger, later_years: [RecordedYear]) -> Forecast {
   claim identical(result.ledger, ledger)

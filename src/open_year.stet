@@ -7,6 +7,7 @@ import ./day { Day }
 import ./ledger { Statement }
 import ./outlook { ExpiringSurplus, Obligation, Outlook, Right }
 import ./plan { Target, is_slowest }
+import ./stock { Intake, Stock }
 import ./terms { Terms }
 
 pub spec data OpenYear {
@@ -15,6 +16,7 @@ pub spec data OpenYear {
   minimum: Int,
   days_gone: List<Day>,
   days_left: List<Day>,
+  later: List<Intake>,  // Each later year at its best.
 }
 
 // The year after the `closed` ones, on the morning of `today`.
@@ -29,6 +31,7 @@ pub spec fn OpenYear.of(contract: Contract, closed: [Statement], today: Date) ->
     minimum: open.year.minimum,
     days_gone,
     days_left: open.days[days_gone.size..],
+    later: contract.years[closed.size + 1..].map(recorded => Intake.at_best(recorded)),
   }
 }
 
@@ -122,9 +125,31 @@ pub spec fn OpenYear.has_expiring_surplus(self, expiring: ExpiringSurplus?) -> B
     }
 }
 
+pub spec fn OpenYear.stock(self) -> Stock { Stock.of(@terms.carry(), @closed) }
+
+// The year as it ends if this much more is taken.
+pub spec fn OpenYear.taking(self, more: Int) -> Intake {
+  Intake { net_minimum: max(@minimum - @will_fail(), 0), taken: @taken() + more }
+}
+
+// How much of the prepaid gas that was carried in then expires, this year or later.
+pub spec fn OpenYear.loss(self, more: Int) -> Int { @stock().loss([@taking(more)] + @later) }
+
+pub spec fn OpenYear.saves_all(self, more: Int) -> Bool {
+  @taken() + more >= @owed(@will_fail()) and @loss(more) == 0
+}
+
+pub spec fn OpenYear.has_forecast(self, save_all: Target, unsavable: Int) -> Bool {
+  @saves_all(save_all.quantity)
+    and (save_all.quantity == 0 or not @saves_all(save_all.quantity - 1))
+    and is_slowest(save_all.pace, save_all.quantity, @days_left)
+    and unsavable == @loss(@days_left.sum(day => min(day.seller_limit, day.buyer_limit)))
+}
+
 // Whether the outlook is right about what to take. proved.stet shows what comes of following it.
 pub spec fn OpenYear.is_advised_by(self, outlook: Outlook) -> Bool {
   @has_target(0, outlook.meet_minimum)
     and @has_target(@expiring(:prepaid), outlook.save_expiring)
     and @has_expiring_surplus(outlook.expiring_surplus)
+    and @has_forecast(outlook.save_all, outlook.unsavable_prepaid)
 }

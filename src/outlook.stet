@@ -9,7 +9,10 @@ import ./ledger { Ledger, expires_as_carried, holds_newest }
 import ./open_year { OpenYear }
 import ./plan { Target }
 import ./settlement { Rights, Totals, settle }
+import ./stock { Intake, ends_with_its_term, more_loses_no_more }
 import ./units { Quantity, excess }
+
+part proofs/outlook
 
 pub data Outlook {
   year: Int,  // Counted from 1.
@@ -76,6 +79,9 @@ pub fn Outlook.of(contract: Contract, ledger: Ledger, today: Date) -> Outlook? {
   expiring_surplus = ExpiringSurplus.of(expected, rights, ledger.surplus.expiring())
   forecast = Forecast.new(ledger, contract.years[index + 1..])
   at_best = Totals { ..expected, taken: so_far.taken + days_left.sum(day => day.capacity()) }
+  must_recover = forecast.must_recover(expected)
+  save_all = Target.of(expected, rights, must_recover, days_left)
+  unsavable_prepaid = forecast.loss(at_best)
 
   spec year = OpenYear.of(contract, ledger.statements, today)
   prove year.days_gone == open.days[..days_gone] and year.days_left == days_left
@@ -85,6 +91,10 @@ pub fn Outlook.of(contract: Contract, ledger: Ledger, today: Date) -> Outlook? {
   proof expires_as_carried(ledger)
   prove expiring == year.expiring(:prepaid)
   prove year.has_expiring_surplus(expiring_surplus)
+  prove looks_ahead_from(forecast, year)
+  proof saves_all_with_the_least(forecast, year, must_recover, save_all.quantity)
+  proof sees_far_enough(forecast, year, at_best.taken - year.taken())
+  prove year.has_forecast(save_all, unsavable_prepaid)
   proof lists_the_rights(contract, year, :prepaid, ledger.prepaid, recovered, prepaid)
   proof lists_the_rights(contract, year, :surplus, ledger.surplus, 0, surplus)
 
@@ -101,8 +111,8 @@ pub fn Outlook.of(contract: Contract, ledger: Ledger, today: Date) -> Outlook? {
     expiring_surplus,
     meet_minimum: Target.of(expected, rights, 0, days_left),
     save_expiring: Target.of(expected, rights, expiring, days_left),
-    save_all: Target.of(expected, rights, forecast.must_recover(expected), days_left),
-    unsavable_prepaid: forecast.loss(at_best),
+    save_all,
+    unsavable_prepaid,
   }
 }
 
@@ -177,25 +187,4 @@ spec fn is_listed_from(contract: Contract, balance: Balance, used: Int, right: R
         balance.left.sum() - used - balance.left[right.from_year..].sum(),
       )
     and epoch_day(right.last_day) + 1 == contract.terms.anniversary(last_year)
-}
-
-proof fn lists_the_rights(
-  contract: Contract,
-  year: OpenYear,
-  kind: Kind,
-  balance: Balance,
-  used: Quantity,
-  rights: [Right],
-) {
-  require year.terms == contract.terms and holds_newest(balance, kind, year.closed)
-  require balance.lifetime == year.terms.carry().lifetime(kind)
-  require balance.contract_years == year.terms.minimums.size
-  require every right in rights { is_listed_from(contract, balance, used, right) }
-
-  claim every right in rights { year.has_right(kind, used, right) } by {
-    y = right.from_year - 1
-    prove balance.left[y..].sum() == balance.left[y] + balance.left[y + 1..].sum()
-    prove kind.earned_since(year.closed, y)
-      == kind.earned(year.closed[y]) + kind.earned_since(year.closed, y + 1)
-  }
 }
