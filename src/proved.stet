@@ -1,14 +1,17 @@
 // Rule 6 of NOTES.md, which compares two reports: today's, and one that's made once the buyer has
 // acted on it.
 import time { Date }
-import ./carry { Carry }
-import ./contract { Contract }
+import ./carry { Carry, Kind }
+import ./contract { Contract, RecordedYear }
 import ./day { Day }
 import ./ledger { Statement }
 import ./open_year { OpenYear }
 import ./outlook { Outlook }
 import ./plan { Target, flow, is_slowest }
 import ./report { Report }
+import ./stock { Intake, Stock, keeps_step, more_loses_no_more }
+
+part proofs/advice
 
 // `later` is the contract `now`, with the same past. In the rest of the year `open`, no new outage
 // came, and the buyer asked only for what could flow, and got it.
@@ -45,6 +48,38 @@ pub spec fn keeps_up(days: [Day], rate: Int) -> Bool {
   }
 }
 
+pub spec fn takes_all(days: [Day]) -> Bool {
+  every day in days { day.delivered == min(day.seller_limit, day.buyer_limit) }
+}
+
+// In the years after `open`, no new outage came, and the buyer took all that could flow.
+pub spec fn ends_at_best(now: Contract, later: Contract, open: Int) -> Bool {
+  later.years.size == now.years.size and every y, recorded in later.years {
+    y <= open or (are_as_planned(now.years[y].days, recorded.days) and takes_all(recorded.days))
+  }
+}
+
+// How much of the `held` prepaid gas expired in these years. It's older than any that they earned,
+// so it's the first to be recovered, and the first to expire.
+pub spec fn lost(held: Int, years: [Statement]) -> Int {
+  decreases years.size
+
+  if years.size == 0 or held <= 0 { return 0 }
+  unrecovered = max(held - years[0].settled.recovered, 0)
+  expired = min(unrecovered, years[0].prepaid_expired)
+  expired + lost(unrecovered - expired, years[1..])
+}
+
+// Whether the forecast was right, given what was taken in the open year's last days, and the
+// statements of the whole contract.
+pub spec fn was_foreseen(outlook: Outlook, days: [Day], years: [Statement], open: Int) -> Bool {
+  if not (0 <= open < years.size) { return false }
+  loss = lost(Kind.prepaid.held(years[..open]), years[open..])
+  foretells(outlook.save_all, days, years[open].settled.shortfall == 0 and loss == 0)
+    and loss >= outlook.unsavable_prepaid
+    and if takes_all(days) { loss == outlook.unsavable_prepaid }
+}
+
 // Whether the advice was right, given what was taken in the days that were left, and how the year
 // then closed.
 pub spec fn came_true(outlook: Outlook, days: [Day], year: Statement) -> Bool {
@@ -68,6 +103,9 @@ pub proof fn the_advice_comes_true(now: Contract, today: Date, later: Contract, 
         and goes_as_planned(now, later, open, today) {
       days = later.years[open].days[now.years[open].days_gone(today).size..]
       came_true(outlook, days, outcome.closed_years[open].statement)
+        and if outcome.outlook is none and ends_at_best(now, later, open) {
+          was_foreseen(outlook, days, outcome.statements(), open)
+        }
     }
   }
 
@@ -89,60 +127,15 @@ pub proof fn the_advice_comes_true(now: Contract, today: Date, later: Contract, 
       prove later.years[open].days == year.days_gone + days
       nothing_else_fails(year.days_left, days)
       the_year_closes_as_advised(year, outlook, days, outcome.statements()[open])
+      if outcome.outlook is none and ends_at_best(now, later, open) {
+        prove every y in open + 1..now.years.size {
+          Intake.of(outcome.statements()[y].totals) == Intake.at_best(now.years[y])
+        } by {
+          is_at_its_best(now.years[y], later.years[y], outcome.statements()[y])
+        }
+
+        the_contract_ends_as_foreseen(year, outlook, days, outcome.statements())
+      }
     }
-  }
-}
-
-proof fn the_past_is_settled_alike(carry: Carry, a: [Statement], b: [Statement], count: Int) {
-  require carry.is_kept_by(a) and carry.is_kept_by(b) and 0 <= count <= min(a.size, b.size)
-  require every y in 0..count { a[y].totals == b[y].totals }
-  decreases count
-
-  claim a[..count] == b[..count]
-
-  if count > 0 {
-    the_past_is_settled_alike(carry, a, b, count - 1)
-    one_statement_follows(carry, a[..count - 1], a[count - 1], b[count - 1])
-  }
-}
-
-proof fn one_statement_follows(carry: Carry, earlier: [Statement], a: Statement, b: Statement) {
-  require carry.follows(earlier, a) and carry.follows(earlier, b) and a.totals == b.totals
-
-  claim a == b
-}
-
-proof fn nothing_else_fails(planned: [Day], actual: [Day]) {
-  require are_as_planned(planned, actual)
-
-  claim actual.sum(day => day.seller_failure())
-    == planned.sum(day => max(day.share - day.seller_limit, 0))
-}
-
-proof fn the_year_closes_as_advised(
-  year: OpenYear,
-  outlook: Outlook,
-  days: [Day],
-  closing: Statement,
-) {
-  require year.is_advised_by(outlook) and are_as_planned(year.days_left, days)
-  require year.terms.carry().follows(year.closed, closing)
-  require closing.totals.minimum == year.minimum and closing.totals.undelivered == year.will_fail()
-  require closing.totals.taken == year.taken() + days.sum(day => day.delivered)
-
-  claim came_true(outlook, days, closing)
-
-  the_pace_is_right(outlook.meet_minimum, year.days_left, days)
-  the_pace_is_right(outlook.save_expiring, year.days_left, days)
-}
-
-proof fn the_pace_is_right(target: Target, planned: [Day], actual: [Day]) {
-  require is_slowest(target.pace, target.quantity, planned) and are_as_planned(planned, actual)
-
-  claim foretells(target, actual, actual.sum(day => day.delivered) >= target.quantity)
-
-  if target.pace is :daily(rate) {
-    prove flow(planned, rate) == flow(actual, rate)
-      and flow(planned, rate - 1) == flow(actual, rate - 1)
   }
 }

@@ -1,0 +1,131 @@
+// The lemmas of `the_advice_comes_true`.
+part of proved
+
+proof fn the_past_is_settled_alike(carry: Carry, a: [Statement], b: [Statement], count: Int) {
+  require carry.is_kept_by(a) and carry.is_kept_by(b) and 0 <= count <= min(a.size, b.size)
+  require every y in 0..count { a[y].totals == b[y].totals }
+  decreases count
+
+  claim a[..count] == b[..count]
+
+  if count > 0 {
+    the_past_is_settled_alike(carry, a, b, count - 1)
+    one_statement_follows(carry, a[..count - 1], a[count - 1], b[count - 1])
+  }
+}
+
+proof fn one_statement_follows(carry: Carry, earlier: [Statement], a: Statement, b: Statement) {
+  require carry.follows(earlier, a) and carry.follows(earlier, b) and a.totals == b.totals
+
+  claim a == b
+}
+
+proof fn nothing_else_fails(planned: [Day], actual: [Day]) {
+  require are_as_planned(planned, actual)
+
+  claim actual.sum(day => day.seller_failure())
+    == planned.sum(day => max(day.share - day.seller_limit, 0))
+}
+
+proof fn the_year_closes_as_advised(
+  year: OpenYear,
+  outlook: Outlook,
+  days: [Day],
+  closing: Statement,
+) {
+  require year.is_advised_by(outlook) and are_as_planned(year.days_left, days)
+  require year.terms.carry().follows(year.closed, closing)
+  require closing.totals.minimum == year.minimum and closing.totals.undelivered == year.will_fail()
+  require closing.totals.taken == year.taken() + days.sum(day => day.delivered)
+
+  claim came_true(outlook, days, closing)
+
+  the_pace_is_right(outlook.meet_minimum, year.days_left, days)
+  the_pace_is_right(outlook.save_expiring, year.days_left, days)
+}
+
+proof fn the_pace_is_right(target: Target, planned: [Day], actual: [Day]) {
+  require is_slowest(target.pace, target.quantity, planned) and are_as_planned(planned, actual)
+
+  claim foretells(target, actual, actual.sum(day => day.delivered) >= target.quantity)
+
+  if target.pace is :daily(rate) {
+    prove flow(planned, rate) == flow(actual, rate)
+      and flow(planned, rate - 1) == flow(actual, rate - 1)
+  }
+}
+
+proof fn is_at_its_best(planned: RecordedYear, actual: RecordedYear, year: Statement) {
+  require are_as_planned(planned.days, actual.days) and takes_all(actual.days)
+  require actual.year.minimum == planned.year.minimum and actual.adds_up_to(year.totals)
+
+  claim Intake.of(year.totals) == Intake.at_best(planned)
+
+  nothing_else_fails(planned.days, actual.days)
+  no_more_flows(planned.days, actual.days)
+}
+
+proof fn no_more_flows(planned: [Day], actual: [Day]) {
+  require are_as_planned(planned, actual)
+
+  spec capacity = planned.sum(day => min(day.seller_limit, day.buyer_limit))
+
+  claim actual.sum(day => day.delivered) <= capacity
+  claim if takes_all(actual) { actual.sum(day => day.delivered) == capacity }
+}
+
+proof fn the_stock_tells_the_loss(stock: Stock, years: [Statement]) {
+  require stock.carry.is_kept_by(years) and 0 <= stock.year <= years.size
+  require stock.agrees_with(years[..stock.year])
+  require stock.carry.prepaid_years >= 0 and stock.carry.surplus_years >= 0
+  decreases years.size - stock.year
+
+  spec rest = years[stock.year..]
+
+  claim lost(stock.prepaid, rest) == stock.loss(rest.map(year => Intake.of(year.totals)))
+
+  if rest.size > 0 and stock.prepaid > 0 {
+    keeps_step(stock, years[..stock.year], rest[0])
+    prove years[..stock.year] + [rest[0]] == years[..stock.year + 1]
+    the_stock_tells_the_loss(stock.after(Intake.of(rest[0].totals)), years)
+    prove rest[1..] == years[stock.year + 1..]
+    prove rest.map(year => Intake.of(year.totals))[1..]
+      == rest[1..].map(year => Intake.of(year.totals))
+  }
+}
+
+proof fn the_contract_ends_as_foreseen(
+  year: OpenYear,
+  outlook: Outlook,
+  days: [Day],
+  years: [Statement],
+) {
+  spec open = year.closed.size
+  spec more = days.sum(day => day.delivered)
+
+  require year.has_forecast(outlook.save_all, outlook.unsavable_prepaid)
+  require are_as_planned(year.days_left, days) and year.terms.carry().is_kept_by(years)
+  require years.size == open + 1 + year.later.size and years[..open] == year.closed
+  require Intake.of(years[open].totals) == year.taking(more)
+  require every y in open + 1..years.size { Intake.of(years[y].totals) == year.later[y - open - 1] }
+
+  claim was_foreseen(outlook, days, years, open)
+
+  the_stock_tells_the_loss(year.stock(), years)
+  prove years[open..].map(closed => Intake.of(closed.totals)) == [year.taking(more)] + year.later
+  prove (years[open].settled.shortfall == 0) == (year.taken() + more >= year.owed(year.will_fail()))
+
+  quantity = outlook.save_all.quantity
+  if more >= quantity {
+    more_loses_no_more(year.stock(), year.taking(quantity), year.taking(more), year.later)
+  } else {
+    more_loses_no_more(year.stock(), year.taking(more), year.taking(quantity - 1), year.later)
+  }
+
+  prove year.saves_all(more) == (more >= quantity)
+  the_pace_is_right(outlook.save_all, year.days_left, days)
+
+  capacity = year.days_left.sum(day => min(day.seller_limit, day.buyer_limit))
+  no_more_flows(year.days_left, days)
+  more_loses_no_more(year.stock(), year.taking(more), year.taking(capacity), year.later)
+}
