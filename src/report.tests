@@ -1,8 +1,11 @@
 import random
-import ./contract { Delivery }
+import ./contract { Delivery, Outage, Party }
 import ./model { History, ModelYear }
 import ./outlook { Obligation, Outlook, Right }
 import ./plan { Target }
+import ./render { render }
+import ./terms { Terms }
+import ./units { DailyQuantity, max_daily_quantity }
 
 test "closed years match a model that follows each unit" (seed: u64) {
   var rng = random.new(seed)
@@ -149,4 +152,49 @@ test "the random contracts reach the rare cases" {
   expect outlooks.any(o => o.unsavable_prepaid > o.expiring_prepaid)
   expect outlooks.any(o => o.recovered > 0 and o.obligation.announced_outages > 0)
   expect outlooks.any(o => not o.prepaid.is_empty() and not o.surplus.is_empty())
+}
+
+// The claims are about calls that return, so this looks for a contract on which one doesn't.
+test "odd contracts get a report on any day" (seed: u64) {
+  var rng = random.new(seed)
+  starts = [
+    Date { year: 0, month: 1, day: 1 },
+    Date { year: 2024, month: 2, day: 29 },
+    Date { year: 9995, month: 12, day: 31 },
+  ]
+  amounts: List<DailyQuantity> = [0, 1, max_daily_quantity]
+  lifetimes: List<Size> = [0, 1, 2, 1 << 56]
+  caps: List<Quantity?> = [none, 0, Int.max_value()]
+  start = starts[rng.below(3)]
+  daily_maximum = amounts[rng.below(3)]
+  var contract = Contract.new(Terms {
+    start,
+    minimums: List.filled_by(1 + rng.below(4), _ => daily_maximum * [0, 1, 365][rng.below(3)]),
+    daily_maximum,
+    prepaid_years: lifetimes[rng.below(4)],
+    surplus_years: lifetimes[rng.below(4)],
+    surplus_cap: caps[rng.below(3)],
+  })
+
+  edges = contract.years.flat_map(recorded => [recorded.year.first_day, recorded.year.last_day])
+  for date in edges.filter(_ => rng.below(2) == 0) {
+    requested = amounts[rng.below(3)]
+    contract.record(Delivery { date, requested, delivered: amounts[rng.below(3)] })
+  }
+
+  dates = [starts[0]] + edges + [Date { year: 9999, month: 12, day: 31 }]
+  for _ in 0..rng.below(3) {
+    middle = 1 + rng.below(edges.size)
+    contract.add_outage(Outage {
+      first_day: dates[rng.below(middle + 1)],
+      last_day: dates[middle + rng.below(dates.size - middle)],
+      party: Party.all[rng.below(2)],
+      capacity: amounts[rng.below(3)],
+    })
+  }
+
+  for today in dates + [contract.next_day()] {
+    has_ended = today > edges[edges.size - 1]
+    expect render(Report.of(contract, today)).contains("The contract has ended") == has_ended
+  }
 }

@@ -14,3 +14,19 @@ printf 'date,requested,delivered\n9998-01-01,1000000000000,1000000000000\n' > da
 "$PROGRAM" terms.json days.csv > out
 grep -qF 'Year 9999 ends on 9998-12-31, with 364 days left.' out
 grep -qF 'Even at full intake, 3,649,270,000,000,000,000 of the prepaid gas will expire.' out
+
+# The other extreme: no minimums, and the most gas on every day, all of it carried as a surplus.
+sed 's/365000000000000/0/g' terms.json > free.json
+awk 'BEGIN {
+  print "date,requested,delivered"
+  split("31 28 31 30 31 30 31 31 30 31 30 31", days_in)
+  for (year = 0; year < 9998; year++) {
+    days_in[2] = year % 4 == 0 && (year % 100 != 0 || year % 400 == 0) ? 29 : 28
+    for (month = 1; month <= 12; month++)
+      for (day = 1; day <= days_in[month]; day++)
+        printf "%04d-%02d-%02d,0,1000000000000\n", year, month, day
+  }
+}' > days.csv
+
+"$PROGRAM" free.json days.csv > out
+grep -qF 'A surplus of 3,651,695,000,000,000,000 expires this year, and none of it can be used.' out
