@@ -31,7 +31,7 @@ pub spec fn Balance.lasting(self) -> Int {
 
 // What expires at the end of the open year, unless that year uses it.
 pub fn Balance.expiring(self) -> Quantity {
-  claim result <= @total()
+  claim result <= @left.sum()
   claim result == @left.sum() - @lasting()
 
   @left.first_items(@ending_years(@left.size)).sum()
@@ -58,7 +58,7 @@ pub fn Balance.close_year(edit self, used: Quantity, earned: Quantity) -> Quanti
 
   claim @left.size == year + 1
   claim @lifetime == old @lifetime and @contract_years == old @contract_years
-  claim @total() == (old self).total() - used + earned - result
+  claim @left.sum() == (old @left).sum() - used + earned - result
 
   // If the year earned nothing, it loses just the part of `expiring` that it didn't use.
   claim if earned == 0 { result == max((old self).expiring() - used, 0) }
@@ -78,7 +78,6 @@ pub fn Balance.close_year(edit self, used: Quantity, earned: Quantity) -> Quanti
       + (if @lifetime == 0 or year + 1 >= @contract_years { earned } else { 0 })
 
   // What's kept is the newest.
-  claim @left.sum() == (old @left).sum() - used + earned - result
   claim every y in 0..=year {
     @left[y..].sum() == min((old @left)[y..].sum() + earned, @left.sum())
   }
