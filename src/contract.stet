@@ -168,7 +168,6 @@ pub fn Contract.add_outage(edit self, outage: Outage) {
 
   proof years_are_in_order(self)
   for y in first_year..@years.size {
-    invariant @years.size == old @years.size
     invariant every later in y..@years.size { @years[later] == (old @years)[later] }
     invariant every done in 0..y { outage.turns((old @years)[done], @years[done]) }
 

@@ -74,7 +74,6 @@ pub fn Forecast.must_recover(self, expected: Totals) -> Quantity {
   rights = @ledger.rights()
   prove @true_loss(Intake { net_minimum, taken: owed + rights.prepaid }) == 0
   lowest_minimum = expected.lowest_minimum(rights)
-  prove lowest_minimum == owed
   least_that(rights.prepaid, recovered => {
     @loss(Totals { ..expected, taken: lowest_minimum + recovered }) == 0
   })

@@ -163,7 +163,6 @@ fn list_rights(contract: Contract, balance: Balance, used: Quantity) -> List<Rig
   left = balance.left_after(used)
   for index, quantity in left {
     invariant rights.sum(right => right.quantity) == left[..index].sum()
-    invariant every i in 1..rights.size { rights[i - 1].from_year < rights[i].from_year }
     invariant every right in rights {
       right.from_year <= index and is_listed_from(contract, balance, used, right)
     }

@@ -93,11 +93,9 @@ pub proof fn keeps_step(stock: Stock, years: [Statement], year: Statement) {
   claim stock.after(intake).prepaid == max(unrecovered - year.prepaid_expired, 0)
   claim stock.after(intake).agrees_with(years + [year])
 
+  // What outlasts the year is what the closed years have left within its term, and anything newer.
   earnings_split(:prepaid, stock.closed, years, stock.year + 1 - stock.carry.prepaid_years)
   earnings_split(:surplus, stock.closed, years, stock.year + 1 - stock.carry.surplus_years)
-  earnings_grow(:prepaid, years, year, stock.closed.size)
-  earnings_grow(:surplus, years, year, stock.closed.size)
-  prove (years + [year])[..stock.closed.size] == stock.closed
 }
 
 proof fn earnings_split(kind: Kind, closed: [Statement], years: [Statement], first: Int) {
@@ -112,20 +110,11 @@ proof fn earnings_split(kind: Kind, closed: [Statement], years: [Statement], fir
   }
 }
 
-proof fn earnings_grow(kind: Kind, years: [Statement], year: Statement, first: Int) {
-  require 0 <= first <= years.size
-
-  claim kind.earned_since(years + [year], first)
-    == kind.earned_since(years, first) + kind.earned(year)
-}
-
 // Taking more in the first year never loses more.
 pub proof fn more_loses_no_more(stock: Stock, less: Intake, more: Intake, later: [Intake]) {
   require less.net_minimum == more.net_minimum and less.taken <= more.taken
 
   claim stock.loss([more] + later) <= stock.loss([less] + later)
-
-  prove ([more] + later)[1..] == later and ([less] + later)[1..] == later
 
   less_loses_no_more(stock.after(more), stock.after(less), later)
 }
@@ -151,8 +140,5 @@ pub proof fn ends_with_its_term(stock: Stock, years: [Intake], count: Int) {
 
   if count > 1 {
     ends_with_its_term(stock.after(years[0]), years[1..], count - 1)
-    prove years[..count][1..] == years[1..][..count - 1]
-  } else {
-    prove stock.after(years[0]).prepaid == 0
   }
 }

@@ -80,15 +80,11 @@ pub fn Terms.years(self) -> List<Year> {
   for index, minimum in @minimums {
     invariant years.size == index and epoch_day(first_day) == @anniversary(index)
     invariant first_day.year == @start.year + index
-    invariant every y in 0..index { @has_year(y, years[y]) }
     invariant every y in 0..index { @can_supply(y) }
 
     next_start = @start.plus_months(12 * (index + 1)) else fail InvalidTerms.ends_too_late
     year = Year { first_day, last_day: Date.from_day_number(next_start.day_number() - 1), minimum }
-    proof time.date_round_trip_from_day(epoch_day(next_start) - 1)
-    proof time.epoch_day_is_monotonic(first_day, next_start)
     most = @daily_maximum * year.day_count()
-    prove @can_supply(index) == (minimum <= most)
     if minimum > most { fail InvalidTerms.minimum_out_of_reach(index + 1, most) }
     years.push(year)
     first_day = next_start

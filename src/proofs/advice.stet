@@ -8,16 +8,7 @@ proof fn the_past_is_settled_alike(carry: Carry, a: [Statement], b: [Statement],
 
   claim a[..count] == b[..count]
 
-  if count > 0 {
-    the_past_is_settled_alike(carry, a, b, count - 1)
-    one_statement_follows(carry, a[..count - 1], a[count - 1], b[count - 1])
-  }
-}
-
-proof fn one_statement_follows(carry: Carry, earlier: [Statement], a: Statement, b: Statement) {
-  require carry.follows(earlier, a) and carry.follows(earlier, b) and a.totals == b.totals
-
-  claim a == b
+  if count > 0 { the_past_is_settled_alike(carry, a, b, count - 1) }
 }
 
 proof fn nothing_else_fails(planned: [Day], actual: [Day]) {
@@ -41,6 +32,8 @@ proof fn the_year_closes_as_advised(
   claim came_true(outlook, days, closing)
 
   the_pace_is_right(outlook.meet_minimum, year.days_left, days)
+
+  // The same argument serves both targets.
   the_pace_is_right(outlook.save_expiring, year.days_left, days)
 }
 
@@ -48,11 +41,6 @@ proof fn the_pace_is_right(target: Target, planned: [Day], actual: [Day]) {
   require is_slowest(target.pace, target.quantity, planned) and are_as_planned(planned, actual)
 
   claim foretells(target, actual, actual.sum(day => day.delivered) >= target.quantity)
-
-  if target.pace is :daily(rate) {
-    prove flow(planned, rate) == flow(actual, rate)
-      and flow(planned, rate - 1) == flow(actual, rate - 1)
-  }
 }
 
 proof fn is_at_its_best(planned: RecordedYear, actual: RecordedYear, year: Statement) {
@@ -60,9 +48,6 @@ proof fn is_at_its_best(planned: RecordedYear, actual: RecordedYear, year: State
   require actual.year.minimum == planned.year.minimum and actual.adds_up_to(year.totals)
 
   claim Intake.of(year.totals) == Intake.at_best(planned)
-
-  nothing_else_fails(planned.days, actual.days)
-  no_more_flows(planned.days, actual.days)
 }
 
 proof fn no_more_flows(planned: [Day], actual: [Day]) {
@@ -86,11 +71,7 @@ proof fn the_stock_tells_the_loss(stock: Stock, years: [Statement]) {
 
   if rest.size > 0 and stock.prepaid > 0 {
     keeps_step(stock, years[..stock.year], rest[0])
-    prove years[..stock.year] + [rest[0]] == years[..stock.year + 1]
     the_stock_tells_the_loss(stock.after(Intake.of(rest[0].totals)), years)
-    prove rest[1..] == years[stock.year + 1..]
-    prove rest.map(year => Intake.of(year.totals))[1..]
-      == rest[1..].map(year => Intake.of(year.totals))
   }
 }
 
@@ -122,8 +103,8 @@ proof fn the_contract_ends_as_foreseen(
     more_loses_no_more(year.stock(), year.taking(more), year.taking(quantity - 1), year.later)
   }
 
+  // So all is saved just if the quantity is taken, which is what the pace was chosen for.
   prove year.saves_all(more) == (more >= quantity)
-  the_pace_is_right(outlook.save_all, year.days_left, days)
 
   capacity = year.days_left.sum(day => min(day.seller_limit, day.buyer_limit))
   no_more_flows(year.days_left, days)

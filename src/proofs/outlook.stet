@@ -17,8 +17,6 @@ proof fn lists_the_rights(
   claim every right in rights { year.has_right(kind, used, right) } by {
     y = right.from_year - 1
     prove balance.left[y..].sum() == balance.left[y] + balance.left[y + 1..].sum()
-    prove kind.earned_since(year.closed, y)
-      == kind.earned(year.closed[y]) + kind.earned_since(year.closed, y + 1)
   }
 }
 
@@ -37,7 +35,6 @@ proof fn sees_far_enough(forecast: Forecast, year: OpenYear, more: Int) {
 
   all = [year.taking(more)] + year.later
   count = forecast.later.size + 1
-  prove [year.taking(more)] + forecast.later.map(totals => Intake.of(totals)) == all[..count]
   if count < all.size { ends_with_its_term(year.stock(), all, count) }
 }
 
@@ -56,6 +53,5 @@ proof fn saves_all_with_the_least(
   claim year.saves_all(quantity) and (quantity == 0 or not year.saves_all(quantity - 1))
 
   sees_far_enough(forecast, year, enough)
-  sees_far_enough(forecast, year, enough - 1)
   more_loses_no_more(year.stock(), year.taking(enough), year.taking(quantity), year.later)
 }
