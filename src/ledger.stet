@@ -87,6 +87,8 @@ pub fn Ledger.close_year(edit self, totals: Totals) -> Statement {
     result.prepaid_expired == max((old self).prepaid.expiring() - result.settled.recovered, 0)
   }
 
+  spec before = self
+  proof expires_as_carried(self)
   rights = @rights()
   settled = settle(totals, rights)
   prepaid_expired = @prepaid.close_year(used: settled.recovered, earned: settled.shortfall)
@@ -101,6 +103,9 @@ pub fn Ledger.close_year(edit self, totals: Totals) -> Statement {
     surplus_left: @surplus.total(),
   }
 
+  proof still_holds_newest(before.prepaid, @prepaid, :prepaid, @statements, statement)
+  proof still_holds_newest(before.surplus, @surplus, :surplus, @statements, statement)
+  prove before.carry().follows(@statements, statement)
   @statements.push(statement)
   statement
 }
@@ -110,4 +115,24 @@ pub proof fn expires_as_carried(ledger: Ledger) {
     == ledger.carry().expiring(:prepaid, ledger.statements)
   claim ledger.surplus.left.sum() - ledger.surplus.lasting()
     == ledger.carry().expiring(:surplus, ledger.statements)
+}
+
+proof fn still_holds_newest(
+  before: Balance,
+  after: Balance,
+  kind: Kind,
+  years: [Statement],
+  year: Statement,
+) {
+  require holds_newest(before, kind, years) and after.left.size == years.size + 1
+  require after.left.sum() == kind.left(year) <= before.left.sum() + kind.earned(year)
+  require every y in 0..=years.size {
+    after.left[y..].sum() == min(before.left[y..].sum() + kind.earned(year), after.left.sum())
+  }
+
+  claim holds_newest(after, kind, years + [year])
+
+  prove every y in 0..=years.size {
+    kind.earned_since(years + [year], y) == kind.earned_since(years, y) + kind.earned(year)
+  }
 }
