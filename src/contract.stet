@@ -39,12 +39,14 @@ pub type Contract { pub readonly terms: Terms, pub readonly years: List<Recorded
   claim every y, recorded in @years { @terms.has_year(y, recorded.year) }
   claim every recorded in @years { recorded.is_laid_out(@terms.daily_maximum) }
 
-// The year has a Day for each date. Their shares make up its minimum, and none is more than the
-// seller has to deliver.
+// The year has a Day for each date. Their shares split its minimum evenly, and none is more than
+// the seller has to deliver.
 pub spec fn RecordedYear.is_laid_out(self, daily_maximum: Int) -> Bool {
   @days.size == epoch_day(@year.last_day) - epoch_day(@year.first_day) + 1
     and @days.sum(day => day.share) == @year.minimum
-    and every day in @days { day.share <= daily_maximum }
+    and every day in @days {
+      day.share <= daily_maximum and 0 <= day.share - @year.minimum / @days.size <= 1
+    }
 }
 
 // The date of the year's day at `index`, numbered as by `epoch_day`.
