@@ -54,17 +54,31 @@ The exit code is 1 for invalid data, 2 for a wrong option or an unreadable file,
 Make a `Contract.new(terms)`, give it deliveries with `record` and outages with `add_outage`, and ask for `Report.of(contract, today)`. [example/demo.stet](example/demo.stet) does that in a few lines. Only src/main.stet reads or prints anything.
 
 ## What's proved, and what's tested
-Proved, for every call that returns:
-- A closed year's shortfall is never more than the part of its minimum that the buyer didn't validly request, whatever the seller delivered. Nor is it more than the gas that the seller had and the buyer passed up. A year excuses no more than its unfilled requests and the shares that the seller's outages blocked. A day excuses no more than its delivery fell short of its request or its share, whichever is more.
-- A year that recovers prepaid gas has no shortfall, and recovers only what it took above its lowered minimum.
-- Each unit taken, and each unit of a minimum, counts toward exactly one purpose.
-- Every unit that was prepaid or carried is used, expired or still held. The oldest is used first, and none expires early or outlives its term.
-- Given the open year's totals and the amount of prepaid gas to recover, "still to take" is the least that meets the minimum and recovers it. The daily pace delivers that much, and one unit less a day doesn't. "Out of reach" is said only when the remaining days can't carry it.
-- A year that meets its minimum and recovers what's expiring loses no prepaid gas.
+The proofs run from `Contract.new`, `record` and `add_outage` to the value that `Report.of` returns. They cover every call that returns.
 
-Only tested:
-- Putting deliveries and outages on the right days, the years' dates, and passing the terms on to the balances.
-- Gathering the open year's totals and rights, and the forecast of what later years have room for. Random contracts are compared with a model that follows each unit, and each pace is played out in that model.
-- Reading the files and printing the report.
+**The contract**
+- Its years run from anniversary to anniversary, and each minimum is split evenly among its days. Terms, deliveries and outages are refused just when NOTES.md says, or when a day is recorded twice or an outage ends before it starts. Each delivery and outage goes on its own dates, and changes no other day.
+- The report closes the years that ended before its day, and counts the earlier days that have no record.
 
-Overflow is checked at run time, and a script runs the longest contract at the largest quantities.
+**The six rules of NOTES.md**
+1. A closed year's shortfall is never more than the part of its minimum that the buyer didn't validly request. Nor is it more than the gas that the seller had, and that the buyer neither asked for nor got. A year, closed or open, excuses its unfilled requests and the shares that the seller's outages blocked, each unit once and up to its minimum. It excuses nothing else, and never gas that was delivered.
+2. A year, closed or open, recovers just what it took above its lowered minimum, while it has prepaid gas. A surplus lowers the minimum no further than its cap. Outages still to come lower the obligation, but recover nothing.
+3. In a closed year, each unit taken and each unit of the minimum counts toward exactly one purpose. In the open year, the obligation and the three things that lower it add up to the minimum.
+4. Every unit that was prepaid or carried is used, expired or still held, and the rights that are listed add up to what's held.
+5. The oldest right is used first. Each expires when the terms say for its kind, or with the contract, and is listed with that last day.
+6. A later report bears out today's advice ([src/proved.stet](src/proved.stet)):
+   - Each goal is met just if its "still to take" is taken. Keeping up with "each day" meets it, and taking less than that on every day doesn't. Nothing meets a goal that's "out of reach".
+   - The usable part of an expiring surplus is all used just if the buyer stays within "take at most". No more than that part can be used.
+   - The prepaid gas that's said to expire even at full intake is what expires at full intake, and a lower intake loses no less.
+
+**Where the proofs stop**
+- Rule 6 supposes that past records don't change, that no new outage comes, and that the buyer asks only for what can flow, and gets it. For gas that expires after the open year, it also supposes that each later year takes all that can flow.
+- They don't show that a call returns. Overflow and indexes are checked at run time. Tests try odd terms and dates, and a script runs the longest contract with the most prepaid gas, and with the most surplus.
+
+**Only tested**
+- Reading the files and options, choosing the report's day when `--on` is left out, and printing the report as text or JSON. One test prints a report in which no two figures are alike.
+- Which days get the odd units of a minimum that doesn't divide evenly, and which reason a refusal gives.
+
+Random contracts are also compared with a model that follows each unit, and each pace is played out in that model.
+
+The claims are at the top of `Report.of` and of the functions that it calls. Their terms are defined in src/carry.stet, src/open_year.stet and src/stock.stet, and in the `spec fn`s beside the code.
