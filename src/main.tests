@@ -7,6 +7,7 @@ const terms_json = """
   """
 
 const header = "date,requested,delivered\n"
+const outage_header = "first_day,last_day,party,capacity\n"
 const deliveries = header + "2025-03-01,700,600\n2026-03-01,1100,1100\n"
 
 fn with_tool(scene: fn()) {
@@ -73,7 +74,7 @@ test "the open year is shown from the day after the latest delivery" with scenar
 test "gas that can't be saved is reported" with scenarios {
   with_tool(() => {
     write_file("terms", terms_json.replace(`"prepaid_years": 1`, `"prepaid_years": 2`))
-    write_file("outages", "first_day,last_day,party,capacity\n2026-03-02,2027-12-31,buyer,0\n")
+    write_file("outages", outage_header + "2026-03-02,2027-12-31,buyer,0\n")
     expect run_command("terms days --outages outages").stdout.ends_with("""
       and save what later years have no room for            200  out of reach by 200
 
@@ -126,10 +127,8 @@ test "bad rows are refused, with their line" with scenarios {
       == "delivered: must be 0 to 1000000000000, on line 2"
     expect refusal("terms bad", "") == "the header has no column named date"
     expect refusal("terms bad", "2025-03-01,1,2\n") == "the header has no column named date"
-    expect refusal(
-      "terms days --outages bad",
-      "first_day,last_day,party,capacity\n2025-01-01,2025-01-02,pipe,0\n",
-    ) == "party: must be one of the allowed values (seller, buyer), on line 2"
+    expect refusal("terms days --outages bad", outage_header + "2025-01-01,2025-01-02,pipe,0\n")
+      == "party: must be one of the allowed values (seller, buyer), on line 2"
   })
 }
 
@@ -138,5 +137,14 @@ test "a missing file or a bad option exits with 2" with scenarios {
     expect run_command("terms x")
       == CommandResult { exit_code: 2, stderr: "gas-ahead: x: no such file or folder\n" }
     expect run_command("terms days --on 2025-02-30").exit_code == 2
+  })
+}
+
+test "the seller's and the buyer's outages may come in separate files" with scenarios {
+  with_tool(() => {
+    write_file("seller", outage_header + "2027-01-01,2027-12-31,seller,0\n")
+    write_file("buyer", outage_header + "2025-07-01,2025-07-02,buyer,0\n")
+    expect run_command("terms days --outages seller --outages buyer --on 2028-01-01").stdout
+      .contains("3, to 2027-12-31    1,000    1,000             0      0          0\n")
   })
 }
