@@ -1,5 +1,7 @@
 // These tests run the real main on a simulated machine.
+import random
 import server/scenarios { CommandResult, run_command, write_file }
+import ./model { History }
 
 const terms_json = """
   \{"start": "2025-01-01", "minimums": [1000, 1000, 1000], "daily_maximum": 2000,
@@ -146,5 +148,42 @@ test "the seller's and the buyer's outages may come in separate files" with scen
     write_file("buyer", outage_header + "2025-07-01,2025-07-02,buyer,0\n")
     expect run_command("terms days --outages seller --outages buyer --on 2028-01-01").stdout
       .contains("3, to 2027-12-31    1,000    1,000             0      0          0\n")
+  })
+}
+
+fn csv_of<Row: csv.Csv>(rows: [Row]) -> Text {
+  var writer = csv.Writer.for_programs(',')
+  writer.write_header<Row>()
+  for row in rows { writer.write_record(row) }
+  writer.take_text()
+}
+
+test "the command reports on every record that it's given" (seed: u64) with scenarios {
+  var rng = random.new(seed)
+  history = History.random(edit rng)
+  today = history.dates()[rng.below(history.dates().size)]
+  var rows = history.deliveries.values()
+  rng.shuffle(edit rows)
+
+  var outage_files = List.filled(1 + rng.below(3), List<Outage>())
+  for outage in history.outages { outage_files[rng.below(outage_files.size)].push(outage) }
+
+  with_tool(() => {
+    write_file("terms", json.encode(history.terms))
+    write_file("days", csv_of(rows))
+    var arguments = "terms days --on {today}"
+    for index, outages in outage_files {
+      write_file("outages{index}", csv_of(outages))
+      arguments.add(" --outages outages{index}")
+    }
+
+    expect run_command(arguments).stdout == render(Report.of(history.contract(), today))
+  })
+}
+
+test "an option that has one value can't be given two" with scenarios {
+  with_tool(() => {
+    result = run_command("terms days --on 2026-01-01 --on 2027-01-01")
+    expect result.exit_code == 2 and result.stdout == ""
   })
 }
