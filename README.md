@@ -46,7 +46,7 @@ Quantities are whole numbers of any one unit, such as MWh, up to 10^12 a day.
 | `prepaid_years`, `surplus_years` | How many later years each kind of right can be used in |
 | `surplus_cap` | Optional: the most that a surplus may take off one year's minimum |
 
-Deliveries are CSV with the columns `date,requested,delivered`, at most one row a day, in any order. Outages are CSV with `first_day,last_day,party,capacity`, where the party is `seller` or `buyer`, and the capacity is what it can still handle in a day. They may be in the future.
+Deliveries are CSV with the columns `date,requested,delivered`, at most one row a day, in any order. Outages are CSV with `first_day,last_day,party,capacity`, where the party is `seller` or `buyer`, and the capacity is what it can still handle in a day. They may be in the future. If they're in several files, give `--outages` for each.
 
 The exit code is 1 for invalid data, 2 for a wrong option or an unreadable file, and 3 for lost output. [NOTES.md](NOTES.md) has the choices made where contracts differ, so compare them with yours.
 

@@ -12,11 +12,11 @@ import ./terms { Terms }
 
 // Replays a take-or-pay gas contract, and shows what must be taken before rights expire.
 data Options {
-  terms: cli.File,       // the contract's terms, as JSON
-  deliveries: cli.File,  // CSV with the columns date, requested and delivered
-  outages: cli.File?,    // CSV with the columns first_day, last_day, party and capacity
-  on: Date?,             // the morning to report on (default: the day after the latest delivery)
-  json: Bool,            // print the report as JSON
+  terms: cli.File,          // the contract's terms, as JSON
+  deliveries: cli.File,     // CSV with the columns date, requested and delivered
+  outages: List<cli.File>,  // CSV with the columns first_day, last_day, party and capacity
+  on: Date?,                // the morning to report on (default: the day after the latest delivery)
+  json: Bool,               // print the report as JSON
 }
 
 Options is cli.Cli {
@@ -69,7 +69,7 @@ fn each_row<Row: csv.Csv + Owned>(text: Str, add: fn(Row) fails InvalidRecord) {
 fn run(options: Options) -> Text {
   var contract = read_contract(options.terms)
   read_rows<Delivery>(options.deliveries, delivery => contract.record(delivery))
-  if options.outages is some(file) {
+  for file in options.outages {
     read_rows<Outage>(file, outage => contract.add_outage(outage))
   }
 
@@ -82,7 +82,7 @@ fn report_error(exit_code: u8, message: Str) -> u8 {
 }
 
 fn main() -> u8 {
-  options = cli.read<Options>("gas-ahead") catch e { return cli.report(e) }
+  options = cli.read<Options>("gas-ahead", reject_repeats: true) catch e { return cli.report(e) }
   output = run(options) catch failure {
     return match failure {
       :invalid(message) => report_error(1, message)
