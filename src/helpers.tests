@@ -1,5 +1,6 @@
 import time { Date }
 import ./contract { Contract, Delivery, Outage, Party }
+import ./plan { Target }
 import ./terms { Terms }
 import ./units { DailyQuantity, Quantity }
 
@@ -25,4 +26,10 @@ pub fn take_daily(edit contract: Contract, first: Str, last: Str, amount: DailyQ
 
 pub fn outage(first: Str, last: Str, party: Party, capacity: DailyQuantity = 0) -> Outage {
   Outage { first_day: date(first), last_day: date(last), party, capacity }
+}
+
+// What the target says to take on `day`, in a year that ends on `last_day`.
+pub fn rate_on(target: Target, _day: Date, _last_day: Date) -> DailyQuantity? {
+  :daily(rate) = target.pace else return none
+  rate
 }

@@ -1,4 +1,5 @@
-import ./helpers { date, outage, take_daily, terms_with }
+import ./contract { Delivery }
+import ./helpers { date, outage, rate_on, take_daily, terms_with }
 import ./terms { Terms }
 
 fn outlook_on(contract: Contract, day: Str) -> Outlook {
@@ -124,4 +125,20 @@ test "each kind of right has its own term" {
   outlook = outlook_on(capped_surplus(), "2027-01-01")
   expect outlook.prepaid == [Right { from_year: 2, quantity: 2650, last_day: date("2027-12-31") }]
   expect outlook.surplus == [Right { from_year: 1, quantity: 8125, last_day: date("2029-12-31") }]
+}
+
+test "keeping to the daily pace doesn't waste an expiring surplus" {
+  var contract = Contract.new(terms_with([1000, 1000, 1000]))
+  take_daily(edit contract, "2025-01-01", "2025-10-27", 4)
+  outlook = outlook_on(contract, "2026-01-01")
+  expect outlook.expiring_surplus
+    == ExpiringSurplus { quantity: 200, usable: 200, take_at_most: 800 }
+
+  for day in date("2026-01-01").through(outlook.last_day) {
+    amount = rate_on(outlook.meet_minimum, day, outlook.last_day) else panic("it's within reach")
+    contract.record(Delivery { date: day, requested: amount, delivered: amount })
+  }
+
+  year = contract.replay(date("2027-01-01")).statements[1]
+  expect year.surplus_expired == 0 and year.settled.shortfall == 0
 }
