@@ -32,10 +32,12 @@ pub spec fn are_as_planned(planned: [Day], actual: [Day]) -> Bool {
   }
 }
 
-// The target's goal is met just if its quantity is taken. Its pace does that, a slower one doesn't,
-// and nothing does if it's out of reach.
+// The target's goal is met just if its quantity is taken. Its pace does that and buys nothing more,
+// a slower one doesn't, and nothing does if it's out of reach.
 pub spec fn foretells(target: Target, days: [Day], is_met: Bool) -> Bool {
-  is_met == (days.sum(day => day.delivered) >= target.quantity) and match target.pace {
+  taken = days.sum(day => day.delivered)
+  if keeps_to(target, days) and taken != target.quantity { return false }
+  is_met == (taken >= target.quantity) and match target.pace {
     :daily(rate) => (is_met or not keeps_up(days, rate))
       and (rate == 0 or not is_met or any day in days { day.delivered >= rate })
     :out_of_reach_by(_) => not is_met
@@ -45,6 +47,13 @@ pub spec fn foretells(target: Target, days: [Day], is_met: Bool) -> Bool {
 pub spec fn keeps_up(days: [Day], rate: Int) -> Bool {
   every day in days {
     day.delivered >= min(rate, min(day.seller_limit, day.buyer_limit))
+  }
+}
+
+// On each day the buyer took just what the target said.
+pub spec fn keeps_to(target: Target, days: [Day]) -> Bool {
+  target.pace is :daily(rate) and every day in days {
+    day.delivered == min(rate, min(day.seller_limit, day.buyer_limit))
   }
 }
 
@@ -88,7 +97,11 @@ pub spec fn came_true(outlook: Outlook, days: [Day], year: Statement) -> Bool {
     and foretells(outlook.save_expiring, days, not is_short and year.prepaid_expired == 0)
     and if outlook.expiring_surplus is some(surplus) {
       saved = surplus.quantity - min(year.surplus_expired, surplus.quantity)
+      keeps_to_a_pace = keeps_to(outlook.meet_minimum, days)
+        or keeps_to(outlook.save_expiring, days)
+        or keeps_to(outlook.save_all, days)
       saved <= surplus.usable
+        and (saved == surplus.usable or not keeps_to_a_pace)
         and if surplus.take_at_most is some(most) {
           (saved == surplus.usable) == (days.sum(day => day.delivered) <= most)
         }

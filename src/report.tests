@@ -1,5 +1,6 @@
 import random
 import ./contract { Delivery, Outage, Party }
+import ./helpers { rate_on }
 import ./model { History, ModelYear }
 import ./outlook { Obligation, Outlook, Right }
 import ./plan { Target }
@@ -34,13 +35,13 @@ test "closed years match a model that follows each unit" (seed: u64) {
   }
 }
 
-// The same past, and a future in which the buyer takes `rate` a day for the rest of the open year,
-// and all that can flow in later years.
-fn following(history: History, today: Date, year_end: Date, rate: Int) -> History {
+// The same past, and a future in which the buyer takes each day's `rate` for the rest of the open
+// year, and all that can flow in later years.
+fn following(history: History, today: Date, year_end: Date, rate: fn(Date) -> Int) -> History {
   var future = copy history
   for date in history.dates().filter(date => date >= today) {
     capacity = min(history.limit(:seller, date), history.limit(:buyer, date))
-    amount = if date <= year_end { min(rate, capacity) } else { capacity }
+    amount = if date <= year_end { min(rate(date), capacity) } else { capacity }
     future.deliveries[date] = Delivery { date, requested: amount, delivered: amount }
   }
 
@@ -68,7 +69,8 @@ test "each pace is the slowest that saves what it says, when the model plays it 
   today = dates[rng.below(dates.size)]
   outlook = Report.of(history.contract(), today).outlook else panic("the contract is running")
   open = outlook.year - 1
-  outcomes = List.filled_by(5, rate => following(history, today, outlook.last_day, rate).settle())
+  outcomes =
+    List.filled_by(5, rate => following(history, today, outlook.last_day, _ => rate).settle())
 
   expect_slowest(outlook.meet_minimum, outcomes, years => years[open].shortfall == 0)
   expect_slowest(outlook.save_expiring, outcomes, years => {
@@ -92,6 +94,26 @@ test "each pace is the slowest that saves what it says, when the model plays it 
   }
 }
 
+test "keeping to a pace buys just what's needed, and wastes no usable surplus" (seed: u64) {
+  var rng = random.new(seed)
+  history = History.random(edit rng)
+  today = history.dates()[rng.below(history.dates().size)]
+  outlook = Report.of(history.contract(), today).outlook else panic("the contract is running")
+  open = outlook.year - 1
+  for target in [outlook.meet_minimum, outlook.save_expiring, outlook.save_all] {
+    if target.pace is :out_of_reach_by(_) { continue }
+    future = following(history, today, outlook.last_day, date => {
+      rate_on(target, date, outlook.last_day) else panic("it's within reach")
+    })
+
+    year = future.settle()[open]
+    expect year.taken == outlook.taken + target.quantity and year.shortfall == 0
+    if outlook.expiring_surplus is some(expiring) {
+      expect year.surplus_expired.count(from => from < open) == expiring.quantity - expiring.usable
+    }
+  }
+}
+
 test "the open year's figures match the model" (seed: u64) {
   var rng = random.new(seed)
   history = History.random(edit rng)
@@ -110,7 +132,7 @@ test "the open year's figures match the model" (seed: u64) {
   expect outlook.expiring_prepaid == so_far.prepaid_expired.count(from => from < open)
 
   // Announced outages count here, as they would if nothing more were taken.
-  expected = following(history, today, outlook.last_day, 0).settle()[open]
+  expected = following(history, today, outlook.last_day, _ => 0).settle()[open]
   minimum = history.terms.minimums[open]
   expect outlook.obligation == Obligation {
     minimum,
