@@ -26,6 +26,5 @@ Real contracts differ on each of these, and SPEC.md is silent. The answer given 
 - A contract that starts on February 29 has its anniversary on the 28th in other years.
 - A report leaves out deliveries dated that day or later, but uses every outage that it's given.
 - Announced outages lower the obligation and the targets at once. Prepaid gas shows as recovered only on the strength of days that have passed.
-- "Each day" is rounded up, so keeping to it can take a little more than "still to take". That may be more than an expiring surplus's "take at most".
 - Targets suppose that the buyer requests only what can flow, and gets it. "What later years have no room for" supposes that those years take all that can flow.
 - The open year's surplus is shown as it was carried in, since how much is spent or earned is settled when the year closes.

@@ -29,12 +29,12 @@ Taken so far              266,130
 Rights held          Quantity    Last day
 Prepaid from year 1    35,000  2027-03-31
 
-To                                      Still to take  Each day
-meet the minimum                               95,700     1,192
-and save the 35,000 expiring this year        130,700     1,635
+To                                      Still to take                           Each day
+meet the minimum                               95,700  1,192 (1,191 on the last 72 days)
+and save the 35,000 expiring this year        130,700  1,635 (1,634 on the last 69 days)
 ```
 
-The report is for the morning after the latest delivery, or for the one that `--on 2026-10-01` names. `--json` prints it for programs. "Each day" means that much, or all that can flow on a day when an outage allows less. The report also says when later years have no room to recover prepaid gas, and when taking more would waste an expiring surplus.
+The report is for the morning after the latest delivery, or for the one that `--on 2026-10-01` names. `--json` prints it for programs. "Each day" means that much, or all that can flow on a day when an outage allows less. It drops by one unit on the year's last days (`slower_days` in the JSON), so that it adds up to "still to take". The report also says when later years have no room to recover prepaid gas, and when taking more would waste an expiring surplus.
 
 Quantities are whole numbers of any one unit, such as MWh, up to 10^12 a day.
 
@@ -67,8 +67,8 @@ The proofs run from `Contract.new`, `record` and `add_outage` to the value that 
 4. Every unit that was prepaid or carried is used, expired or still held, and the rights that are listed add up to what's held.
 5. The oldest right is used first. Each expires when the terms say for its kind, or with the contract, and is listed with that last day.
 6. A later report bears out today's advice ([src/proved.stet](src/proved.stet)):
-   - Each goal is met just if its "still to take" is taken. Keeping up with "each day" meets it, and taking less than that on every day doesn't. Nothing meets a goal that's "out of reach".
-   - The usable part of an expiring surplus is all used just if the buyer stays within "take at most". No more than that part can be used.
+   - Each goal is met just if its "still to take" is taken. Keeping to "each day" takes exactly that much, and no plan with a lower peak meets the goal. Nothing meets a goal that's "out of reach".
+   - The usable part of an expiring surplus is all used just if the buyer stays within "take at most". Keeping to any goal's "each day" stays within it. No more than that part can be used.
    - The prepaid gas that's said to expire even at full intake is what expires at full intake, and a lower intake loses no less.
 
 **Where the proofs stop**

@@ -19,8 +19,13 @@ fn main() {
   }
 
   outlook = Report.of(contract, contract.next_day()).outlook else return
-  match outlook.save_expiring.pace {
+  target = outlook.save_expiring
+  match target.pace {
     :daily(rate) => Console.print("Take {rate} a day to save {outlook.expiring_prepaid}.")
     :out_of_reach_by(missing) => Console.print("The days that are left can't carry {missing}.")
+  }
+
+  if target.slower_days > 0 {
+    Console.print("Take one less on the last {target.slower_days} days.")
   }
 }

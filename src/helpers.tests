@@ -29,7 +29,7 @@ pub fn outage(first: Str, last: Str, party: Party, capacity: DailyQuantity = 0) 
 }
 
 // What the target says to take on `day`, in a year that ends on `last_day`.
-pub fn rate_on(target: Target, _day: Date, _last_day: Date) -> DailyQuantity? {
+pub fn rate_on(target: Target, day: Date, last_day: Date) -> DailyQuantity? {
   :daily(rate) = target.pace else return none
-  rate
+  if time.days_between(day, last_day) < target.slower_days { rate - 1 } else { rate }
 }

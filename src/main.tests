@@ -65,9 +65,9 @@ test "the open year is shown from the day after the latest delivery" with scenar
       Rights held          Quantity    Last day
       Prepaid from year 1       200  2026-12-31
 
-      To                                   Still to take  Each day
-      meet the minimum                                 0         0
-      and save the 200 expiring this year            200         1
+      To                                   Still to take                    Each day
+      meet the minimum                                 0                           0
+      and save the 200 expiring this year            200  1 (0 on the last 105 days)
 
       """)
   })
@@ -103,6 +103,7 @@ test "--json prints the same report for programs" with scenarios {
     expect first.at("statement").at("settled").at("shortfall").int() == 300
     expect output.at("outlook").at("prepaid").item(0).at("last_day").text() == "2026-12-31"
     expect output.at("outlook").at("save_expiring").at("pace").at("daily").int() == 1
+    expect output.at("outlook").at("save_expiring").at("slower_days").int() == 105
   })
 }
 

@@ -6,7 +6,7 @@ import ./contract { Contract }
 import ./day { Day }
 import ./ledger { Statement }
 import ./outlook { ExpiringSurplus, Obligation, Outlook, Right }
-import ./plan { Target, is_slowest }
+import ./plan { Target }
 import ./stock { Intake, Stock }
 import ./terms { Terms }
 
@@ -108,7 +108,7 @@ pub spec fn OpenYear.is_stated_by(self, outlook: Outlook) -> Bool {
 // The target is the rest of what's owed, and then `prepaid` units more.
 pub spec fn OpenYear.has_target(self, prepaid: Int, target: Target) -> Bool {
   target.quantity == max(@owed(@will_fail()) + prepaid - @taken(), 0)
-    and is_slowest(target.pace, target.quantity, @days_left)
+    and target.is_paced_over(@days_left)
 }
 
 // Once all prepaid gas is recovered, each unit that's taken displaces a unit of surplus.
@@ -142,7 +142,8 @@ pub spec fn OpenYear.saves_all(self, more: Int) -> Bool {
 pub spec fn OpenYear.has_forecast(self, save_all: Target, unsavable: Int) -> Bool {
   @saves_all(save_all.quantity)
     and (save_all.quantity == 0 or not @saves_all(save_all.quantity - 1))
-    and is_slowest(save_all.pace, save_all.quantity, @days_left)
+    and save_all.quantity <= max(@owed(@will_fail()) + Kind.prepaid.held(@closed) - @taken(), 0)
+    and save_all.is_paced_over(@days_left)
     and unsavable == @loss(@days_left.sum(day => min(day.seller_limit, day.buyer_limit)))
 }
 

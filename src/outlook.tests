@@ -34,7 +34,7 @@ test "recovery shows as soon as the minimum is met, and later records are left o
   expect outlook.recovered == 250 and outlook.expiring_prepaid == 3400
   expect outlook.prepaid[0].quantity == 3400
   expect outlook.meet_minimum == Target { quantity: 0, pace: :daily(0) }
-  expect outlook.save_expiring == Target { quantity: 3400, pace: :daily(48) }
+  expect outlook.save_expiring == Target { quantity: 3400, pace: :daily(48), slower_days: 8 }
 }
 
 test "an announced outage lowers the obligation, but recovers nothing yet" {

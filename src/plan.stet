@@ -8,7 +8,13 @@ pub type Pace =
   | out_of_reach_by(Quantity)  // This much is missing even if all that can flow is taken.
 
 // What has to be taken from now to the end of the year.
-pub data Target { quantity: Quantity, pace: Pace }
+pub data Target {
+  quantity: Quantity,
+  pace: Pace,
+  // A daily pace is rounded up. It's one unit lower on this many of the year's last days, so that
+  // it brings no more than `quantity`.
+  slower_days: Size = 0,
+}
 
 // Finds the least that meets the minimum and then recovers `prepaid` units. `expected` is how the
 // year would end if nothing more were taken.
@@ -27,17 +33,29 @@ pub fn Target.of(expected: Totals, rights: Rights, prepaid: Quantity, days_left:
     max(expected.minimum - expected.undelivered - rights.surplus, 0) + prepaid - expected.taken,
     0,
   )
-  claim is_slowest(result.pace, result.quantity, days_left)
+  claim result.is_paced_over(days_left)
 
   quantity = excess(expected.lowest_minimum(rights) + prepaid, expected.taken)
-  Target { quantity, pace: slowest_pace(quantity, days_left) }
+  pace = slowest_pace(quantity, days_left)
+  slower_days = if pace is :daily(rate) { days_to_slow(quantity, rate, days_left) } else { 0 }
+  Target { quantity, pace, slower_days }
+}
+
+// Its pace is the slowest that's enough, and with the slower days it brings just the quantity.
+pub spec fn Target.is_paced_over(self, days: [Day]) -> Bool {
+  full_days = days.size - @slower_days
+  is_slowest(@pace, @quantity, days) and full_days >= 0 and match @pace {
+    :daily(rate) => (rate > 0 or @slower_days == 0)
+      and flow(days[..full_days], rate) + flow(days[full_days..], rate - 1) == @quantity
+    :out_of_reach_by(_) => @slower_days == 0
+  }
 }
 
 pub spec fn flow(days: [Day], rate: Int) -> Int {
   days.sum(day => min(rate, min(day.seller_limit, day.buyer_limit)))
 }
 
-pub spec fn is_slowest(pace: Pace, quantity: Int, days: [Day]) -> Bool {
+spec fn is_slowest(pace: Pace, quantity: Int, days: [Day]) -> Bool {
   match pace {
     :daily(rate) => flow(days, rate) >= quantity and (rate == 0 or flow(days, rate - 1) < quantity)
     :out_of_reach_by(missing) =>
@@ -51,6 +69,25 @@ fn slowest_pace(quantity: Quantity, days: [Day]) -> Pace {
   most = intake(days, max_daily_quantity)
   if most < quantity { return :out_of_reach_by(quantity - most) }
   :daily(least_that(max_daily_quantity, rate => intake(days, rate) >= quantity))
+}
+
+// Gives back what rounding the rate up added, a unit a day from the last day backward.
+fn days_to_slow(quantity: Quantity, rate: DailyQuantity, days: [Day]) -> Size {
+  proved require is_slowest(:daily(rate), quantity, days)
+
+  claim Target { quantity, pace: :daily(rate), slower_days: result }.is_paced_over(days)
+
+  var full_days = days.size, spare = intake(days, rate) - quantity
+  while spare > 0 {
+    invariant 0 <= full_days <= days.size and spare >= 0
+    invariant rate > 0 or (spare == 0 and full_days == days.size)
+    invariant flow(days[..full_days], rate) + flow(days[full_days..], rate - 1) == quantity + spare
+
+    full_days -= 1
+    if days[full_days].capacity() >= rate { spare -= 1 }
+  }
+
+  days.size - full_days
 }
 
 fn intake(days: [Day], rate: DailyQuantity) -> Quantity {

@@ -17,6 +17,13 @@ test "the other days make up for an outage" {
   expect slowest_pace(1, []) == :out_of_reach_by(1)
 }
 
+test "the last days give back what rounding added, unless an outage already holds them lower" {
+  expect days_to_slow(300, 100, days_of([150, 150, 150])) == 0
+  expect days_to_slow(301, 101, days_of([150, 150, 150])) == 2
+  expect days_to_slow(321, 101, days_of([150, 150, 150, 20])) == 3
+  expect days_to_slow(0, 0, days_of([150])) == 0
+}
+
 test "prepaid gas comes on top of the lowered minimum" {
   expected = Totals { minimum: 1000, undelivered: 100, taken: 700 }
   rights = Rights { prepaid: 90, surplus: 50 }

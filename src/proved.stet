@@ -7,7 +7,7 @@ import ./day { Day }
 import ./ledger { Statement }
 import ./open_year { OpenYear }
 import ./outlook { Outlook }
-import ./plan { Target, flow, is_slowest }
+import ./plan { Target, flow }
 import ./report { Report }
 import ./stock { Intake, Stock, keeps_step, more_loses_no_more }
 
@@ -52,8 +52,9 @@ pub spec fn keeps_up(days: [Day], rate: Int) -> Bool {
 
 // On each day the buyer took just what the target said.
 pub spec fn keeps_to(target: Target, days: [Day]) -> Bool {
-  target.pace is :daily(rate) and every day in days {
-    day.delivered == min(rate, min(day.seller_limit, day.buyer_limit))
+  target.pace is :daily(rate) and every d, day in days {
+    that_day = if d < days.size - target.slower_days { rate } else { rate - 1 }
+    day.delivered == min(that_day, min(day.seller_limit, day.buyer_limit))
   }
 }
 

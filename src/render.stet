@@ -82,6 +82,10 @@ fn targets_table(outlook: Outlook) -> Text {
 
 fn target_row(goal: Str, target: Target) -> List<Text> {
   pace = match target.pace {
+    :daily(rate) if target.slower_days > 0 => {
+      days = if target.slower_days == 1 { "day" } else { "{target.slower_days} days" }
+      "{rate.with_commas()} ({(rate - 1).with_commas()} on the last {days})"
+    }
     :daily(rate) => rate.with_commas()
     :out_of_reach_by(missing) => "out of reach by {missing.with_commas()}"
   }

@@ -121,6 +121,13 @@ test "each warning is printed for a single unit or day, and not for none" {
   expect text.count("Even at full intake") == unsavable
 }
 
+test "a pace that's rounded up says when to slow down" {
+  target = Target { quantity: 2015, pace: :daily(2017), slower_days: 22 }
+  expect target_row("goal", target) == ["goal", "2,015", "2,017 (2,016 on the last 22 days)"]
+  expect target_row("goal", Target { ..target, slower_days: 1 })[2]
+    == "2,017 (2,016 on the last day)"
+}
+
 test "rights are listed if either kind is held" {
   expect render_open(Outlook { ..open_year(), prepaid: [] }).contains("Surplus from year 6")
   expect render_open(Outlook { ..open_year(), surplus: [] }).contains("Prepaid from year 4")

@@ -33,14 +33,22 @@ proof fn the_year_closes_as_advised(
 
   the_pace_is_right(outlook.meet_minimum, year.days_left, days)
 
-  // The same argument serves both targets.
+  // The same argument serves each target.
   the_pace_is_right(outlook.save_expiring, year.days_left, days)
+  the_pace_is_right(outlook.save_all, year.days_left, days)
 }
 
 proof fn the_pace_is_right(target: Target, planned: [Day], actual: [Day]) {
-  require is_slowest(target.pace, target.quantity, planned) and are_as_planned(planned, actual)
+  require target.is_paced_over(planned) and are_as_planned(planned, actual)
 
   claim foretells(target, actual, actual.sum(day => day.delivered) >= target.quantity)
+
+  // The days at the full rate, and the slower ones, each bring what was planned for them.
+  if keeps_to(target, actual) and target.pace is :daily(rate) {
+    full_days = planned.size - target.slower_days
+    prove actual[..full_days].sum(day => day.delivered) == flow(planned[..full_days], rate)
+    prove actual[full_days..].sum(day => day.delivered) == flow(planned[full_days..], rate - 1)
+  }
 }
 
 proof fn is_at_its_best(planned: RecordedYear, actual: RecordedYear, year: Statement) {
@@ -105,6 +113,7 @@ proof fn the_contract_ends_as_foreseen(
 
   // So all is saved just if the quantity is taken, which is what the pace was chosen for.
   prove year.saves_all(more) == (more >= quantity)
+  the_pace_is_right(outlook.save_all, year.days_left, days)
 
   capacity = year.days_left.sum(day => min(day.seller_limit, day.buyer_limit))
   no_more_flows(year.days_left, days)
