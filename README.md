@@ -51,6 +51,8 @@ Deliveries are CSV with the columns `date,requested,delivered`, at most one row 
 The exit code is 1 for invalid data, 2 for a wrong option or an unreadable file, and 3 for lost output. [NOTES.md](NOTES.md) has the choices made where contracts differ, so compare them with yours.
 
 ## The library
+In your own Stet project, run `stet add DIR trader/gas_ahead`, where DIR is this folder and `trader` is any scope, and write `import trader/gas_ahead`. [gas_ahead.stet](gas_ahead.stet) lists its types.
+
 Make a `Contract.new(terms)`, give it deliveries with `record` and outages with `add_outage`, and ask for `Report.of(contract, today)`. [example/demo.stet](example/demo.stet) does that in a few lines. Only src/main.stet reads or prints anything.
 
 ## What's proved, and what's tested

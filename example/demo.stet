@@ -1,8 +1,6 @@
 // Calls the library directly: a short first year, and the pace that wins its gas back.
+import gas_ahead { Contract, Delivery, Report, Terms }
 import time { Date }
-import /src/contract { Contract, Delivery }
-import /src/report { Report }
-import /src/terms { Terms }
 
 fn main() {
   start = Date { year: 2025, month: 1, day: 1 }

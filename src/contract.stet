@@ -5,7 +5,7 @@ import time { Date, epoch_day }
 import ./day { Day, add_up }
 import ./ledger { Ledger, Statement }
 import ./settlement { Settlement, Totals, is_fair }
-import ./terms { Terms, Year }
+import ./terms { InvalidTerms, Terms, Year }
 import ./units { DailyQuantity }
 
 // One day's request and delivery. They come together, since a request alone would look like a
@@ -34,7 +34,7 @@ pub InvalidRecord is Shown {
 
 pub data RecordedYear { year: Year, days: List<Day> }
 
-pub type Contract { pub readonly terms: Terms, pub readonly years: List<RecordedYear> }
+pub type Contract { pub readonly terms: Terms, internal readonly years: List<RecordedYear> }
   claim @years.size == @terms.minimums.size > 0
   claim every y, recorded in @years { @terms.has_year(y, recorded.year) }
   claim every recorded in @years { recorded.is_laid_out(@terms.daily_maximum) }
@@ -57,7 +57,7 @@ pub spec fn RecordedYear.days_gone(self, today: Date) -> [Day] {
   @days[..min(max(epoch_day(today) - @date_at(0), 0), @days.size)]
 }
 
-pub fn Contract.new(take terms: Terms) -> Contract {
+pub fn Contract.new(take terms: Terms) -> Contract fails InvalidTerms {
   claim succeeds == terms.can_be_kept()
   claim if succeeds {
     result.terms == terms and every recorded in result.years {
@@ -87,7 +87,7 @@ spec fn is_blank(day: Day, daily_maximum: Int) -> Bool {
 }
 
 // A second record for a day is refused, so that a repeated row can't count its gas twice.
-pub fn Contract.record(edit self, delivery: Delivery) {
+pub fn Contract.record(edit self, delivery: Delivery) fails InvalidRecord {
   spec before = old @years
 
   claim if fails { identical(self, old self) }
@@ -148,7 +148,7 @@ spec fn Outage.limiting(self, day: Day) -> Day {
 }
 
 // Where outages overlap, the lowest capacity holds. One may reach past either end of the contract.
-pub fn Contract.add_outage(edit self, outage: Outage) {
+pub fn Contract.add_outage(edit self, outage: Outage) fails InvalidRecord {
   claim if fails { identical(self, old self) }
   claim @terms == old @terms
 
@@ -211,7 +211,7 @@ pub spec fn RecordedYear.blames_fairly(self, settled: Settlement) -> Bool {
 }
 
 // Settles each year that ended before `today`.
-pub fn Contract.replay(self, today: Date) -> Ledger {
+internal fn Contract.replay(self, today: Date) -> Ledger {
   claim result.statements.size == @years_before(today) <= @years.size
   claim result.carry() == @terms.carry()
   claim every y, statement in result.statements { @years[y].adds_up_to(statement.totals) }
@@ -239,7 +239,7 @@ pub fn Contract.next_day(self) -> Date {
 }
 
 // How many contract years ended before `date`.
-pub fn Contract.years_before(self, date: Date) -> Size {
+internal fn Contract.years_before(self, date: Date) -> Size {
   claim result <= @years.size
   claim every y, recorded in @years { (y < result) == (recorded.year.last_day < date) }
 

@@ -50,7 +50,7 @@ pub data ExpiringSurplus {
 pub data Right { from_year: Int, quantity: Quantity, last_day: Date }
 
 // `ledger` is the contract's replay up to `today`. Returns none if that has closed every year.
-pub fn Outlook.of(contract: Contract, ledger: Ledger, today: Date) -> Outlook? {
+internal fn Outlook.of(contract: Contract, ledger: Ledger, today: Date) -> Outlook? {
   proved require ledger.carry() == contract.terms.carry()
 
   claim (result is none) == (ledger.statements.size >= contract.years.size)

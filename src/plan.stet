@@ -18,7 +18,12 @@ pub data Target {
 
 // Finds the least that meets the minimum and then recovers `prepaid` units. `expected` is how the
 // year would end if nothing more were taken.
-pub fn Target.of(expected: Totals, rights: Rights, prepaid: Quantity, days_left: [Day]) -> Target {
+internal fn Target.of(
+  expected: Totals,
+  rights: Rights,
+  prepaid: Quantity,
+  days_left: [Day],
+) -> Target {
   require prepaid <= rights.prepaid
 
   // The year's settlement agrees: that much is enough, and no less is.
@@ -42,7 +47,7 @@ pub fn Target.of(expected: Totals, rights: Rights, prepaid: Quantity, days_left:
 }
 
 // Its pace is the slowest that's enough, and with the slower days it brings just the quantity.
-pub spec fn Target.is_paced_over(self, days: [Day]) -> Bool {
+internal spec fn Target.is_paced_over(self, days: [Day]) -> Bool {
   full_days = days.size - @slower_days
   is_slowest(@pace, @quantity, days) and full_days >= 0 and match @pace {
     :daily(rate) => (rate > 0 or @slower_days == 0)

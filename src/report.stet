@@ -19,14 +19,16 @@ pub Report is Json
 pub data ClosedYear { number: Int, first_day: Date, last_day: Date, statement: Statement }
 
 // It has that year's number and dates, and the totals of its days.
-pub spec fn ClosedYear.is_of(self, index: Int, recorded: RecordedYear) -> Bool {
+internal spec fn ClosedYear.is_of(self, index: Int, recorded: RecordedYear) -> Bool {
   @number == index + 1
     and @first_day == recorded.year.first_day
     and @last_day == recorded.year.last_day
     and recorded.adds_up_to(@statement.totals)
 }
 
-pub spec fn Report.statements(self) -> [Statement] { @closed_years.map(closed => closed.statement) }
+internal spec fn Report.statements(self) -> [Statement] {
+  @closed_years.map(closed => closed.statement)
+}
 
 // Deliveries dated `today` or later are left out, so any past day's report can be made again.
 pub fn Report.of(contract: Contract, today: Date) -> Report {

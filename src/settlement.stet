@@ -23,10 +23,10 @@ pub data Settlement {
 }
 
 // The minimum, less what the seller failed to deliver.
-pub fn Totals.net_minimum(self) -> Quantity { excess(@minimum, @undelivered) }
+internal fn Totals.net_minimum(self) -> Quantity { excess(@minimum, @undelivered) }
 
 // What the buyer has to take to avoid a shortfall, once the carried surplus is counted too.
-pub fn Totals.lowest_minimum(self, rights: Rights) -> Quantity {
+internal fn Totals.lowest_minimum(self, rights: Rights) -> Quantity {
   excess(@net_minimum(), rights.surplus)
 }
 

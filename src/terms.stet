@@ -30,7 +30,7 @@ pub InvalidTerms is Shown {
   }
 }
 
-pub spec fn Terms.carry(self) -> Carry {
+internal spec fn Terms.carry(self) -> Carry {
   Carry {
     contract_years: @minimums.size,
     prepaid_years: @prepaid_years,
@@ -40,7 +40,7 @@ pub spec fn Terms.carry(self) -> Carry {
 }
 
 // The day that's this many years after the start, numbered as by `epoch_day`.
-pub spec fn Terms.anniversary(self, years: Int) -> Int {
+internal spec fn Terms.anniversary(self, years: Int) -> Int {
   year = @start.year + years
   if not (0 <= year <= 9999) { return 0 }
   day = min(@start.day, time.month_length(year, @start.month))
@@ -48,7 +48,7 @@ pub spec fn Terms.anniversary(self, years: Int) -> Int {
 }
 
 // Whether this is the year that the terms give for `index`, which counts from 0.
-pub spec fn Terms.has_year(self, index: Int, year: Year) -> Bool {
+internal spec fn Terms.has_year(self, index: Int, year: Year) -> Bool {
   0 <= index < @minimums.size
     and year.minimum == @minimums[index]
     and epoch_day(year.first_day) == @anniversary(index)
@@ -56,19 +56,19 @@ pub spec fn Terms.has_year(self, index: Int, year: Year) -> Bool {
 }
 
 // Whether the daily maximum can supply that year's minimum.
-pub spec fn Terms.can_supply(self, index: Int) -> Bool {
+internal spec fn Terms.can_supply(self, index: Int) -> Bool {
   0 <= index < @minimums.size
     and @minimums[index] <= @daily_maximum * (@anniversary(index + 1) - @anniversary(index))
 }
 
-pub spec fn Terms.can_be_kept(self) -> Bool {
+internal spec fn Terms.can_be_kept(self) -> Bool {
   0 < @minimums.size <= 9999 - @start.year
     and every index in 0..@minimums.size { @can_supply(index) }
 }
 
 // Lists the contract's years. A minimum that the seller needn't ever deliver in full is refused,
 // since the buyer would fall short through no fault of its own.
-pub fn Terms.years(self) -> List<Year> {
+internal fn Terms.years(self) -> List<Year> {
   claim succeeds == @can_be_kept()
   claim if succeeds {
     result.size == @minimums.size and every index, year in result { @has_year(index, year) }

@@ -1,0 +1,39 @@
+// Replays deliveries under a take-or-pay gas contract. Make a `Contract.new(terms)`, give it
+// deliveries with `record` and outages with `add_outage`, and ask for `Report.of(contract, today)`.
+
+pub module
+
+import ./src/contract
+import ./src/ledger
+import ./src/outlook
+import ./src/plan
+import ./src/report
+import ./src/settlement
+import ./src/terms
+import ./src/units
+
+pub type Quantity = units.Quantity
+pub type DailyQuantity = units.DailyQuantity
+
+// What goes in.
+pub type Terms = terms.Terms
+pub type InvalidTerms = terms.InvalidTerms
+pub type Contract = contract.Contract
+pub type Delivery = contract.Delivery
+pub type Outage = contract.Outage
+pub type Party = contract.Party
+pub type InvalidRecord = contract.InvalidRecord
+
+// What comes out.
+pub type Report = report.Report
+pub type ClosedYear = report.ClosedYear
+pub type Statement = ledger.Statement
+pub type Totals = settlement.Totals
+pub type Rights = settlement.Rights
+pub type Settlement = settlement.Settlement
+pub type Outlook = outlook.Outlook
+pub type Obligation = outlook.Obligation
+pub type Right = outlook.Right
+pub type ExpiringSurplus = outlook.ExpiringSurplus
+pub type Target = plan.Target
+pub type Pace = plan.Pace
