@@ -3,10 +3,13 @@
 ## Open questions about the spec
 Real contracts differ on each of these, and SPEC.md is silent. The answer given is what the program does.
 
-1. **What does an outage excuse if nothing was requested?** The part of that day's even share of the year's minimum that the seller couldn't have supplied. So a buyer needn't request gas that it knows can't come, and a whole year's outage excuses exactly the whole minimum. An outage at the buyer's end excuses nothing. Enter force majeure as the seller's outage.
+1. **What does an outage excuse if nothing was requested?** The part of that day's even share of the year's minimum that the seller couldn't have supplied. So a buyer needn't request its share when it knows that it can't come, and a whole year's outage excuses exactly the whole minimum. An outage at the buyer's end excuses nothing. Enter force majeure as the seller's outage.
 2. **Does a carried surplus help to recover prepaid gas?** Yes. It lowers the minimum, and recovery starts above the lowered minimum. But it's spent only as far as it prevents a shortfall or recovers prepaid gas, so an old surplus never turns into a fresh one.
-3. **Is gas above a minimum that the seller's failures lowered a surplus?** Yes, once all prepaid gas is recovered.
+3. **Is gas above a minimum that the seller's failures lowered a surplus?** Yes, once all prepaid gas is recovered. So a buyer with a minimum of 36,500, who requests 150 a day and gets 100, buys just its minimum and earns a surplus of 18,250. The alternative is to count only gas above the contract's own minimum.
 4. **What becomes of rights when the contract ends?** They expire, with no refund. To give a recovery period, add years whose minimum is 0.
+5. **Does a request count during the seller's announced outage?** Yes, in full, but the targets don't suggest making one. Say that the seller is down for the last 10 days, the share is 100 and the daily maximum 150. A buyer who is 355 behind is told "out of reach by 355", and pays for them. If it requests 150 a day anyway, it has no shortfall, and earns a surplus of 145. The alternatives are to advise such requests, or to excuse no more than the share during an outage.
+6. **Does the seller's failure extend a right?** No. A buyer who requests its prepaid gas in that gas's last year, and is sent nothing all year, has no shortfall but loses the prepaid gas. The alternative is to extend or refund it.
+7. **Should the report warn of a surplus that later years have no room for?** It warns only in the surplus's last year. With a surplus of 3,650 that lasts two years and a cap of 1,825, a buyer who takes its full minimum in the first loses half, and is told in the second. The alternative is a forecast like that for prepaid gas.
 
 ## Rules that must always hold
 1. Gas that the seller failed to deliver is never my shortfall.
@@ -19,12 +22,15 @@ Real contracts differ on each of these, and SPEC.md is silent. The answer given 
 ## Other rules
 - The seller fails to deliver whatever part of a valid request it leaves unfilled. A request is valid up to the daily maximum, or the buyer's own capacity during its outage. Each such unit takes one off that year's minimum, down to 0, and none carries into the next year.
 - All delivered gas counts as taken, even above the request, the daily maximum or an outage's capacity.
+- Every row is a day that has happened. A request for a coming day, entered with 0 delivered, counts as the seller's failure, unless `--on` leaves it out.
 - A day with no row has no request and no delivery, and the report warns of how many there are.
 - Where outages overlap, the lowest capacity holds. The seller's outage excuses its share even if the buyer is down too.
 - A delivery outside the contract is refused, and so is an outage wholly outside it.
 - A minimum that the daily maximum can't supply in its year is refused. So is a contract with no years, or one that doesn't end before 9999-12-31.
 - A contract that starts on February 29 has its anniversary on the 28th in other years.
 - A report leaves out deliveries dated that day or later, but uses every outage that it's given.
+- A report dated before the contract starts gives the first day's figures, so its "days left" are the first year's.
 - Announced outages lower the obligation and the targets at once. Prepaid gas shows as recovered only on the strength of days that have passed.
 - Targets suppose that the buyer requests only what can flow, and gets it. "What later years have no room for" supposes that those years take all that can flow.
+- The prepaid gas that "will expire even at full intake" is only what's held now. A shortfall still to come isn't in it, even in the last year, when that expires at once.
 - The open year's surplus is shown as it was carried in, since how much is spent or earned is settled when the year closes.

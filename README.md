@@ -69,16 +69,16 @@ The proofs run from `Contract.new`, `record` and `add_outage` to the value that 
 4. Every unit that was prepaid or carried is used, expired or still held, and the rights that are listed add up to what's held.
 5. The oldest right is used first. Each expires when the terms say for its kind, or with the contract, and is listed with that last day.
 6. A later report bears out today's advice ([src/proved.stet](src/proved.stet)):
-   - Each goal is met just if its "still to take" is taken. Keeping to "each day" takes exactly that much, and no plan with a lower peak meets the goal. Nothing meets a goal that's "out of reach".
+   - Each goal is met just if its "still to take" is taken. Keeping to "each day" takes exactly that much, and no plan with a lower peak meets the goal. No intake meets a goal that's "out of reach".
    - The usable part of an expiring surplus is all used just if the buyer stays within "take at most". Keeping to any goal's "each day" stays within it. No more than that part can be used.
-   - The prepaid gas that's said to expire even at full intake is what expires at full intake, and a lower intake loses no less.
+   - Of the prepaid gas that's held now, full intake loses just what the report says will expire, and a lower intake loses no less.
 
 **Where the proofs stop**
-- Rule 6 supposes that past records don't change, that no new outage comes, and that the buyer asks only for what can flow, and gets it. For gas that expires after the open year, it also supposes that each later year takes all that can flow.
+- Rule 6 supposes that past records don't change, that no new outage comes, and that the buyer asks only for what can flow, and gets it. Requests that the seller can't fill lower the minimum, so they can still meet a goal that's "out of reach" (question 5 of NOTES.md). For gas that expires after the open year, it also supposes that each later year takes all that can flow.
 - They don't show that a call returns. Overflow and indexes are checked at run time. Tests try odd terms and dates, and a script runs the longest contract with the most prepaid gas, and with the most surplus.
 
 **Only tested**
-- Reading the files and options, choosing the report's day when `--on` is left out, and printing the report as text or JSON. One test prints a report in which no two figures are alike.
+- Reading the files and options, choosing the report's day when `--on` is left out, and printing the report as text or JSON. One test prints a report in which no two figures are alike, and one runs random contracts through the command.
 - Which days get the odd units of a minimum that doesn't divide evenly, and which reason a refusal gives.
 
 Random contracts are also compared with a model that follows each unit, and each pace is played out in that model.
