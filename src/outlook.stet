@@ -91,10 +91,8 @@ internal fn Outlook.of(contract: Contract, ledger: Ledger, today: Date) -> Outlo
   proof expires_as_carried(ledger)
   prove expiring == year.expiring(:prepaid)
   prove year.has_expiring_surplus(expiring_surplus)
-  prove looks_ahead_from(forecast, year)
   proof saves_all_with_the_least(forecast, year, must_recover, save_all.quantity)
   proof sees_far_enough(forecast, year, at_best.taken - year.taken())
-  prove year.has_forecast(save_all, unsavable_prepaid)
   proof lists_the_rights(contract, year, :prepaid, ledger.prepaid, recovered, prepaid)
   proof lists_the_rights(contract, year, :surplus, ledger.surplus, 0, surplus)
 

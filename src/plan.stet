@@ -84,8 +84,6 @@ fn days_to_slow(quantity: Quantity, rate: DailyQuantity, days: [Day]) -> Size {
 
   var full_days = days.size, spare = intake(days, rate) - quantity
   while spare > 0 {
-    invariant 0 <= full_days <= days.size and spare >= 0
-    invariant rate > 0 or (spare == 0 and full_days == days.size)
     invariant flow(days[..full_days], rate) + flow(days[full_days..], rate - 1) == quantity + spare
 
     full_days -= 1

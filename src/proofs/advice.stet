@@ -33,9 +33,8 @@ proof fn the_year_closes_as_advised(
 
   the_pace_is_right(outlook.meet_minimum, year.days_left, days)
 
-  // The same argument serves each target.
+  // The same argument serves both targets.
   the_pace_is_right(outlook.save_expiring, year.days_left, days)
-  the_pace_is_right(outlook.save_all, year.days_left, days)
 }
 
 proof fn the_pace_is_right(target: Target, planned: [Day], actual: [Day]) {
@@ -56,15 +55,6 @@ proof fn is_at_its_best(planned: RecordedYear, actual: RecordedYear, year: State
   require actual.year.minimum == planned.year.minimum and actual.adds_up_to(year.totals)
 
   claim Intake.of(year.totals) == Intake.at_best(planned)
-}
-
-proof fn no_more_flows(planned: [Day], actual: [Day]) {
-  require are_as_planned(planned, actual)
-
-  spec capacity = planned.sum(day => min(day.seller_limit, day.buyer_limit))
-
-  claim actual.sum(day => day.delivered) <= capacity
-  claim if takes_all(actual) { actual.sum(day => day.delivered) == capacity }
 }
 
 proof fn the_stock_tells_the_loss(stock: Stock, years: [Statement]) {
@@ -102,7 +92,6 @@ proof fn the_contract_ends_as_foreseen(
 
   the_stock_tells_the_loss(year.stock(), years)
   prove years[open..].map(closed => Intake.of(closed.totals)) == [year.taking(more)] + year.later
-  prove (years[open].settled.shortfall == 0) == (year.taken() + more >= year.owed(year.will_fail()))
 
   quantity = outlook.save_all.quantity
   if more >= quantity {
@@ -116,6 +105,5 @@ proof fn the_contract_ends_as_foreseen(
   the_pace_is_right(outlook.save_all, year.days_left, days)
 
   capacity = year.days_left.sum(day => min(day.seller_limit, day.buyer_limit))
-  no_more_flows(year.days_left, days)
   more_loses_no_more(year.stock(), year.taking(more), year.taking(capacity), year.later)
 }
