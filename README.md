@@ -74,7 +74,7 @@ The proofs run from `Contract.new`, `record` and `add_outage` to the value that 
    - Of the prepaid gas that's held now, full intake loses just what the report says will expire, and a lower intake loses no less.
 
 **Where the proofs stop**
-- Rule 6 supposes that past records don't change, that no new outage comes, and that the buyer asks only for what can flow, and gets it. Requests that the seller can't fill lower the minimum, so they can still meet a goal that's "out of reach" (question 5 of NOTES.md). For gas that expires after the open year, it also supposes that each later year takes all that can flow.
+- Rule 6 supposes that past records don't change, that no new outage comes, and that the buyer asks only for what can flow, and gets it. Requests that the seller can't fill lower the minimum, so they can still meet a goal that's "out of reach" (question 1 of NOTES.md). For gas that expires after the open year, it also supposes that each later year takes all that can flow.
 - They don't show that a call returns. Overflow and indexes are checked at run time. Tests try odd terms and dates, and a script runs the longest contract with the most prepaid gas, and with the most surplus.
 
 **Only tested**

@@ -32,3 +32,14 @@ test "the cap limits how far a surplus lowers one minimum" {
   expect year.settled.surplus_used == 15 and year.settled.shortfall == 25
   expect year.surplus_expired == 35
 }
+
+test "gas above a minimum that the seller's failures lowered is a surplus" {
+  var ledger = after([])
+  expect ledger.close_year(Totals { minimum: 100, undelivered: 50, taken: 100 }).surplus_left == 50
+}
+
+test "the seller's failure doesn't extend a right" {
+  var ledger = after([60, 100])
+  year = ledger.close_year(Totals { minimum: 100, undelivered: 140, taken: 0 })
+  expect year.settled.shortfall == 0 and year.prepaid_expired == 40
+}
