@@ -188,3 +188,84 @@ test "an option that has one value can't be given two" with scenarios {
     expect result.exit_code == 2 and result.stdout == ""
   })
 }
+
+// Reports on a contract from 2025, with a daily maximum of 150 and a surplus that lasts two years.
+// `terms` has the rest of its terms, and `days` and `outages` are rows with no header.
+fn report_on(terms: Str, days: Str, outages: Str = "", options: Str = "") -> Text {
+  write_file(
+    "terms",
+    """
+      \{"start": "2025-01-01", "daily_maximum": 150, "prepaid_years": 1, "surplus_years": 2, {terms}}
+      """,
+  )
+  write_file("days", header + days)
+  write_file("outages", outage_header + outages)
+  result = run_command("terms days --outages outages {options}")
+  expect result.exit_code == 0
+  result.stdout
+}
+
+const two_years = `"minimums": [36500, 36500]`
+const seller_down = "2025-12-22,2025-12-31,seller,0\n"
+
+test "a goal that's out of reach is followed by what requests would do" with scenarios {
+  with_tool(() => {
+    expect report_on(two_years, "2025-12-21,0,35145\n", seller_down) == """
+      Position on the morning of 2025-12-22
+
+      Warning: 354 earlier days have no record, so no request or delivery is counted.
+
+      Year 1 ends on 2025-12-31, with 10 days left.
+
+      Contract minimum          36,500
+        less undelivered gas         0
+        less announced outages   1,000
+        less carried surplus         0
+      Obligation                35,500
+      Taken so far              35,145
+        of which prepaid             0
+
+      To                Still to take             Each day
+      meet the minimum            355  out of reach by 355
+
+      Requesting all that you may during the seller's outages lowers the obligation by 500.
+
+      """
+  })
+}
+
+test "the buyer's own outage limits what requests can do" with scenarios {
+  with_tool(() => {
+    outages = seller_down + "2025-12-27,2025-12-31,buyer,120\n"
+    expect report_on(two_years, "2025-12-21,0,35145\n", outages).ends_with("""
+      meet the minimum            355  out of reach by 355
+
+      Requesting all that you may during the seller's outages lowers the obligation by 350.
+
+      """)
+  })
+}
+
+test "requests aren't suggested while every goal is in reach" with scenarios {
+  with_tool(() => {
+    expect report_on(two_years, "2025-12-11,0,34145\n", seller_down)
+      .ends_with("meet the minimum          1,355  136 (135 on the last 15 days)\n")
+  })
+}
+
+test "requests lower the obligation no further than to 0" with scenarios {
+  with_tool(() => {
+    days = "2025-12-31,0,34500\n2026-12-21,0,1000\n"
+    output = report_on(`"minimums": [36500, 365]`, days, "2026-12-22,2026-12-31,seller,0\n")
+    expect output.contains("Obligation                  355\n")
+    expect output.ends_with("""
+      meet the minimum                                   0                      0
+      and save the 1,365 expiring this year          1,355  out of reach by 1,355
+
+      Requesting all that you may during the seller's outages lowers the obligation by 355.
+
+      Even at full intake, 1,355 of the prepaid gas will expire.
+
+      """)
+  })
+}
