@@ -114,6 +114,38 @@ test "keeping to a pace buys just what's needed, and wastes no usable surplus" (
   }
 }
 
+// The same past, and a future in which the buyer makes each day's `request`, and gets all of it
+// that can flow.
+fn requesting(history: History, today: Date, request: fn(Date) -> Int) -> History {
+  var future = copy history
+  for date in history.dates().filter(date => date >= today) {
+    requested = request(date)
+    delivered = min(requested, min(history.limit(:seller, date), history.limit(:buyer, date)))
+    future.deliveries[date] = Delivery { date, requested, delivered }
+  }
+
+  future
+}
+
+test "nothing is called out of reach without the most that requests can do" (seed: u64) {
+  var rng = random.new(seed)
+  history = History.random(edit rng)
+  today = history.dates()[rng.below(history.dates().size)]
+  report = Report.of(history.contract(), today)
+  outlook = report.outlook else panic("the contract is running")
+  open = outlook.year - 1
+  lowest = requesting(history, today, date => history.limit(:buyer, date)).settle()[open].obligation
+  expect requesting(history, today, _ => rng.below(6)).settle()[open].obligation >= lowest
+
+  fall = outlook.obligation.net - lowest
+  text = render(report)
+  if fall > 0 and text.contains("out of reach") {
+    expect text.contains("lowers the obligation by {fall.with_commas()}.")
+  } else {
+    expect not text.contains("Requesting")
+  }
+}
+
 test "the open year's figures match the model" (seed: u64) {
   var rng = random.new(seed)
   history = History.random(edit rng)
