@@ -3,8 +3,7 @@
 ## Open questions about the spec
 Real contracts differ on each of these, and SPEC.md is silent. The answer given is what the program does.
 
-1. **Does a request count during the seller's announced outage?** Yes, in full, but the targets don't suggest making one. Say that the seller is down for the last 10 days, the share is 100 and the daily maximum 150. A buyer who is 355 behind is told "out of reach by 355", and pays for them. If it requests 150 a day anyway, it has no shortfall, and earns a surplus of 145. The alternatives are to advise such requests, or to excuse no more than the share during an outage.
-2. **Should the report warn of a surplus that later years have no room for?** It warns only in the surplus's last year. With a surplus of 3,650 that lasts two years and a cap of 1,825, a buyer who takes its full minimum in the first loses half, and is told in the second. The alternative is a forecast like that for prepaid gas.
+1. **Should the report warn of a surplus that later years have no room for?** It warns only in the surplus's last year. With a surplus of 3,650 that lasts two years and a cap of 1,825, a buyer who takes its full minimum in the first loses half, and is told in the second. The alternative is a forecast like that for prepaid gas.
 
 ## Rules that must always hold
 1. Gas that the seller failed to deliver is never my shortfall.
@@ -13,13 +12,14 @@ Real contracts differ on each of these, and SPEC.md is silent. The answer given 
 4. No right vanishes or appears. All that I prepaid or carried is used, expired or still mine.
 5. A right lasts exactly as long as the contract says, and the oldest is used first.
 6. If I take the daily intake that the report gives, I save what it says I'll save. If that can't be done, it tells me.
+7. If I request all that I may and get all that can flow, my obligation falls by just what the report said, and no other requests lower it more.
 
 ## Other rules
 - The seller's outage excuses, without a request, the part of that day's even share of the minimum that it couldn't have supplied. An outage at the buyer's end excuses nothing. Enter force majeure as the seller's outage.
 - A carried surplus helps to recover prepaid gas, since recovery starts above the minimum that it lowered. It's spent only as far as it prevents a shortfall or recovers prepaid gas, so an old surplus never turns into a fresh one.
 - Gas above a minimum that the seller's failures lowered is a surplus, once all prepaid gas is recovered.
 - Rights expire when the contract ends, with no refund, and the seller's failure doesn't extend one. To give a recovery period, add years whose minimum is 0.
-- The seller fails to deliver whatever part of a valid request it leaves unfilled. A request is valid up to the daily maximum, or the buyer's own capacity during its outage. Each such unit takes one off that year's minimum, down to 0, and none carries into the next year.
+- The seller fails to deliver whatever part of a valid request it leaves unfilled. A request is valid up to the daily maximum, or the buyer's own capacity during its outage, and counts in full even during the seller's announced outage. Each such unit takes one off that year's minimum, down to 0, and none carries into the next year.
 - All delivered gas counts as taken, even above the request, the daily maximum or an outage's capacity.
 - Every row is a day that has happened. A request for a coming day, entered with 0 delivered, counts as the seller's failure, unless `--on` leaves it out.
 - A day with no row has no request and no delivery, and the report warns of how many there are.

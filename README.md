@@ -36,6 +36,8 @@ and save the 35,000 expiring this year        130,700  1,635 (1,634 on the last 
 
 The report is for the morning after the latest delivery, or for the one that `--on 2026-10-01` names. `--json` prints it for programs. "Each day" means that much, or all that can flow on a day when an outage allows less. It drops by one unit on the year's last days (`slower_days` in the JSON), so that it adds up to "still to take". The report also says when later years have no room to recover prepaid gas, and when taking more would waste an expiring surplus.
 
+When a goal is out of reach, the report says how far the obligation would fall if you made the largest valid request on each day that's left, since what the seller can't fill is excused. It leaves that out if it's 0. The JSON always has it, as `lowered_by_requests`.
+
 Quantities are whole numbers of any one unit, such as MWh, up to 10^12 a day.
 
 | In the terms | Meaning |
@@ -74,7 +76,7 @@ The proofs run from `Contract.new`, `record` and `add_outage` to the value that 
    - Of the prepaid gas that's held now, full intake loses just what the report says will expire, and a lower intake loses no less.
 
 **Where the proofs stop**
-- Rule 6 supposes that past records don't change, that no new outage comes, and that the buyer asks only for what can flow, and gets it. Requests that the seller can't fill lower the minimum, so they can still meet a goal that's "out of reach" (question 1 of NOTES.md). For gas that expires after the open year, it also supposes that each later year takes all that can flow.
+- Rule 6 supposes that past records don't change, that no new outage comes, and that the buyer asks only for what can flow, and gets it. Requests that the seller can't fill lower the minimum, so they can still meet a goal that's "out of reach". For gas that expires after the open year, it also supposes that each later year takes all that can flow.
 - They don't show that a call returns. Overflow and indexes are checked at run time. Tests try odd terms and dates, and a script runs the longest contract with the most prepaid gas, and with the most surplus.
 
 **Only tested**

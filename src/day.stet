@@ -64,6 +64,11 @@ pub fn Day.taking(self, rate: DailyQuantity) -> Day {
   Day { ..self, requested: amount, delivered: amount }
 }
 
+// This day as it would go if the buyer made the largest valid request, and got all that can flow.
+pub fn Day.requesting_all(self) -> Day {
+  Day { ..self, requested: @buyer_limit, delivered: @capacity() }
+}
+
 pub fn add_up(minimum: Quantity, days: [Day]) -> Totals {
   claim result.minimum == minimum and result.taken == days.sum(day => day.delivered)
   claim result.undelivered == days.sum(day => day.seller_failure())

@@ -104,6 +104,15 @@ test "--json prints the same report for programs" with scenarios {
     expect output.at("outlook").at("prepaid").item(0).at("last_day").text() == "2026-12-31"
     expect output.at("outlook").at("save_expiring").at("pace").at("daily").int() == 1
     expect output.at("outlook").at("save_expiring").at("slower_days").int() == 105
+    expect output.at("outlook").at("lowered_by_requests").int() == 0
+  })
+}
+
+test "a report that was saved without lowered_by_requests still opens" with scenarios {
+  with_tool(() => {
+    output = run_command("terms days --json").stdout
+    older = output.replace(",\n    \"lowered_by_requests\": 0", "")
+    expect older != output and json.decode<Report>(older) == json.decode<Report>(output)
   })
 }
 

@@ -29,6 +29,9 @@ pub data Outlook {
   save_expiring: Target,
   save_all: Target,  // Also recovers the prepaid gas that later years won't have room for.
   unsavable_prepaid: Quantity,  // What will expire even if all that can flow is taken from now on.
+  // How far the obligation falls if the largest valid request is made on each day that's left, and
+  // all that can flow is delivered. Only a report that was saved without it takes the default.
+  lowered_by_requests: Quantity = 0,
 }
 
 // The contract's minimum, the three things that lower it, and what remains.
@@ -82,6 +85,8 @@ internal fn Outlook.of(contract: Contract, ledger: Ledger, today: Date) -> Outlo
   must_recover = forecast.must_recover(expected)
   save_all = Target.of(expected, rights, must_recover, days_left)
   unsavable_prepaid = forecast.loss(at_best)
+  unfilled = days_left.sum(day => day.requesting_all().undelivered())
+  requesting_all = Totals { ..so_far, undelivered: so_far.undelivered + unfilled }
 
   spec year = OpenYear.of(contract, ledger.statements, today)
   prove year.days_gone == open.days[..days_gone] and year.days_left == days_left
@@ -111,6 +116,7 @@ internal fn Outlook.of(contract: Contract, ledger: Ledger, today: Date) -> Outlo
     save_expiring: Target.of(expected, rights, expiring, days_left),
     save_all,
     unsavable_prepaid,
+    lowered_by_requests: expected.lowest_minimum(rights) - requesting_all.lowest_minimum(rights),
   }
 }
 

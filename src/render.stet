@@ -38,6 +38,13 @@ fn outlook_sections(outlook: Outlook) -> List<Text> {
   }
 
   sections.push(targets_table(outlook))
+  if outlook.lowered_by_requests > 0 and has_goal_out_of_reach(outlook) {
+    lowered = outlook.lowered_by_requests.with_commas()
+    sections.push(
+      "Requesting all that you may during the seller's outages lowers the obligation by {lowered}.\n"
+    )
+  }
+
   if outlook.unsavable_prepaid > 0 {
     lost = outlook.unsavable_prepaid.with_commas()
     sections.push("Even at full intake, {lost} of the prepaid gas will expire.\n")
@@ -78,6 +85,13 @@ fn targets_table(outlook: Outlook) -> Text {
   }
 
   table_of(["To", "Still to take", "Each day"], rows)
+}
+
+// A target that the table leaves out asks for no more than one that it shows.
+fn has_goal_out_of_reach(outlook: Outlook) -> Bool {
+  [outlook.meet_minimum, outlook.save_expiring, outlook.save_all].any(
+    target => target.pace is :out_of_reach_by(_)
+  )
 }
 
 fn target_row(goal: Str, target: Target) -> List<Text> {

@@ -53,6 +53,7 @@ fn open_year() -> Outlook {
     save_expiring: Target { quantity: 2017, pace: :daily(2018) },
     save_all: Target { quantity: 2019, pace: :out_of_reach_by(2020) },
     unsavable_prepaid: 2021,
+    lowered_by_requests: 2022,
   }
 }
 
@@ -99,6 +100,8 @@ test "each figure is printed under its own label" {
     and save the 2,011 expiring this year               2,017                  2,018
     and save what later years have no room for          2,019  out of reach by 2,020
 
+    Requesting all that you may during the seller's outages lowers the obligation by 2,022.
+
     Even at full intake, 2,021 of the prepaid gas will expire.
 
     A surplus of 2,012 expires this year. To use 2,013 of it, take at most 2,014 more.
@@ -111,7 +114,9 @@ test "each warning is printed for a single unit or day, and not for none" {
   expiring = each(0, 1)
   no_room_for = each(0, 1)
   unsavable = each(0, 1)
+  lowered = each(0, 1)
   var outlook = Outlook { ..open_year(), expiring_prepaid: expiring, unsavable_prepaid: unsavable }
+  outlook.lowered_by_requests = lowered
   outlook.save_all.quantity = outlook.save_expiring.quantity + no_room_for
 
   text = render_open(outlook, missing_days)
@@ -119,6 +124,7 @@ test "each warning is printed for a single unit or day, and not for none" {
   expect text.count("expiring this year") == expiring
   expect text.count("no room for") == no_room_for
   expect text.count("Even at full intake") == unsavable
+  expect text.count("Requesting") == lowered
 }
 
 test "a pace that's rounded up says when to slow down" {

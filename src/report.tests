@@ -138,6 +138,8 @@ test "nothing is called out of reach without the most that requests can do" (see
   expect requesting(history, today, _ => rng.below(6)).settle()[open].obligation >= lowest
 
   fall = outlook.obligation.net - lowest
+  expect outlook.lowered_by_requests == fall
+
   text = render(report)
   if fall > 0 and text.contains("out of reach") {
     expect text.contains("lowers the obligation by {fall.with_commas()}.")
@@ -206,6 +208,7 @@ test "the random contracts reach the rare cases" {
   expect outlooks.any(o => o.unsavable_prepaid > o.expiring_prepaid)
   expect outlooks.any(o => o.recovered > 0 and o.obligation.announced_outages > 0)
   expect outlooks.any(o => not o.prepaid.is_empty() and not o.surplus.is_empty())
+  expect outlooks.any(o => o.lowered_by_requests > 0 and o.save_all.pace is :out_of_reach_by(_))
 }
 
 // The claims are about calls that return, so this looks for a contract on which one doesn't.
