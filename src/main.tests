@@ -278,3 +278,73 @@ test "requests lower the obligation no further than to 0" with scenarios {
       """)
   })
 }
+
+const three_years = `"minimums": [36500, 36500, 36500]`
+const capped = three_years + `, "surplus_cap": 1825`
+const surplus_earned = "2025-12-31,0,40150\n"
+
+test "a capped surplus is warned of while it can still be used" with scenarios {
+  with_tool(() => {
+    expect report_on(capped, surplus_earned).ends_with("""
+      Rights held          Quantity    Last day
+      Surplus from year 1     3,650  2027-12-31
+
+      To                Still to take  Each day
+      meet the minimum         34,675        95
+
+      Later years have no room for 1,825 of the surplus. To use 1,825 of that, take at most 34,675 more.
+
+      """)
+  })
+}
+
+test "a later year's outage leaves less room for a surplus" with scenarios {
+  with_tool(() => {
+    days = surplus_earned + "2026-12-21,0,35000\n"
+    expect report_on(three_years, days, "2027-01-11,2027-12-31,seller,0\n").ends_with("""
+      meet the minimum              0         0
+
+      Later years have no room for 2,650 of the surplus. To use 1,500 of that, take at most 0 more.
+
+      """)
+  })
+}
+
+test "a surplus that this year has no room for either is reported as lost" with scenarios {
+  with_tool(() => {
+    expect report_on(capped, surplus_earned + "2026-12-21,0,36500\n").ends_with("""
+      meet the minimum              0         0
+
+      Later years have no room for 1,825 of the surplus, and none of that can be used.
+
+      """)
+  })
+}
+
+test "the JSON's outlook ends with both losses" with scenarios {
+  with_tool(() => {
+    terms = `"minimums": [36500, 36500, 36500, 36500], "surplus_cap": 2000`
+    days = "2025-12-31,0,37000\n2026-12-31,0,39500\n2027-12-11,0,32500\n"
+    output = report_on(terms, days, "2027-12-22,2027-12-31,seller,0\n", "--json")
+    expect output.contains("""
+          "expiring_surplus": \{
+            "quantity": 500,
+            "usable": 500,
+            "take_at_most": 2500
+          },
+      """)
+    expect output.ends_with("""
+          "unsavable_prepaid": 0,
+          "lowered_by_requests": 500,
+          "surplus_without_room": \{
+            "quantity": 1500,
+            "usable": 1500,
+            "take_at_most": 1500
+          }
+        },
+        "unrecorded_days": 1072
+      }
+
+      """)
+  })
+}
