@@ -158,3 +158,19 @@ pub fn History.settle(self) -> List<ModelYear> {
 
   years
 }
+
+// How much of the surplus that's carried into the year `open` would expire, if that year used none
+// and each later year used all it could. The later years must have no requests or deliveries.
+pub fn History.surplus_without_room(self, open: Int) -> Int {
+  years = @settle()
+  var held = if open == 0 { List<Int>() } else { copy years[open - 1].surplus }, lost = 0
+  for index in open..years.size {
+    room = if index == open { 0 } else { @terms.minimums[index] - years[index].excused }
+    held.remove_range(0, min(held.size, min(room, @terms.surplus_cap else room)))
+    ending = held.count(from => index == years.size - 1 or index - from == @terms.surplus_years)
+    held.remove_range(0, ending)
+    lost += ending
+  }
+
+  lost
+}

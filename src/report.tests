@@ -148,6 +148,35 @@ test "nothing is called out of reach without the most that requests can do" (see
   }
 }
 
+// How much of the surplus from before the year `open` expires in that year or later.
+fn surplus_lost(years: [ModelYear], open: Int) -> Int {
+  years[open..].sum(year => year.surplus_expired.count(from => from < open))
+}
+
+test "no surplus is lost in a later year without a warning in this one" (seed: u64) {
+  var rng = random.new(seed)
+  history = History.random(edit rng)
+  for open in 0..history.terms.minimums.size {
+    today = history.dates_of(open)[rng.below(365)]
+    report = Report.of(history.contract(), today)
+    outlook = report.outlook else panic("the contract is running")
+    text = render(report)
+
+    // A year that takes nothing uses all the surplus that it can.
+    idle = requesting(history, today, _ => 0)
+    at_risk = idle.surplus_without_room(open)
+    usable = at_risk - surplus_lost(idle.settle(), open)
+    opening = "Later years have no room for {at_risk.with_commas()} of the surplus"
+    if at_risk == (outlook.expiring_surplus?.quantity else 0) {
+      expect not text.contains("Later years")
+    } else if usable == 0 {
+      expect text.ends_with("{opening}, and none of that can be used.\n")
+    } else {
+      expect text.contains("{opening}. To use {usable.with_commas()} of that, take at most ")
+    }
+  }
+}
+
 test "the open year's figures match the model" (seed: u64) {
   var rng = random.new(seed)
   history = History.random(edit rng)
