@@ -1,9 +1,7 @@
 # Notes
 
 ## Open questions about the spec
-Real contracts differ on each of these, and SPEC.md is silent. The answer given is what the program does.
-
-1. **Should the report warn of a surplus that later years have no room for?** It warns only in the surplus's last year. With a surplus of 3,650 that lasts two years and a cap of 1,825, a buyer who takes its full minimum in the first loses half, and is told in the second. The alternative is a forecast like that for prepaid gas.
+None.
 
 ## Rules that must always hold
 1. Gas that the seller failed to deliver is never my shortfall.
@@ -13,6 +11,7 @@ Real contracts differ on each of these, and SPEC.md is silent. The answer given 
 5. A right lasts exactly as long as the contract says, and the oldest is used first.
 6. If I take the daily intake that the report gives, I save what it says I'll save. If that can't be done, it tells me.
 7. If I request all that I may and get all that can flow, my obligation falls by just what the report said, and no other requests lower it more.
+8. If I stay within the "take at most" for the surplus that later years have no room for, and those years use all they can, I lose no more of my surplus than I have to. One unit more loses more. Keeping to any goal's "each day" stays within it.
 
 ## Other rules
 - The seller's outage excuses, without a request, the part of that day's even share of the minimum that it couldn't have supplied. An outage at the buyer's end excuses nothing. Enter force majeure as the seller's outage.
@@ -30,6 +29,6 @@ Real contracts differ on each of these, and SPEC.md is silent. The answer given 
 - A report leaves out deliveries dated that day or later, but uses every outage that it's given.
 - A report dated before the contract starts gives the first day's figures, so its "days left" are the first year's.
 - Announced outages lower the obligation and the targets at once. Prepaid gas shows as recovered only on the strength of days that have passed.
-- Targets suppose that the buyer requests only what can flow, and gets it. "What later years have no room for" supposes that those years take all that can flow.
+- Targets suppose that the buyer requests only what can flow, and gets it. The prepaid gas that "later years have no room for" supposes that those years take all that can flow.
 - The prepaid gas that "will expire even at full intake" is only what's held now. A shortfall still to come isn't in it, even in the last year, when that expires at once.
 - The open year's surplus is shown as it was carried in, since how much is spent or earned is settled when the year closes.

@@ -38,6 +38,8 @@ The report is for the morning after the latest delivery, or for the one that `--
 
 When a goal is out of reach, the report says how far the obligation would fall if you made the largest valid request on each day that's left, since what the seller can't fill is excused. It leaves that out if it's 0. The JSON always has it, as `lowered_by_requests`.
 
+The report ends with the surplus that later years have no room for (`surplus_without_room`), if that's more than expires this year. It's what would expire, this year or later, if this year used none and each later year used all it could: up to the cap, and up to its minimum less the seller's announced outages. With it come the part that this year can still use, and the most that you can take and still use that part.
+
 Quantities are whole numbers of any one unit, such as MWh, up to 10^12 a day.
 
 | In the terms | Meaning |

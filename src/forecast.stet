@@ -1,5 +1,5 @@
-// Looks past the open year. Prepaid gas that expires later may still have to be recovered now, if
-// the years in between have no room for it.
+// Looks past the open year. Prepaid gas or a surplus that expires later may still have to be used
+// now, if the years in between have no room for it.
 import ./contract { RecordedYear }
 import ./day { add_up }
 import ./ledger { Ledger }
@@ -77,4 +77,19 @@ pub fn Forecast.must_recover(self, expected: Totals) -> Quantity {
   least_that(rights.prepaid, recovered => {
     @loss(Totals { ..expected, taken: lowest_minimum + recovered }) == 0
   })
+}
+
+// How much of the surplus that's held now would expire, if the open year used none and each later
+// year used all that it could.
+pub fn surplus_at_risk(so_far: Ledger, later_years: [RecordedYear]) -> Quantity {
+  // A year with no minimum uses none. One that takes nothing uses all that it can, and earns none.
+  var ledger = copy so_far
+  var lost = ledger.close_year(Totals { minimum: 0, undelivered: 0, taken: 0 }).surplus_expired
+  for recorded in later_years {
+    if ledger.surplus.total() == 0 { break }
+    idle = add_up(recorded.year.minimum, recorded.days.map(day => day.taking(0)))
+    lost += ledger.close_year(idle).surplus_expired
+  }
+
+  lost
 }

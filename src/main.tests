@@ -105,6 +105,7 @@ test "--json prints the same report for programs" with scenarios {
     expect output.at("outlook").at("save_expiring").at("pace").at("daily").int() == 1
     expect output.at("outlook").at("save_expiring").at("slower_days").int() == 105
     expect output.at("outlook").at("lowered_by_requests").int() == 0
+    expect not run_command("terms days --json").stdout.contains("surplus_without_room")
   })
 }
 

@@ -4,7 +4,7 @@ import ./balance { Balance }
 import ./carry { Kind }
 import ./contract { Contract }
 import ./day { add_up }
-import ./forecast { Forecast }
+import ./forecast { Forecast, surplus_at_risk }
 import ./ledger { Ledger, expires_as_carried, holds_newest }
 import ./open_year { OpenYear }
 import ./plan { Target }
@@ -32,6 +32,8 @@ pub data Outlook {
   // How far the obligation falls if the largest valid request is made on each day that's left, and
   // all that can flow is delivered. Only a report that was saved without it takes the default.
   lowered_by_requests: Quantity = 0,
+  // The surplus that later years have no room for, if that's more than expires with this year.
+  surplus_without_room: ExpiringSurplus? = none,
 }
 
 // The contract's minimum, the three things that lower it, and what remains.
@@ -87,6 +89,12 @@ internal fn Outlook.of(contract: Contract, ledger: Ledger, today: Date) -> Outlo
   unsavable_prepaid = forecast.loss(at_best)
   unfilled = days_left.sum(day => day.requesting_all().undelivered())
   requesting_all = Totals { ..so_far, undelivered: so_far.undelivered + unfilled }
+  at_risk = surplus_at_risk(ledger, contract.years[index + 1..])
+  surplus_without_room = if at_risk > ledger.surplus.expiring() {
+    ExpiringSurplus.of(expected, rights, at_risk)
+  } else {
+    none
+  }
 
   spec year = OpenYear.of(contract, ledger.statements, today)
   prove year.days_gone == open.days[..days_gone] and year.days_left == days_left
@@ -117,6 +125,7 @@ internal fn Outlook.of(contract: Contract, ledger: Ledger, today: Date) -> Outlo
     save_all,
     unsavable_prepaid,
     lowered_by_requests: expected.lowest_minimum(rights) - requesting_all.lowest_minimum(rights),
+    surplus_without_room,
   }
 }
 

@@ -50,7 +50,16 @@ fn outlook_sections(outlook: Outlook) -> List<Text> {
     sections.push("Even at full intake, {lost} of the prepaid gas will expire.\n")
   }
 
-  if outlook.expiring_surplus is some(expiring) { sections.push(surplus_advice(expiring)) }
+  if outlook.expiring_surplus is some(expiring) {
+    opening = "A surplus of {expiring.quantity.with_commas()} expires this year"
+    sections.push(surplus_advice(opening, "it", expiring))
+  }
+
+  if outlook.surplus_without_room is some(at_risk) {
+    opening = "Later years have no room for {at_risk.quantity.with_commas()} of the surplus"
+    sections.push(surplus_advice(opening, "that", at_risk))
+  }
+
   sections
 }
 
@@ -107,11 +116,10 @@ fn target_row(goal: Str, target: Target) -> List<Text> {
   [goal, target.quantity.with_commas(), pace]
 }
 
-fn surplus_advice(expiring: ExpiringSurplus) -> Text {
-  opening = "A surplus of {expiring.quantity.with_commas()} expires this year"
-  most = expiring.take_at_most else return "{opening}, and none of it can be used.\n"
+fn surplus_advice(opening: Str, pronoun: Str, expiring: ExpiringSurplus) -> Text {
+  most = expiring.take_at_most else return "{opening}, and none of {pronoun} can be used.\n"
   usable = expiring.usable.with_commas()
-  "{opening}. To use {usable} of it, take at most {most.with_commas()} more.\n"
+  "{opening}. To use {usable} of {pronoun}, take at most {most.with_commas()} more.\n"
 }
 
 fn minimums_table(years: [ClosedYear]) -> Text {

@@ -54,6 +54,7 @@ fn open_year() -> Outlook {
     save_all: Target { quantity: 2019, pace: :out_of_reach_by(2020) },
     unsavable_prepaid: 2021,
     lowered_by_requests: 2022,
+    surplus_without_room: ExpiringSurplus { quantity: 2023, usable: 2024, take_at_most: 2025 },
   }
 }
 
@@ -106,6 +107,8 @@ test "each figure is printed under its own label" {
 
     A surplus of 2,012 expires this year. To use 2,013 of it, take at most 2,014 more.
 
+    Later years have no room for 2,023 of the surplus. To use 2,024 of that, take at most 2,025 more.
+
     """
 }
 
@@ -122,7 +125,7 @@ test "each warning is printed for a single unit or day, and not for none" {
   text = render_open(outlook, missing_days)
   expect text.count("no record") == missing_days
   expect text.count("expiring this year") == expiring
-  expect text.count("no room for") == no_room_for
+  expect text.count("what later years have no room for") == no_room_for
   expect text.count("Even at full intake") == unsavable
   expect text.count("Requesting") == lowered
 }

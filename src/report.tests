@@ -177,6 +177,41 @@ test "no surplus is lost in a later year without a warning in this one" (seed: u
   }
 }
 
+// The model's years, if the open one takes this much more as soon as it can flow, and the later
+// ones take nothing. None if that much can't flow.
+fn after_taking(history: History, today: Date, year_end: Date, more: Int) -> List<ModelYear>? {
+  var future = requesting(history, today, _ => 0), to_take = more
+  for date in today.through(year_end) {
+    amount = min(to_take, min(history.limit(:seller, date), history.limit(:buyer, date)))
+    future.deliveries[date] = Delivery { date, requested: amount, delivered: amount }
+    to_take -= amount
+  }
+
+  if to_take > 0 { return none }
+  future.settle()
+}
+
+test "staying within \"take at most\" loses the least surplus, and one more unit doesn't" (
+  seed: u64,
+) {
+  var rng = random.new(seed)
+  history = History.random(edit rng)
+  for open in 0..history.terms.minimums.size {
+    today = history.dates_of(open)[rng.below(365)]
+    outlook = Report.of(history.contract(), today).outlook else panic("the contract is running")
+    at_risk = outlook.surplus_without_room else continue
+    most = at_risk.take_at_most else continue
+    expect [outlook.meet_minimum, outlook.save_expiring, outlook.save_all].all(
+      target => target.quantity <= most
+    )
+
+    for more in [rng.below(most + 1), most, most + 1] {
+      years = after_taking(history, today, outlook.last_day, more) else continue
+      expect surplus_lost(years, open) == at_risk.quantity - at_risk.usable + max(more - most, 0)
+    }
+  }
+}
+
 test "the open year's figures match the model" (seed: u64) {
   var rng = random.new(seed)
   history = History.random(edit rng)
@@ -238,6 +273,9 @@ test "the random contracts reach the rare cases" {
   expect outlooks.any(o => o.recovered > 0 and o.obligation.announced_outages > 0)
   expect outlooks.any(o => not o.prepaid.is_empty() and not o.surplus.is_empty())
   expect outlooks.any(o => o.lowered_by_requests > 0 and o.save_all.pace is :out_of_reach_by(_))
+  expect outlooks.any(
+    o => o.expiring_surplus is none and (o.surplus_without_room?.usable else 0) > 0
+  )
 }
 
 // The claims are about calls that return, so this looks for a contract on which one doesn't.
