@@ -64,8 +64,13 @@ pub fn Day.taking(self, rate: DailyQuantity) -> Day {
   Day { ..self, requested: amount, delivered: amount }
 }
 
+// The most that an outage can excuse: all that the buyer may ask for or owes, and the seller lacks.
+pub spec fn Day.most_blocked(self) -> Int { max(max(@share, @buyer_limit) - @seller_limit, 0) }
+
 // This day as it would go if the buyer made the largest valid request, and got all that can flow.
 pub fn Day.requesting_all(self) -> Day {
+  claim result.undelivered() == @most_blocked()
+
   Day { ..self, requested: @buyer_limit, delivered: @capacity() }
 }
 

@@ -147,10 +147,16 @@ pub spec fn OpenYear.has_forecast(self, save_all: Target, unsavable: Int) -> Boo
     and unsavable == @loss(@days_left.sum(day => min(day.seller_limit, day.buyer_limit)))
 }
 
+// What's owed if the buyer requests all that it may in the days that are left.
+pub spec fn OpenYear.least_owed(self) -> Int {
+  @owed(@failed() + @days_left.sum(day => day.most_blocked()))
+}
+
 // Whether the outlook is right about what to take. proved.stet shows what comes of following it.
 pub spec fn OpenYear.is_advised_by(self, outlook: Outlook) -> Bool {
   @has_target(0, outlook.meet_minimum)
     and @has_target(@expiring(:prepaid), outlook.save_expiring)
     and @has_expiring_surplus(outlook.expiring_surplus)
     and @has_forecast(outlook.save_all, outlook.unsavable_prepaid)
+    and outlook.lowered_by_requests == @owed(@will_fail()) - @least_owed()
 }

@@ -100,6 +100,7 @@ internal fn Outlook.of(contract: Contract, ledger: Ledger, today: Date) -> Outlo
   prove year.days_gone == open.days[..days_gone] and year.days_left == days_left
   prove so_far.taken == year.taken() and so_far.undelivered == year.failed()
   prove expected.undelivered == year.will_fail()
+  prove unfilled == days_left.sum(day => day.most_blocked())
   prove rights.surplus == year.usable_surplus() and rights.prepaid == Kind.prepaid.held(year.closed)
   proof expires_as_carried(ledger)
   prove expiring == year.expiring(:prepaid)

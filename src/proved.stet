@@ -1,5 +1,5 @@
-// Rule 6 of NOTES.md, which compares two reports: today's, and one that's made once the buyer has
-// acted on it.
+// Rules 6 to 8 of NOTES.md, which compare two reports: today's, and one that's made once the buyer
+// has acted on it.
 import time { Date }
 import ./carry { Carry, Kind }
 import ./contract { Contract, RecordedYear }
@@ -16,11 +16,16 @@ part proofs/advice
 // `later` is the contract `now`, with the same past. In the rest of the year `open`, no new outage
 // came, and the buyer asked only for what could flow, and got it.
 pub spec fn goes_as_planned(now: Contract, later: Contract, open: Int, today: Date) -> Bool {
+  if not has_same_past(now, later, open, today) { return false }
+  gone = now.years[open].days_gone(today).size
+  are_as_planned(now.years[open].days[gone..], later.years[open].days[gone..])
+}
+
+pub spec fn has_same_past(now: Contract, later: Contract, open: Int, today: Date) -> Bool {
   if not (later.terms == now.terms and 0 <= open < now.years.size) { return false }
   gone = now.years[open].days_gone(today).size
   later.years[..open] == now.years[..open]
     and later.years[open].days[..gone] == now.years[open].days[..gone]
-    and are_as_planned(now.years[open].days[gone..], later.years[open].days[gone..])
 }
 
 pub spec fn are_as_planned(planned: [Day], actual: [Day]) -> Bool {
@@ -130,14 +135,7 @@ pub proof fn the_advice_comes_true(now: Contract, today: Date, later: Contract, 
         and goes_as_planned(now, later, open, today) {
       year = OpenYear.of(now, advice.statements(), today)
       days = later.years[open].days[year.days_gone.size..]
-      prove every y in 0..open {
-        advice.statements()[y].totals == outcome.statements()[y].totals
-      } by {
-        prove later.years[y] == now.years[y]
-      }
-
-      the_past_is_settled_alike(now.terms.carry(), advice.statements(), outcome.statements(), open)
-      prove advice.statements() == outcome.statements()[..open]
+      the_past_is_reported_alike(now, later, advice, outcome)
       prove later.years[open].days == year.days_gone + days
       nothing_else_fails(year.days_left, days)
       the_year_closes_as_advised(year, outlook, days, outcome.statements()[open])
@@ -149,6 +147,56 @@ pub proof fn the_advice_comes_true(now: Contract, today: Date, later: Contract, 
         }
 
         the_contract_ends_as_foreseen(year, outlook, days, outcome.statements())
+      }
+    }
+  }
+}
+
+// No new outage came, and whatever the buyer requested, it got all of that which could flow.
+pub spec fn are_filled(planned: [Day], actual: [Day]) -> Bool {
+  actual.size == planned.size and every d, day in actual {
+    day.share == planned[d].share
+      and day.seller_limit == planned[d].seller_limit
+      and day.buyer_limit == planned[d].buyer_limit
+      and day.delivered == min(day.requested, min(day.seller_limit, day.buyer_limit))
+  }
+}
+
+// Whether the outlook was right about requests, given those of the days that were left, and how
+// the year then closed.
+pub spec fn fell_as_said(outlook: Outlook, days: [Day], year: Statement) -> Bool {
+  obligation = max(year.totals.minimum - year.settled.excused - year.rights.surplus, 0)
+  fall = outlook.obligation.net - obligation
+  fall <= outlook.lowered_by_requests
+    and if days.all(day => day.requested >= day.buyer_limit) { fall == outlook.lowered_by_requests }
+}
+
+// Rule 7.
+pub proof fn requests_do_as_said(now: Contract, today: Date, later: Contract, then: Date) {
+  claim if Report.of(now, today) returns advice and Report.of(later, then) returns outcome {
+    open = advice.closed_years.size
+    if advice.outlook is some(outlook)
+        and open < outcome.closed_years.size
+        and has_same_past(now, later, open, today) {
+      gone = now.years[open].days_gone(today).size
+      days = later.years[open].days[gone..]
+      if are_filled(now.years[open].days[gone..], days) {
+        fell_as_said(outlook, days, outcome.closed_years[open].statement)
+      }
+    }
+  }
+
+  if Report.of(now, today) returns advice and Report.of(later, then) returns outcome {
+    open = advice.closed_years.size
+    if advice.outlook is some(outlook)
+        and open < outcome.closed_years.size
+        and has_same_past(now, later, open, today) {
+      year = OpenYear.of(now, advice.statements(), today)
+      days = later.years[open].days[year.days_gone.size..]
+      if are_filled(year.days_left, days) {
+        the_past_is_reported_alike(now, later, advice, outcome)
+        prove later.years[open].days == year.days_gone + days
+        the_obligation_falls_as_said(year, outlook, days, outcome.statements()[open])
       }
     }
   }

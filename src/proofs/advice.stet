@@ -1,5 +1,31 @@
-// The lemmas of `the_advice_comes_true`.
+// The lemmas of proved.stet.
 part of proved
+
+proof fn the_past_is_reported_alike(
+  now: Contract,
+  later: Contract,
+  advice: Report,
+  outcome: Report,
+) {
+  spec open = advice.closed_years.size
+
+  require open <= outcome.closed_years.size <= later.years.size == now.years.size
+  require later.years[..open] == now.years[..open]
+  require every y, closed in advice.closed_years { closed.is_of(y, now.years[y]) }
+  require every y, closed in outcome.closed_years { closed.is_of(y, later.years[y]) }
+  require now.terms.carry().is_kept_by(advice.statements())
+  require now.terms.carry().is_kept_by(outcome.statements())
+
+  claim advice.statements() == outcome.statements()[..open]
+
+  prove every y in 0..open {
+    advice.statements()[y].totals == outcome.statements()[y].totals
+  } by {
+    prove later.years[y] == now.years[y]
+  }
+
+  the_past_is_settled_alike(now.terms.carry(), advice.statements(), outcome.statements(), open)
+}
 
 proof fn the_past_is_settled_alike(carry: Carry, a: [Statement], b: [Statement], count: Int) {
   require carry.is_kept_by(a) and carry.is_kept_by(b) and 0 <= count <= min(a.size, b.size)
@@ -106,4 +132,24 @@ proof fn the_contract_ends_as_foreseen(
 
   capacity = year.days_left.sum(day => min(day.seller_limit, day.buyer_limit))
   more_loses_no_more(year.stock(), year.taking(more), year.taking(capacity), year.later)
+}
+
+proof fn the_obligation_falls_as_said(
+  year: OpenYear,
+  outlook: Outlook,
+  days: [Day],
+  closing: Statement,
+) {
+  spec failed = days.sum(day => day.seller_failure())
+
+  require year.has_obligation(outlook.obligation) and year.is_advised_by(outlook)
+  require are_filled(year.days_left, days) and year.terms.carry().follows(year.closed, closing)
+  require closing.totals.minimum == year.minimum
+  require closing.totals.undelivered == year.failed() + failed
+
+  claim fell_as_said(outlook, days, closing)
+
+  most = year.days_left.sum(day => day.most_blocked())
+  prove failed <= most
+  prove if days.all(day => day.requested >= day.buyer_limit) { failed == most }
 }
