@@ -6,6 +6,7 @@ import ./ledger { Ledger }
 import ./plan { least_that }
 import ./settlement { Totals }
 import ./stock { Intake, Stock, keeps_step }
+import ./surplus_stock { SurplusStock, surplus_keeps_step }
 import ./units { Quantity, max_daily_quantity }
 
 // The ledger so far, and the best that each year after the open one could do.
@@ -82,13 +83,37 @@ pub fn Forecast.must_recover(self, expected: Totals) -> Quantity {
 // How much of the surplus that's held now would expire, if the open year used none and each later
 // year used all that it could.
 pub fn surplus_at_risk(so_far: Ledger, later_years: [RecordedYear]) -> Quantity {
+  spec start = SurplusStock.of(so_far.carry(), so_far.statements)
+  spec later = later_years.map(recorded => Intake.at_best(recorded))
+
+  claim result == start.loss(0, later)
+
   // A year with no minimum uses none. One that takes nothing uses all that it can, and earns none.
   var ledger = copy so_far
-  var lost = ledger.close_year(Totals { minimum: 0, undelivered: 0, taken: 0 }).surplus_expired
-  for recorded in later_years {
+  open_year = ledger.close_year(Totals { minimum: 0, undelivered: 0, taken: 0 })
+  var lost = open_year.surplus_expired
+  proof surplus_keeps_step(start, so_far.statements, open_year)
+  spec var stock = start.after(0)
+  for index, recorded in later_years {
+    invariant stock.carry == ledger.carry() and stock.agrees_with(ledger.statements)
+    invariant stock.left == ledger.surplus.left.sum()
+    invariant start.loss(0, later)
+      == lost
+        + if index < later.size {
+          stock.loss(stock.room(later[index]), later[index + 1..])
+        } else {
+          0
+        }
+
     if ledger.surplus.total() == 0 { break }
+    spec earlier = ledger.statements
     idle = add_up(recorded.year.minimum, recorded.days.map(day => day.taking(0)))
-    lost += ledger.close_year(idle).surplus_expired
+    statement = ledger.close_year(idle)
+    prove Intake.of(idle) == Intake { ..later[index], taken: 0 }
+    proof surplus_keeps_step(stock, earlier, statement)
+    prove stock.unused(statement.settled.surplus_used) == stock.unused(stock.room(later[index]))
+    spec stock = stock.after(statement.settled.surplus_used)
+    lost += statement.surplus_expired
   }
 
   lost

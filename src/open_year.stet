@@ -8,6 +8,7 @@ import ./ledger { Statement }
 import ./outlook { ExpiringSurplus, Obligation, Outlook, Right }
 import ./plan { Target }
 import ./stock { Intake, Stock }
+import ./surplus_stock { SurplusStock }
 import ./terms { Terms }
 
 pub spec data OpenYear {
@@ -111,12 +112,13 @@ pub spec fn OpenYear.has_target(self, prepaid: Int, target: Target) -> Bool {
     and target.is_paced_over(@days_left)
 }
 
-// Once all prepaid gas is recovered, each unit that's taken displaces a unit of surplus.
-pub spec fn OpenYear.has_expiring_surplus(self, expiring: ExpiringSurplus?) -> Bool {
-  surplus = expiring else return @expiring(:surplus) == 0
+// The advice on using `quantity` units of the surplus. Once all prepaid gas is recovered, each unit
+// that's taken displaces one of them.
+pub spec fn OpenYear.has_expiring_surplus(self, quantity: Int, expiring: ExpiringSurplus?) -> Bool {
+  surplus = expiring else return quantity == 0
   net_minimum = max(@minimum - @will_fail(), 0)
   room = net_minimum - max(@taken() - Kind.prepaid.held(@closed), 0)
-  surplus.quantity == @expiring(:surplus) > 0
+  surplus.quantity == quantity > 0
     and surplus.usable == max(min(min(surplus.quantity, @usable_surplus()), room), 0)
     and match surplus.take_at_most {
       some(most) => surplus.usable > 0
@@ -147,6 +149,16 @@ pub spec fn OpenYear.has_forecast(self, save_all: Target, unsavable: Int) -> Boo
     and unsavable == @loss(@days_left.sum(day => min(day.seller_limit, day.buyer_limit)))
 }
 
+pub spec fn OpenYear.surplus_stock(self) -> SurplusStock {
+  SurplusStock.of(@terms.carry(), @closed)
+}
+
+// It's what expires if this year uses none, and is given just if some of that is in a later year.
+pub spec fn OpenYear.has_surplus_without_room(self, advice: ExpiringSurplus?) -> Bool {
+  at_risk = @surplus_stock().loss(0, @later)
+  @has_expiring_surplus(if at_risk > @expiring(:surplus) { at_risk } else { 0 }, advice)
+}
+
 // What's owed if the buyer requests all that it may in the days that are left.
 pub spec fn OpenYear.least_owed(self) -> Int {
   @owed(@failed() + @days_left.sum(day => day.most_blocked()))
@@ -156,7 +168,8 @@ pub spec fn OpenYear.least_owed(self) -> Int {
 pub spec fn OpenYear.is_advised_by(self, outlook: Outlook) -> Bool {
   @has_target(0, outlook.meet_minimum)
     and @has_target(@expiring(:prepaid), outlook.save_expiring)
-    and @has_expiring_surplus(outlook.expiring_surplus)
+    and @has_expiring_surplus(@expiring(:surplus), outlook.expiring_surplus)
     and @has_forecast(outlook.save_all, outlook.unsavable_prepaid)
     and outlook.lowered_by_requests == @owed(@will_fail()) - @least_owed()
+    and @has_surplus_without_room(outlook.surplus_without_room)
 }

@@ -104,7 +104,9 @@ internal fn Outlook.of(contract: Contract, ledger: Ledger, today: Date) -> Outlo
   prove rights.surplus == year.usable_surplus() and rights.prepaid == Kind.prepaid.held(year.closed)
   proof expires_as_carried(ledger)
   prove expiring == year.expiring(:prepaid)
-  prove year.has_expiring_surplus(expiring_surplus)
+  prove year.has_expiring_surplus(year.expiring(:surplus), expiring_surplus)
+  prove at_risk == year.surplus_stock().loss(0, year.later)
+  prove year.has_surplus_without_room(surplus_without_room)
   proof saves_all_with_the_least(forecast, year, must_recover, save_all.quantity)
   proof sees_far_enough(forecast, year, at_best.taken - year.taken())
   proof lists_the_rights(contract, year, :prepaid, ledger.prepaid, recovered, prepaid)
