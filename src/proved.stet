@@ -10,8 +10,9 @@ import ./outlook { Outlook }
 import ./plan { Target, flow }
 import ./report { Report }
 import ./stock { Intake, Stock, keeps_step, more_loses_no_more }
+import ./surplus_stock { SurplusStock, each_unit_used_is_saved, surplus_keeps_step }
 
-part proofs/advice
+part proofs/advice, proofs/surplus
 
 // `later` is the contract `now`, with the same past. In the rest of the year `open`, no new outage
 // came, and the buyer asked only for what could flow, and got it.
@@ -63,6 +64,12 @@ pub spec fn keeps_to(target: Target, days: [Day]) -> Bool {
   }
 }
 
+pub spec fn keeps_to_a_pace(outlook: Outlook, days: [Day]) -> Bool {
+  keeps_to(outlook.meet_minimum, days)
+    or keeps_to(outlook.save_expiring, days)
+    or keeps_to(outlook.save_all, days)
+}
+
 pub spec fn takes_all(days: [Day]) -> Bool {
   every day in days { day.delivered == min(day.seller_limit, day.buyer_limit) }
 }
@@ -74,22 +81,22 @@ pub spec fn ends_at_best(now: Contract, later: Contract, open: Int) -> Bool {
   }
 }
 
-// How much of the `held` prepaid gas expired in these years. It's older than any that they earned,
-// so it's the first to be recovered, and the first to expire.
-pub spec fn lost(held: Int, years: [Statement]) -> Int {
+// How much of the `held` rights expired in these years. They're older than any that the years
+// earned, so they're the first to be used, and the first to expire.
+pub spec fn lost(kind: Kind, held: Int, years: [Statement]) -> Int {
   decreases years.size
 
   if years.size == 0 or held <= 0 { return 0 }
-  unrecovered = max(held - years[0].settled.recovered, 0)
-  expired = min(unrecovered, years[0].prepaid_expired)
-  expired + lost(unrecovered - expired, years[1..])
+  unused = max(held - kind.used(years[0]), 0)
+  expired = min(unused, kind.expired(years[0]))
+  expired + lost(kind, unused - expired, years[1..])
 }
 
 // Whether the forecast was right, given what was taken in the open year's last days, and the
 // statements of the whole contract.
 pub spec fn was_foreseen(outlook: Outlook, days: [Day], years: [Statement], open: Int) -> Bool {
   if not (0 <= open < years.size) { return false }
-  loss = lost(Kind.prepaid.held(years[..open]), years[open..])
+  loss = lost(:prepaid, Kind.prepaid.held(years[..open]), years[open..])
   foretells(outlook.save_all, days, years[open].settled.shortfall == 0 and loss == 0)
     and loss >= outlook.unsavable_prepaid
     and if takes_all(days) { loss == outlook.unsavable_prepaid }
@@ -103,11 +110,8 @@ pub spec fn came_true(outlook: Outlook, days: [Day], year: Statement) -> Bool {
     and foretells(outlook.save_expiring, days, not is_short and year.prepaid_expired == 0)
     and if outlook.expiring_surplus is some(surplus) {
       saved = surplus.quantity - min(year.surplus_expired, surplus.quantity)
-      keeps_to_a_pace = keeps_to(outlook.meet_minimum, days)
-        or keeps_to(outlook.save_expiring, days)
-        or keeps_to(outlook.save_all, days)
       saved <= surplus.usable
-        and (saved == surplus.usable or not keeps_to_a_pace)
+        and (saved == surplus.usable or not keeps_to_a_pace(outlook, days))
         and if surplus.take_at_most is some(most) {
           (saved == surplus.usable) == (days.sum(day => day.delivered) <= most)
         }
@@ -198,6 +202,81 @@ pub proof fn requests_do_as_said(now: Contract, today: Date, later: Contract, th
         prove later.years[open].days == year.days_gone + days
         the_obligation_falls_as_said(year, outlook, days, outcome.statements()[open])
       }
+    }
+  }
+}
+
+// In the years after `open`, no new outage came, and the buyer asked only for what could flow, and
+// got it.
+pub spec fn ends_as_planned(now: Contract, later: Contract, open: Int) -> Bool {
+  later.years.size == now.years.size and every y, recorded in later.years {
+    y <= open or are_as_planned(now.years[y].days, recorded.days)
+  }
+}
+
+pub spec fn use_all_they_can(years: [Statement]) -> Bool {
+  every year in years {
+    year.settled.surplus_used
+      == min(year.rights.surplus, year.totals.minimum - year.settled.excused)
+  }
+}
+
+// Whether the outlook was right about the surplus, given what was taken in the open year's last
+// days, and the statements of the whole contract. With no warning of either kind, none need be
+// lost.
+pub spec fn surplus_was_foreseen(
+  outlook: Outlook,
+  days: [Day],
+  years: [Statement],
+  open: Int,
+) -> Bool {
+  if not (0 <= open < years.size) { return false }
+  loss = lost(:surplus, Kind.surplus.held(years[..open]), years[open..])
+  warning = outlook.surplus_without_room else outlook.expiring_surplus
+  least = if warning is some(surplus) { surplus.quantity - surplus.usable } else { 0 }
+  excess = if warning is some(surplus) and surplus.take_at_most is some(most) {
+    min(max(days.sum(day => day.delivered) - most, 0), surplus.usable)
+  } else {
+    0
+  }
+
+  loss >= least + excess
+    and (loss == least + excess or not use_all_they_can(years[open + 1..]))
+    and (excess == 0 or not keeps_to_a_pace(outlook, days))
+}
+
+// Rule 8.
+pub proof fn no_surplus_is_lost_unawares(now: Contract, today: Date, later: Contract, then: Date) {
+  claim if Report.of(now, today) returns advice and Report.of(later, then) returns outcome {
+    open = advice.closed_years.size
+    if advice.outlook is some(outlook)
+        and outcome.outlook is none
+        and goes_as_planned(now, later, open, today)
+        and ends_as_planned(now, later, open) {
+      days = later.years[open].days[now.years[open].days_gone(today).size..]
+      surplus_was_foreseen(outlook, days, outcome.statements(), open)
+    }
+  }
+
+  if Report.of(now, today) returns advice and Report.of(later, then) returns outcome {
+    open = advice.closed_years.size
+    if advice.outlook is some(outlook)
+        and outcome.outlook is none
+        and goes_as_planned(now, later, open, today)
+        and ends_as_planned(now, later, open) {
+      year = OpenYear.of(now, advice.statements(), today)
+      days = later.years[open].days[year.days_gone.size..]
+      the_past_is_reported_alike(now, later, advice, outcome)
+      prove later.years[open].days == year.days_gone + days
+      nothing_else_fails(year.days_left, days)
+      prove every y in open + 1..now.years.size {
+        Intake.of(outcome.statements()[y].totals).net_minimum
+          == Intake.at_best(now.years[y]).net_minimum
+      } by {
+        nothing_else_fails(now.years[y].days, later.years[y].days)
+      }
+
+      the_surplus_ends_as_foreseen(year, outlook, days, outcome.statements())
     }
   }
 }

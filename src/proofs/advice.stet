@@ -1,4 +1,4 @@
-// The lemmas of proved.stet.
+// The lemmas of rules 6 and 7.
 part of proved
 
 proof fn the_past_is_reported_alike(
@@ -91,7 +91,7 @@ proof fn the_stock_tells_the_loss(stock: Stock, years: [Statement]) {
 
   spec rest = years[stock.year..]
 
-  claim lost(stock.prepaid, rest) == stock.loss(rest.map(year => Intake.of(year.totals)))
+  claim lost(:prepaid, stock.prepaid, rest) == stock.loss(rest.map(year => Intake.of(year.totals)))
 
   if rest.size > 0 and stock.prepaid > 0 {
     keeps_step(stock, years[..stock.year], rest[0])
