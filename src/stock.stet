@@ -98,7 +98,7 @@ pub proof fn keeps_step(stock: Stock, years: [Statement], year: Statement) {
   earnings_split(:surplus, stock.closed, years, stock.year + 1 - stock.carry.surplus_years)
 }
 
-pub proof fn earnings_split(kind: Kind, closed: [Statement], years: [Statement], first: Int) {
+proof fn earnings_split(kind: Kind, closed: [Statement], years: [Statement], first: Int) {
   require closed.size <= years.size and years[..closed.size] == closed
 
   spec newer = kind.earned_since(years, closed.size)

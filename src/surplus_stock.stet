@@ -2,7 +2,7 @@
 // module, and it calls none of the code that they judge.
 import ./carry { Carry, Kind }
 import ./ledger { Statement }
-import ./stock { Intake, earnings_split }
+import ./stock { Intake }
 
 // What's `left`, at the start of `year`, of the surplus that the `closed` years earned.
 pub spec data SurplusStock { carry: Carry, closed: List<Statement>, year: Int, left: Int }
@@ -60,8 +60,6 @@ pub proof fn surplus_keeps_step(stock: SurplusStock, years: [Statement], year: S
 
   claim stock.after(used).left == max(stock.unused(used) - year.surplus_expired, 0)
   claim stock.after(used).agrees_with(years + [year])
-
-  earnings_split(:surplus, stock.closed, years, stock.year + 1 - stock.carry.surplus_years)
 }
 
 // Each unit that's used this year is one less that's lost, until none is.

@@ -18,12 +18,6 @@ proof fn the_past_is_reported_alike(
 
   claim advice.statements() == outcome.statements()[..open]
 
-  prove every y in 0..open {
-    advice.statements()[y].totals == outcome.statements()[y].totals
-  } by {
-    prove later.years[y] == now.years[y]
-  }
-
   the_past_is_settled_alike(now.terms.carry(), advice.statements(), outcome.statements(), open)
 }
 
@@ -149,7 +143,5 @@ proof fn the_obligation_falls_as_said(
 
   claim fell_as_said(outlook, days, closing)
 
-  most = year.days_left.sum(day => day.most_blocked())
-  prove failed <= most
-  prove if days.all(day => day.requested >= day.buyer_limit) { failed == most }
+  prove failed <= year.days_left.sum(day => day.most_blocked())
 }

@@ -23,14 +23,12 @@ proof fn the_stock_tells_the_surplus_lost(
 
   surplus_keeps_step(stock, years[..stock.year], years[stock.year])
   next = stock.after(used)
-  prove loss == stock.unused(used) - next.left + lost(:surplus, next.left, years[next.year..])
   if later.size > 0 {
     the_stock_tells_the_surplus_lost(next, years, later[1..])
 
     // The next year uses no more than it has room for, and each unit less can only add to the loss.
     prove stock.carry.follows(years[..next.year], years[next.year])
     each_unit_used_is_saved(next, years[next.year].settled.surplus_used, later[1..])
-    each_unit_used_is_saved(next, next.room(later[0]), later[1..])
   }
 }
 
