@@ -31,6 +31,6 @@ awk 'BEGIN {
 "$PROGRAM" free.json days.csv > out
 grep -qF 'A surplus of 3,651,695,000,000,000,000 expires this year, and none of it can be used.' out
 
-# From the middle, the first half's surplus is followed through 4,998 years that have no room for it.
+# From the middle, that surplus is followed through 4,998 years that have no room for it.
 "$PROGRAM" free.json days.csv --on 5000-01-01 > out
 grep -qF 'Later years have no room for 1,826,213,000,000,000,000 of the surplus, and none' out

@@ -24,8 +24,9 @@ fn main() {
 
   outlook = Report.of(contract, contract.next_day()).outlook else return
   Console.print("{outlook.obligation.excused} {outlook.meet_minimum.pace}")
+  Console.print("{outlook.lowered_by_requests} {outlook.surplus_without_room is none}")
 }
 END
 
 stet run src/main.stet > out
-printf '2025-01-01 is already recorded\n40 daily(100)\n' | diff - out
+printf '2025-01-01 is already recorded\n40 daily(100)\n0 true\n' | diff - out
