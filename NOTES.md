@@ -1,7 +1,7 @@
 # Notes
 
 ## Open questions about the spec
-None.
+1. **Should "take at most" allow for requests during the seller's outages?** It doesn't, as the ticket's JSON case shows: it supposes that I ask only for what can flow. But requests lower the minimum, which leaves less room for a surplus. Say that I'm 355 behind, the seller is down for the last 10 days, and later years have no room for 1,825 of my surplus. I'm told that requests lower the obligation by 500, and to take at most 355 more. If I request all that I may, I take nothing and have no shortfall, but lose 145 of the surplus. Requests that lowered it by just 355 would lose none. The alternative is to say so in the report.
 
 ## Rules that must always hold
 1. Gas that the seller failed to deliver is never my shortfall.
@@ -29,6 +29,6 @@ None.
 - A report leaves out deliveries dated that day or later, but uses every outage that it's given.
 - A report dated before the contract starts gives the first day's figures, so its "days left" are the first year's.
 - Announced outages lower the obligation and the targets at once. Prepaid gas shows as recovered only on the strength of days that have passed.
-- Targets suppose that the buyer requests only what can flow, and gets it. The prepaid gas that "later years have no room for" supposes that those years take all that can flow.
+- Targets and "take at most" suppose that the buyer requests only what can flow, and gets it. The prepaid gas that "later years have no room for" supposes that those years take all that can flow. The surplus that they have no room for supposes that they take little enough to use all they can.
 - The prepaid gas that "will expire even at full intake" is only what's held now. A shortfall still to come isn't in it, even in the last year, when that expires at once.
 - The open year's surplus is shown as it was carried in, since how much is spent or earned is settled when the year closes.

@@ -66,7 +66,7 @@ The proofs run from `Contract.new`, `record` and `add_outage` to the value that 
 - Its years run from anniversary to anniversary, and each minimum is split evenly among its days. Terms, deliveries and outages are refused just when NOTES.md says, or when a day is recorded twice or an outage ends before it starts. Each delivery and outage goes on its own dates, and changes no other day.
 - The report closes the years that ended before its day, and counts the earlier days that have no record.
 
-**The six rules of NOTES.md**
+**The eight rules of NOTES.md**
 1. A closed year's shortfall is never more than the part of its minimum that the buyer didn't validly request. Nor is it more than the gas that the seller had, and that the buyer neither asked for nor got. A year, closed or open, excuses its unfilled requests and the shares that the seller's outages blocked, each unit once and up to its minimum. It excuses nothing else, and never gas that was delivered.
 2. A year, closed or open, recovers just what it took above its lowered minimum, while it has prepaid gas. A surplus lowers the minimum no further than its cap. Outages still to come lower the obligation, but recover nothing.
 3. In a closed year, each unit taken and each unit of the minimum counts toward exactly one purpose. In the open year, the obligation and the three things that lower it add up to the minimum.
@@ -76,15 +76,20 @@ The proofs run from `Contract.new`, `record` and `add_outage` to the value that 
    - Each goal is met just if its "still to take" is taken. Keeping to "each day" takes exactly that much, and no plan with a lower peak meets the goal. No intake meets a goal that's "out of reach".
    - The usable part of an expiring surplus is all used just if the buyer stays within "take at most". Keeping to any goal's "each day" stays within it. No more than that part can be used.
    - Of the prepaid gas that's held now, full intake loses just what the report says will expire, and a lower intake loses no less.
+7. If the buyer makes the largest valid request on each day that's left, and gets all that can flow, the year closes with its obligation lowered by just `lowered_by_requests`. No other requests lower it more, so long as the seller delivers what can flow of them.
+8. The surplus that later years have no room for is what would expire if this year used none, and it's given just if that's more than expires this year. Of the surplus that's held now:
+   - The part that can't be used is lost whatever is taken. If the buyer stays within "take at most", and later years use all they can, no more is lost.
+   - Each unit beyond "take at most" loses one more, until the usable part is gone. Keeping to any goal's "each day" stays within it.
+   - If the report warns of no surplus at all, and later years use all they can, none is lost.
 
 **Where the proofs stop**
-- Rule 6 supposes that past records don't change, that no new outage comes, and that the buyer asks only for what can flow, and gets it. Requests that the seller can't fill lower the minimum, so they can still meet a goal that's "out of reach". For gas that expires after the open year, it also supposes that each later year takes all that can flow.
+- Rules 6 to 8 suppose that past records don't change, and that no new outage comes. Rules 6 and 8 also suppose that the buyer asks only for what can flow, and gets it. Requests that the seller can't fill lower the minimum, so they can still meet a goal that's "out of reach", but can also waste a surplus (the open question in NOTES.md). For prepaid gas that expires after the open year, rule 6 also supposes that each later year takes all that can flow.
 - They don't show that a call returns. Overflow and indexes are checked at run time. Tests try odd terms and dates, and a script runs the longest contract with the most prepaid gas, and with the most surplus.
 
 **Only tested**
-- Reading the files and options, choosing the report's day when `--on` is left out, and printing the report as text or JSON. One test prints a report in which no two figures are alike, and one runs random contracts through the command.
+- Reading the files and options, choosing the report's day when `--on` is left out, and printing the report as text or JSON, which includes when the paragraph on requests is shown. One test prints a report in which no two figures are alike, and one runs random contracts through the command.
 - Which days get the odd units of a minimum that doesn't divide evenly, and which reason a refusal gives.
 
-Random contracts are also compared with a model that follows each unit, and each pace is played out in that model.
+Random contracts are also compared with a model that follows each unit, and each pace, the largest requests and the "take at most" for later years' room are played out in that model.
 
-The claims are at the top of `Report.of` and of the functions that it calls. Their terms are defined in src/carry.stet, src/open_year.stet and src/stock.stet, and in the `spec fn`s beside the code.
+The claims are at the top of `Report.of` and of the functions that it calls. Their terms are defined in src/carry.stet, src/open_year.stet, src/stock.stet and src/surplus_stock.stet, and in the `spec fn`s beside the code.
