@@ -1,7 +1,7 @@
 # Notes
 
 ## Open questions about the spec
-1. **Should "take at most" allow for requests during the seller's outages?** It doesn't, as the ticket's JSON case shows: it supposes that I ask only for what can flow. But requests lower the minimum, which leaves less room for a surplus. Say that I'm 355 behind, the seller is down for the last 10 days, and later years have no room for 1,825 of my surplus. I'm told that requests lower the obligation by 500, and to take at most 355 more. If I request all that I may, I take nothing and have no shortfall, but lose 145 of the surplus. Requests that lowered it by just 355 would lose none. The alternative is to say so in the report.
+None.
 
 ## Rules that must always hold
 1. Gas that the seller failed to deliver is never my shortfall.
@@ -12,12 +12,15 @@
 6. If I take the daily intake that the report gives, I save what it says I'll save. If that can't be done, it tells me.
 7. If I request all that I may and get all that can flow, my obligation falls by just what the report said, and no other requests lower it more.
 8. If I stay within the "take at most" for the surplus that later years have no room for, and those years use all they can, I lose no more of my surplus than I have to. One unit more loses more. Keeping to any goal's "each day" stays within it.
+9. I never pay twice for a unit: it's bought, or it's recovered and costs only its top-up.
+10. Every cent that I paid for a shortfall is recovered, refunded, lost or left.
+11. If I keep to a row of the last table, and no price, outage or past record changes, the year closes with just that row's figures.
 
 ## Other rules
 - The seller's outage excuses, without a request, the part of that day's even share of the minimum that it couldn't have supplied. An outage at the buyer's end excuses nothing. Enter force majeure as the seller's outage.
 - A carried surplus helps to recover prepaid gas, since recovery starts above the minimum that it lowered. It's spent only as far as it prevents a shortfall or recovers prepaid gas, so an old surplus never turns into a fresh one.
 - Gas above a minimum that the seller's failures lowered is a surplus, once all prepaid gas is recovered.
-- Rights expire when the contract ends, with no refund, and the seller's failure doesn't extend one. To give a recovery period, add years whose minimum is 0.
+- Rights expire when the contract ends, with no refund but the one that `refund_percent` gives, and the seller's failure doesn't extend one. To give a recovery period, add years whose minimum is 0.
 - The seller fails to deliver whatever part of a valid request it leaves unfilled. A request is valid up to the daily maximum, or the buyer's own capacity during its outage, and counts in full even during the seller's announced outage. Each such unit takes one off that year's minimum, down to 0, and none carries into the next year.
 - All delivered gas counts as taken, even above the request, the daily maximum or an outage's capacity.
 - Every row is a day that has happened. A request for a coming day, entered with 0 delivered, counts as the seller's failure, unless `--on` leaves it out.
@@ -29,6 +32,20 @@
 - A report leaves out deliveries dated that day or later, but uses every outage that it's given.
 - A report dated before the contract starts gives the first day's figures, so its "days left" are the first year's.
 - Announced outages lower the obligation and the targets at once. Prepaid gas shows as recovered only on the strength of days that have passed.
-- Targets and "take at most" suppose that the buyer requests only what can flow, and gets it. The prepaid gas that "later years have no room for" supposes that those years take all that can flow. The surplus that they have no room for supposes that they take little enough to use all they can.
+- "Take at most" ignores requests that the seller can't fill. Those lower the minimum, which leaves less room for a surplus, so making them can lose surplus even within "take at most".
+- Targets, "take at most" and the rows of the last table suppose that the buyer requests only what can flow, and gets it. The prepaid gas that "later years have no room for" supposes that those years take all that can flow. The surplus that they have no room for supposes that they take little enough to use all they can.
 - The prepaid gas that "will expire even at full intake" is only what's held now. A shortfall still to come isn't in it, even in the last year, when that expires at once.
 - The open year's surplus is shown as it was carried in, since how much is spent or earned is settled when the year closes.
+
+## Rules about money
+- A price holds from its first day until the next price. Every row counts, whatever the report's date, and may lie outside the contract. Two for one day are refused even if they agree, and so are prices with none in force when the contract starts.
+- A price is judged by its value, so `30.00000` is 30, and `30.00001` is refused.
+- Recovered gas is the first gas taken, in date order, above the year's final obligation, which counts all usable surplus, spent or not. It draws on the oldest prepaid gas first.
+- Recovered gas is free. With `top_up`, each unit costs its day's price less the price paid for it, or 0 if that's negative. All other gas is bought at its day's price.
+- The price paid for a shortfall is the average over all of its year's days, rounded to four decimals.
+- Each year's prepaid gas is worth its remaining quantity at that price, rounded to the cent. Recovery and expiry each count as the fall in that worth, and recovery comes first. A surplus is given no worth.
+- When the contract ends, `refund_percent` of the worth of earlier years' gas that expires then is refunded, even if its own term ends then too. The last year's own shortfall earns no refund. All else that expires is lost.
+- The bill is gas bought, plus top-up, plus shortfall, less refund. It may be negative.
+- Gas bought, top-up and refund are each rounded to the cent once a year. Halves round up.
+- The last table has a row for taking nothing more, and one for each goal that the report shows. Goals that are out of reach give way to one last row, for taking all that can flow. A row stays even if its figures repeat another's.
+- A row is the open year's account alone, so its "prepaid left" includes gas that later years have no room for.
