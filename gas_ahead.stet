@@ -7,10 +7,13 @@ import ./src/contract
 import ./src/ledger
 import ./src/outlook
 import ./src/plan
+import ./src/prices
 import ./src/report
 import ./src/settlement
 import ./src/terms
 import ./src/units
+
+pub type FourPlaces = prices.FourPlaces
 
 pub type Quantity = units.Quantity
 pub type DailyQuantity = units.DailyQuantity
@@ -23,6 +26,9 @@ pub type Delivery = contract.Delivery
 pub type Outage = contract.Outage
 pub type Party = contract.Party
 pub type InvalidRecord = contract.InvalidRecord
+pub type Price = prices.Price
+pub type PriceChange = prices.PriceChange
+pub type InvalidPrices = prices.InvalidPrices
 
 // What comes out.
 pub type Report = report.Report

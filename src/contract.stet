@@ -4,6 +4,7 @@ import csv
 import time { Date, epoch_day }
 import ./day { Day, add_up }
 import ./ledger { Ledger, Statement }
+import ./prices { InvalidPrices, Price, PriceChange, PriceHistory }
 import ./settlement { Settlement, Totals, is_fair }
 import ./terms { InvalidTerms, Terms, Year }
 import ./units { DailyQuantity }
@@ -34,7 +35,11 @@ pub InvalidRecord is Shown {
 
 pub data RecordedYear { year: Year, days: List<Day> }
 
-pub type Contract { pub readonly terms: Terms, internal readonly years: List<RecordedYear> }
+pub type Contract {
+  pub readonly terms: Terms,
+  internal readonly years: List<RecordedYear>,
+  internal readonly prices: List<List<Price>>? = none,  // For each day of each year.
+}
   claim @years.size == @terms.minimums.size > 0
   claim every y, recorded in @years { @terms.has_year(y, recorded.year) }
   claim every recorded in @years { recorded.is_laid_out(@terms.daily_maximum) }
@@ -190,6 +195,22 @@ fn RecordedYear.add_outage(edit self, outage: Outage) {
       :buyer => day.buyer_limit = min(day.buyer_limit, outage.capacity)
     }
   }
+}
+
+// The rows may come in any order, and lie outside the contract. They replace any earlier prices.
+pub fn Contract.set_prices(edit self, rows: [PriceChange]) fails InvalidPrices {
+  history = PriceHistory.new(rows)
+  start = @terms.start
+  if history.on(start.day_number()) is none { fail InvalidPrices.none_at_start(start) }
+
+  @prices = @years.map(recorded => recorded.daily_prices(history))
+}
+
+fn RecordedYear.daily_prices(self, history: PriceHistory) -> List<Price> {
+  first_day = @year.first_day.day_number()
+  List.filled_by(@days.size, index => {
+    history.on(first_day + index) else panic("a price is in force from the contract's start")
+  })
 }
 
 pub spec fn RecordedYear.adds_up_to(self, totals: Totals) -> Bool {

@@ -1,4 +1,4 @@
-import ./helpers { date, outage, take_daily, terms_with }
+import ./helpers { date, outage, price_from, take_daily, terms_with }
 
 fn two_years() -> Contract { Contract.new(terms_with([36_500, 36_500])) }
 
@@ -62,4 +62,32 @@ test "the next day follows the latest record" {
   contract.record(delivery("2026-12-31", 0, 0))
   contract.record(delivery("2025-03-01", 5, 5))
   expect contract.next_day() == date("2027-01-01")
+}
+
+test "a price holds until the next, in whatever order they come" {
+  var contract = two_years()
+  contract.set_prices([
+    price_from("2026-12-31", 50),
+    price_from("2030-01-01", 60),
+    price_from("2024-06-01", 30.0001),
+    price_from("2020-01-01", 20),
+    price_from("2025-01-03", 0),
+  ])
+
+  years = contract.prices else panic("they were set")
+  expect years[0][..3] == [30.0001, 30.0001, 0] and years[0].size == 365
+  expect years[1][363..] == [0, 50]
+}
+
+test "prices that leave a day in doubt are refused, and change nothing" {
+  var contract = two_years()
+  first = price_from("2025-01-01", 30)
+  contract.set_prices([first])
+  before = copy contract.prices
+
+  late = price_from("2040-01-01", 31)
+  expect contract.set_prices([late, first, late]) fails :two_for_one_day(date("2040-01-01"))
+  expect contract.set_prices([price_from("2025-01-02", 30)]) fails :none_at_start(first.first_day)
+  expect contract.set_prices([]) fails :none_at_start(first.first_day)
+  expect contract.prices == before
 }

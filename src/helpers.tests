@@ -1,6 +1,7 @@
 import time { Date }
 import ./contract { Contract, Delivery, Outage, Party }
 import ./plan { Target }
+import ./prices { Price, PriceChange }
 import ./terms { Terms }
 import ./units { DailyQuantity, Quantity }
 
@@ -26,6 +27,10 @@ pub fn take_daily(edit contract: Contract, first: Str, last: Str, amount: DailyQ
 
 pub fn outage(first: Str, last: Str, party: Party, capacity: DailyQuantity = 0) -> Outage {
   Outage { first_day: date(first), last_day: date(last), party, capacity }
+}
+
+pub fn price_from(first: Str, price: Price) -> PriceChange {
+  PriceChange { first_day: date(first), price }
 }
 
 // What the target says to take on `day`, in a year that ends on `last_day`.
