@@ -3,8 +3,11 @@
 
 pub module
 
+import ./src/account
+import ./src/amount
 import ./src/contract
 import ./src/ledger
+import ./src/money
 import ./src/outlook
 import ./src/plan
 import ./src/prices
@@ -13,19 +16,19 @@ import ./src/settlement
 import ./src/terms
 import ./src/units
 
-pub type FourPlaces = prices.FourPlaces
-
 pub type Quantity = units.Quantity
 pub type DailyQuantity = units.DailyQuantity
 
 // What goes in.
 pub type Terms = terms.Terms
+pub type Percent = terms.Percent
 pub type InvalidTerms = terms.InvalidTerms
 pub type Contract = contract.Contract
 pub type Delivery = contract.Delivery
 pub type Outage = contract.Outage
 pub type Party = contract.Party
 pub type InvalidRecord = contract.InvalidRecord
+pub type FourPlaces = prices.FourPlaces
 pub type Price = prices.Price
 pub type PriceChange = prices.PriceChange
 pub type InvalidPrices = prices.InvalidPrices
@@ -43,3 +46,7 @@ pub type Right = outlook.Right
 pub type ExpiringSurplus = outlook.ExpiringSurplus
 pub type Target = plan.Target
 pub type Pace = plan.Pace
+pub type Money = money.Money
+pub type Account = account.Account
+pub type Amount = amount.Amount
+pub type PricePaid = amount.PricePaid

@@ -3,9 +3,15 @@
 import random
 import time { Date }
 import ./contract { Contract, Delivery, Outage, Party }
+import ./prices { FourPlaces, PriceChange }
 import ./terms { Terms }
 
-pub data History { terms: Terms, deliveries: Map<Date, Delivery>, outages: List<Outage> }
+pub data History {
+  terms: Terms,
+  deliveries: Map<Date, Delivery>,
+  outages: List<Outage>,
+  prices: List<PriceChange> = [],
+}
 
 // Each right is one unit, written as the index of the year that earned it.
 pub data ModelYear {
@@ -60,10 +66,29 @@ pub fn History.random(edit rng: random.Rng) -> History {
   history
 }
 
+// The prices are in no order, and some lie outside the contract.
+pub fn History.random_with_prices(edit rng: random.Rng) -> History {
+  var history = History.random(edit rng)
+  history.terms.top_up = rng.below(3) > 0
+  history.terms.refund_percent = [0, 50, 100, rng.below(101)][rng.below(4)]
+
+  var offsets = Set.of([-rng.below(3)])
+  for _ in 0..rng.below(40) { offsets.add(rng.below(2000) - 50) }
+  highest = [100, 500_000, 10_000_000_000][rng.below(3)]
+  for offset in offsets {
+    first_day = history.terms.start.plus_days(offset) else panic("it's within the calendar")
+    history.prices.push(PriceChange { first_day, price: FourPlaces.units(rng.below(highest + 1)) })
+  }
+
+  rng.shuffle(edit history.prices)
+  history
+}
+
 pub fn History.contract(self) -> Contract {
   var contract = Contract.new(@terms)
   for outage in @outages { contract.add_outage(outage) }
   for _, delivery in @deliveries { contract.record(delivery) }
+  if not @prices.is_empty() { contract.set_prices(@prices) }
   contract
 }
 
@@ -173,4 +198,76 @@ pub fn History.surplus_without_room(self, open: Int) -> Int {
   }
 
   lost
+}
+
+// The price paid is in ten-thousandths, and the rest are in cents.
+pub data ModelAccount {
+  gas_bought: Int,
+  top_up: Int,
+  shortfall: Int,
+  refund: Int,
+  bill: Int,
+  price_paid: Int,
+  recovered: Int,
+  lost: Int,
+  left: Int,
+}
+
+fn History.price_on(self, date: Date) -> Int {
+  begun = @prices.filter(row => row.first_day <= date)
+  latest = begun.max_by(row => row.first_day) else panic("a price is in force")
+  latest.price.units
+}
+
+fn rounded(dividend: Int, divisor: Int) -> Int {
+  dividend / divisor + (if 2 * (dividend % divisor) >= divisor { 1 } else { 0 })
+}
+
+// `paid` has each year's price paid.
+fn worth(prepaid: [Int], paid: [Int]) -> Int {
+  List
+    .filled_by(paid.size, year => rounded(prepaid.count(from => from == year) * paid[year], 100))
+    .sum()
+}
+
+pub fn History.accounts(self) -> List<ModelAccount> {
+  var accounts = List<ModelAccount>(), paid = List<Int>(), prepaid = List<Int>()
+  for index, year in @settle() {
+    dates = @dates_of(index)
+    paid.push(rounded(dates.sum(date => @price_on(date)), dates.size))
+    carried_in = worth(prepaid, paid)
+
+    var taken = 0, bought = 0, top_up = 0
+    for date in dates {
+      price = @price_on(date)
+      for _ in 0..(@deliveries.get(date)?.delivered else 0) {
+        taken += 1
+        if taken <= year.obligation or prepaid.is_empty() {
+          bought += price
+        } else {
+          from = prepaid.remove(0)
+          if @terms.top_up and price > paid[from] { top_up += price - paid[from] }
+        }
+      }
+    }
+
+    recovered = carried_in - worth(prepaid, paid)
+    is_last = index == @terms.minimums.size - 1
+    refund = if is_last { rounded(worth(prepaid, paid) * @terms.refund_percent, 100) } else { 0 }
+    shortfall = rounded(year.shortfall * paid[index], 100)
+    prepaid = copy year.prepaid
+    accounts.push(ModelAccount {
+      gas_bought: rounded(bought, 100),
+      top_up: rounded(top_up, 100),
+      shortfall,
+      refund,
+      bill: rounded(bought, 100) + rounded(top_up, 100) + shortfall - refund,
+      price_paid: paid[index],
+      recovered,
+      lost: worth(year.prepaid_expired, paid) - refund,
+      left: worth(prepaid, paid),
+    })
+  }
+
+  accounts
 }

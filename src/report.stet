@@ -3,6 +3,7 @@ import json { Json }
 import time { Date }
 import ./contract { Contract, RecordedYear }
 import ./ledger { Statement }
+import ./money { Money }
 import ./open_year { OpenYear }
 import ./outlook { Outlook }
 import ./units { Quantity }
@@ -12,6 +13,7 @@ pub data Report {
   closed_years: List<ClosedYear>,
   outlook: Outlook?,  // None once the contract has ended.
   unrecorded_days: Quantity,
+  money: Money? = none,  // None if the contract has no prices.
 }
 
 pub Report is Json
@@ -79,7 +81,8 @@ pub fn Report.of(contract: Contract, today: Date) -> Report {
 
   prove closed_years.map(closed => closed.statement) == ledger.statements
   outlook = Outlook.of(contract, ledger, today)
-  Report { today, closed_years, outlook, unrecorded_days: unrecorded_days(contract, today) }
+  money = Money.of(contract, ledger)
+  Report { today, closed_years, outlook, unrecorded_days: unrecorded_days(contract, today), money }
 }
 
 // These count as days with no request and no delivery, so a gap in the data can make a shortfall.

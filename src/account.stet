@@ -1,0 +1,60 @@
+// One year in money: its bill, and what becomes of the prepaid gas's worth.
+import ./amount { Amount, PricePaid }
+import ./day { Day }
+import ./ledger { Statement }
+import ./lots { Lot, cost_of, top_up_on, worth_of }
+import ./prices { Price }
+import ./terms { Terms }
+
+pub data Account {
+  gas_bought: Amount,
+  top_up: Amount,
+  shortfall: Amount,
+  refund: Amount,
+  bill: Amount,  // The first three, less the refund. It may be negative.
+  price_paid: PricePaid,
+  // With the refund, these add up to the shortfall and what the year before left.
+  recovered: Amount,
+  lost: Amount,
+  left: Amount,
+}
+
+// `earlier` has the shortfall of each year before this one, at the price that was paid for it.
+internal fn Account.of(
+  terms: Terms,
+  earlier: [Lot],
+  days: [Day],
+  prices: [Price],
+  year: Statement,
+) -> Account {
+  deliveries = List.filled_by(days.size, d => Lot { quantity: days[d].delivered, price: prices[d] })
+  held = year.rights.prepaid
+
+  // The units `from..to` are recovered, and all the others are bought.
+  from = min(year.totals.lowest_minimum(year.rights), year.totals.taken)
+  to = from + year.settled.recovered
+  gas_bought =
+    Amount.rounding(cost_of(deliveries, 0, from) + cost_of(deliveries, to, year.totals.taken))
+  top_up =
+    Amount.rounding(if terms.top_up { top_up_on(deliveries, from, to, earlier, held) } else { 0 })
+
+  price_paid = PricePaid.of(prices)
+  own = Lot { quantity: year.settled.shortfall, price: price_paid.price }
+  shortfall = worth_of([own], own.quantity)
+  unrecovered = worth_of(earlier, held - year.settled.recovered)
+  left = worth_of(earlier + [own], year.prepaid_left)
+  is_last = earlier.size + 1 == terms.minimums.size
+  refund: Amount = if is_last { unrecovered.percent(terms.refund_percent) } else { 0 }
+
+  Account {
+    gas_bought,
+    top_up,
+    shortfall,
+    refund,
+    bill: gas_bought + top_up + shortfall - refund,
+    price_paid,
+    recovered: worth_of(earlier, held) - unrecovered,
+    lost: unrecovered + shortfall - left - refund,
+    left,
+  }
+}
