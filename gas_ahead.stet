@@ -47,6 +47,8 @@ pub type ExpiringSurplus = outlook.ExpiringSurplus
 pub type Target = plan.Target
 pub type Pace = plan.Pace
 pub type Money = money.Money
+pub type PricedPlan = money.PricedPlan
+pub type Plan = plan.Plan
 pub type Account = account.Account
 pub type Amount = amount.Amount
 pub type PricePaid = amount.PricePaid

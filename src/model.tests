@@ -102,6 +102,19 @@ pub fn History.before(self, today: Date) -> History {
   past
 }
 
+// The same past, and a future in which the buyer takes each day's `rate` for the rest of the open
+// year, and all that can flow in later years.
+pub fn following(history: History, today: Date, year_end: Date, rate: fn(Date) -> Int) -> History {
+  var future = copy history
+  for date in history.dates().filter(date => date >= today) {
+    capacity = min(history.limit(:seller, date), history.limit(:buyer, date))
+    amount = if date <= year_end { min(rate(date), capacity) } else { capacity }
+    future.deliveries[date] = Delivery { date, requested: amount, delivered: amount }
+  }
+
+  future
+}
+
 // The last day on which a right from the year `from` can be used.
 pub fn History.last_day(self, from: Int, lifetime: Int) -> Date {
   Date { year: 2024 + min(from + lifetime, @terms.minimums.size - 1), month: 9, day: 30 }

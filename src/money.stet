@@ -1,13 +1,28 @@
-// The part of a report that needs prices.
+// The part of a report that needs prices: each closed year's account, and the open year's under
+// each plan.
+import time { Date }
 import ./account { Account }
 import ./contract { Contract }
+import ./day { Day, add_up }
 import ./ledger { Ledger }
 import ./lots { Lot }
+import ./outlook { Outlook }
+import ./plan { Plan }
+import ./units { DailyQuantity, max_daily_quantity }
 
-pub data Money { closed_years: List<Account> }
+pub data Money {
+  closed_years: List<Account>,
+  plans: List<PricedPlan>,  // Empty once the contract has ended.
+}
 
-// `ledger` is the contract's replay. Returns none if the contract has no prices.
-internal fn Money.of(contract: Contract, ledger: Ledger) -> Money? {
+// The open year's whole account, if the buyer keeps to the plan.
+pub data PricedPlan { plan: Plan, account: Account }
+
+// What a plan takes each day, or all that can flow if that's less. It's as in a Target.
+data Schedule { plan: Plan, rate: DailyQuantity, slower_days: Size = 0 }
+
+// `ledger` is the contract's replay up to `today`. Returns none if the contract has no prices.
+internal fn Money.of(contract: Contract, ledger: Ledger, outlook: Outlook?, today: Date) -> Money? {
   prices = try contract.prices
   var closed_years = List<Account>(), shortfalls = List<Lot>()
   for y, statement in ledger.statements {
@@ -16,5 +31,38 @@ internal fn Money.of(contract: Contract, ledger: Ledger) -> Money? {
     closed_years.push(account)
   }
 
-  Money { closed_years }
+  advice = outlook else return Money { closed_years, plans: [] }
+  index = ledger.statements.size
+  open = contract.years[index]
+  gone = open.days_before(today)
+  plans = schedules(advice).map(schedule => {
+    days = open.days[..gone] + schedule.applied_to(open.days[gone..])
+    var closing = copy ledger
+    statement = closing.close_year(add_up(open.year.minimum, days))
+    account = Account.of(contract.terms, shortfalls, days, prices[index], statement)
+    PricedPlan { plan: schedule.plan, account }
+  })
+
+  Money { closed_years, plans }
+}
+
+fn schedules(outlook: Outlook) -> List<Schedule> {
+  var all: List<Schedule> = [Schedule { plan: :nothing_more, rate: 0 }]
+  for (plan, target) in outlook.goals() {
+    // Each goal includes the ones before it, so the rest are out of reach too.
+    :daily(rate) = target.pace else {
+      all.push(Schedule { plan: :full_intake, rate: max_daily_quantity })
+      break
+    }
+
+    all.push(Schedule { plan, rate, slower_days: target.slower_days })
+  }
+
+  all
+}
+
+fn Schedule.applied_to(self, days_left: [Day]) -> List<Day> {
+  List.filled_by(days_left.size, d => {
+    days_left[d].taking(if d < days_left.size - @slower_days { @rate } else { @rate - 1 })
+  })
 }

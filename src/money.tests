@@ -2,7 +2,8 @@ import json
 import random
 import time { Date }
 import ./amount { Amount }
-import ./model { History, ModelAccount }
+import ./helpers { rate_on }
+import ./model { History, ModelAccount, following }
 import ./report { Report }
 
 const after_the_end = Date { year: 2040, month: 1, day: 1 }
@@ -36,6 +37,60 @@ test "closed years' accounts match a model that prices each unit" (seed: u64) {
   open = rng.below(expected.size)
   today = history.dates_of(open)[rng.below(365)]
   expect money_on(history, today).closed_years.map(as_model) == expected[..open]
+}
+
+// What the plan says to take on `day`.
+fn rate_of(plan: Plan, outlook: Outlook, day: Date) -> Int {
+  target = match plan {
+    :nothing_more => return 0
+    :meet_minimum => outlook.meet_minimum
+    :save_expiring => outlook.save_expiring
+    :save_all => outlook.save_all
+    :full_intake => return max_daily_quantity
+  }
+
+  rate_on(target, day, outlook.last_day) else panic("a plan is within reach")
+}
+
+test "a year that keeps to a plan closes with its figures, here and in the model" (seed: u64) {
+  var rng = random.new(seed)
+  history = History.random_with_prices(edit rng)
+  today = history.dates()[rng.below(history.dates().size)]
+  outlook = Report.of(history.contract(), today).outlook else panic("the contract is running")
+  open = outlook.year - 1
+  for row in money_on(history, today).plans {
+    future = following(history, today, outlook.last_day, day => rate_of(row.plan, outlook, day))
+    expect money_on(future, after_the_end).closed_years[open] == row.account
+    expect future.accounts()[open] == as_model(row.account)
+  }
+}
+
+test "each goal that's shown has a plan, and those out of reach share the last" (seed: u64) {
+  var rng = random.new(seed)
+  history = History.random_with_prices(edit rng)
+  expect money_on(history, after_the_end).plans.is_empty()
+  for year in 0..history.terms.minimums.size {
+    today = history.dates_of(year)[rng.below(365)]
+    outlook = Report.of(history.contract(), today).outlook else panic("the contract is running")
+    var expected: List<Plan> = [:nothing_more]
+    for (plan, target) in outlook.goals() {
+      if target.pace is :daily(_) { expected.push(plan) }
+    }
+
+    if outlook.save_all.pace is :out_of_reach_by(_) { expected.push(:full_intake) }
+    expect money_on(history, today).plans.map(row => row.plan) == expected
+  }
+}
+
+test "the random contracts reach every plan" {
+  var rng = random.new(1), plans = Set<Plan>()
+  for _ in 0..500 {
+    history = History.random_with_prices(edit rng)
+    today = history.dates()[rng.below(history.dates().size)]
+    plans.extend(money_on(history, today).plans.map(row => row.plan))
+  }
+
+  expect plans == Set.of(Plan.all)
 }
 
 test "prices change nothing else in the report, and it reads back from JSON" (seed: u64) {

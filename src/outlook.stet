@@ -7,7 +7,7 @@ import ./day { add_up }
 import ./forecast { Forecast, surplus_at_risk }
 import ./ledger { Ledger, expires_as_carried, holds_newest }
 import ./open_year { OpenYear }
-import ./plan { Target }
+import ./plan { Plan, Target }
 import ./settlement { Rights, Totals, settle }
 import ./stock { Intake, ends_with_its_term, more_loses_no_more }
 import ./units { Quantity, excess }
@@ -130,6 +130,14 @@ internal fn Outlook.of(contract: Contract, ledger: Ledger, today: Date) -> Outlo
     lowered_by_requests: expected.lowest_minimum(rights) - requesting_all.lowest_minimum(rights),
     surplus_without_room,
   }
+}
+
+// Each goal includes the ones before it, and is listed only if there's something more to save.
+internal fn Outlook.goals(self) -> List<(Plan, Target)> {
+  var goals: List<(Plan, Target)> = [(:meet_minimum, @meet_minimum)]
+  if @expiring_prepaid > 0 { goals.push((:save_expiring, @save_expiring)) }
+  if @save_all.quantity > @save_expiring.quantity { goals.push((:save_all, @save_all)) }
+  goals
 }
 
 fn Obligation.of(so_far: Totals, expected: Totals, rights: Rights) -> Obligation {

@@ -3,6 +3,9 @@ import ./day { Day }
 import ./settlement { Rights, Totals, settle }
 import ./units { DailyQuantity, Quantity, excess, max_daily_quantity }
 
+// A way to finish the open year. The middle three keep to the Outlook's targets of those names.
+pub type Plan = nothing_more | meet_minimum | save_expiring | save_all | full_intake
+
 pub type Pace =
   | daily(DailyQuantity)       // Take this every day, or all that can flow if that's less.
   | out_of_reach_by(Quantity)  // This much is missing even if all that can flow is taken.

@@ -1,7 +1,7 @@
 // Writes a report for people to read.
 import unicode
 import ./outlook { ExpiringSurplus, Outlook, Right }
-import ./plan { Target }
+import ./plan { Plan, Target }
 import ./report { ClosedYear, Report }
 
 pub fn render(report: Report) -> Text {
@@ -81,19 +81,19 @@ fn right_row(kind: Str, right: Right) -> List<Text> {
   ["{kind} from year {right.from_year}", right.quantity.with_commas(), "{right.last_day}"]
 }
 
-// Each target includes the ones above it, and is shown only if there's something more to save.
 fn targets_table(outlook: Outlook) -> Text {
-  var rows: List<List<Text>> = [target_row("meet the minimum", outlook.meet_minimum)]
-  if outlook.expiring_prepaid > 0 {
-    expiring = outlook.expiring_prepaid.with_commas()
-    rows.push(target_row("and save the {expiring} expiring this year", outlook.save_expiring))
-  }
-
-  if outlook.save_all.quantity > outlook.save_expiring.quantity {
-    rows.push(target_row("and save what later years have no room for", outlook.save_all))
-  }
-
+  rows = outlook.goals().map(((plan, target)) => target_row(label_of(plan, outlook), target))
   table_of(["To", "Still to take", "Each day"], rows)
+}
+
+fn label_of(plan: Plan, outlook: Outlook) -> Text {
+  match plan {
+    :nothing_more => "take nothing more"
+    :meet_minimum => "meet the minimum"
+    :save_expiring => "and save the {outlook.expiring_prepaid.with_commas()} expiring this year"
+    :save_all => "and save what later years have no room for"
+    :full_intake => "take all that can flow"
+  }
 }
 
 // A target that the table leaves out asks for no more than one that it shows.

@@ -81,7 +81,7 @@ pub fn Report.of(contract: Contract, today: Date) -> Report {
 
   prove closed_years.map(closed => closed.statement) == ledger.statements
   outlook = Outlook.of(contract, ledger, today)
-  money = Money.of(contract, ledger)
+  money = Money.of(contract, ledger, outlook, today)
   Report { today, closed_years, outlook, unrecorded_days: unrecorded_days(contract, today), money }
 }
 

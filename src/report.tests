@@ -1,7 +1,7 @@
 import random
 import ./contract { Delivery, Outage, Party }
 import ./helpers { rate_on }
-import ./model { History, ModelYear }
+import ./model { History, ModelYear, following }
 import ./outlook { Obligation, Outlook, Right }
 import ./plan { Target }
 import ./render { render }
@@ -33,19 +33,6 @@ test "closed years match a model that follows each unit" (seed: u64) {
     expect year.prepaid_left == expected.prepaid.size
     expect year.surplus_left == expected.surplus.size
   }
-}
-
-// The same past, and a future in which the buyer takes each day's `rate` for the rest of the open
-// year, and all that can flow in later years.
-fn following(history: History, today: Date, year_end: Date, rate: fn(Date) -> Int) -> History {
-  var future = copy history
-  for date in history.dates().filter(date => date >= today) {
-    capacity = min(history.limit(:seller, date), history.limit(:buyer, date))
-    amount = if date <= year_end { min(rate(date), capacity) } else { capacity }
-    future.deliveries[date] = Delivery { date, requested: amount, delivered: amount }
-  }
-
-  future
 }
 
 // How much of the prepaid gas from before the year `open` expires in that year or later.
