@@ -1,5 +1,8 @@
 // Writes a report for people to read.
 import unicode
+import ./account { Account }
+import ./amount { Amount }
+import ./money { Money, PricedPlan }
 import ./outlook { ExpiringSurplus, Outlook, Right }
 import ./plan { Plan, Target }
 import ./report { ClosedYear, Report }
@@ -21,6 +24,7 @@ pub fn render(report: Report) -> Text {
     none => sections.push("The contract has ended, and no rights are left.\n")
   }
 
+  if report.money is some(money) { sections.append(money_sections(money, report.outlook)) }
   sections.join("\n")
 }
 
@@ -160,6 +164,49 @@ fn balances_table(years: [ClosedYear]) -> Text {
     ["Year", "Prepaid", "recovered", "expired", "left", "Surplus", "used", "expired", "left"],
     rows,
   )
+}
+
+fn money_sections(money: Money, open_year: Outlook?) -> List<Text> {
+  var sections = List<Text>()
+  if not money.closed_years.is_empty() {
+    sections.push(bills_table(money.closed_years))
+    sections.push(worth_table(money.closed_years))
+  }
+
+  if open_year is some(outlook) { sections.push(plans_table(money.plans, outlook)) }
+  sections
+}
+
+fn bills_table(years: [Account]) -> Text {
+  rows = List.filled_by(years.size, y => {
+    year = years[y]
+    money_row(["{y + 1}"], [year.gas_bought, year.top_up, year.shortfall, year.refund, year.bill])
+  })
+
+  table_of(["Year", "Gas bought", "Top-up", "Shortfall", "Refund", "Bill"], rows)
+}
+
+fn worth_table(years: [Account]) -> Text {
+  rows = List.filled_by(years.size, y => {
+    year = years[y]
+    amounts = [year.shortfall, year.recovered, year.refund, year.lost, year.left]
+    money_row(["{y + 1}", "{year.price_paid}".with_commas()], amounts)
+  })
+
+  table_of(["Year", "Price paid", "Prepaid", "recovered", "refunded", "lost", "left"], rows)
+}
+
+fn plans_table(plans: [PricedPlan], outlook: Outlook) -> Text {
+  rows = plans.map(priced => {
+    year = priced.account
+    money_row([label_of(priced.plan, outlook)], [year.bill, year.lost, year.left])
+  })
+
+  table_of(["If you", "Bill", "Prepaid lost", "Prepaid left"], rows)
+}
+
+fn money_row(take first_cells: List<Text>, amounts: [Amount]) -> List<Text> {
+  first_cells + amounts.map(amount => "{amount}".with_commas())
 }
 
 fn row(label: Str, amounts: [Int]) -> List<Text> {

@@ -1,4 +1,5 @@
 // The reports here are made up, so that no two figures are alike and none can stand in for another.
+import ./amount { PricePaid }
 import ./helpers { date }
 import ./ledger { Statement }
 import ./outlook { Obligation }
@@ -141,4 +142,47 @@ test "rights are listed if either kind is held" {
   expect render_open(Outlook { ..open_year(), prepaid: [] }).contains("Surplus from year 6")
   expect render_open(Outlook { ..open_year(), surplus: [] }).contains("Prepaid from year 4")
   expect not render_open(Outlook { ..open_year(), prepaid: [], surplus: [] }).contains("Rights")
+}
+
+// Its amounts are a cent apart, from just above `cents`.
+fn account_from(cents: Amount) -> Account {
+  Account {
+    gas_bought: cents + 1,
+    top_up: cents + 2,
+    shortfall: cents + 3,
+    refund: cents + 4,
+    bill: -(cents + 5),
+    price_paid: PricePaid { price: 1234.5 },
+    recovered: cents + 6,
+    lost: cents + 7,
+    left: cents + 8,
+  }
+}
+
+test "each amount is printed under its own label" {
+  plans = Plan.all.map(plan => PricedPlan { plan, account: account_from(Amount(Int(plan) * 100)) })
+  money = Money { closed_years: [account_from(3000_00), account_from(400_00)], plans }
+  expect money_sections(money, open_year()).join("\n") == """
+    Year  Gas bought    Top-up  Shortfall    Refund       Bill
+    1       3,000.01  3,000.02   3,000.03  3,000.04  -3,000.05
+    2         400.01    400.02     400.03    400.04    -400.05
+
+    Year  Price paid   Prepaid  recovered  refunded      lost      left
+    1     1,234.5000  3,000.03   3,000.06  3,000.04  3,000.07  3,000.08
+    2     1,234.5000    400.03     400.06    400.04    400.07    400.08
+
+    If you                                       Bill  Prepaid lost  Prepaid left
+    take nothing more                           -0.05          0.07          0.08
+    meet the minimum                            -1.05          1.07          1.08
+    and save the 2,011 expiring this year       -2.05          2.07          2.08
+    and save what later years have no room for  -3.05          3.07          3.08
+    take all that can flow                      -4.05          4.07          4.08
+
+    """
+}
+
+test "a table of amounts is left out if there's no such year" {
+  plans: List<PricedPlan> = [PricedPlan { plan: :nothing_more, account: account_from(0) }]
+  expect money_sections(Money { closed_years: [], plans }, open_year()).size == 1
+  expect money_sections(Money { closed_years: [account_from(0)], plans: [] }, none).size == 2
 }
