@@ -6,6 +6,7 @@ import json
 import system
 import time { Date }
 import ./contract { Contract, Delivery, InvalidRecord, Outage }
+import ./prices { PriceChange }
 import ./render { render }
 import ./report { Report }
 import ./terms { Terms }
@@ -15,6 +16,7 @@ data Options {
   terms: cli.File,          // the contract's terms, as JSON
   deliveries: cli.File,     // CSV with the columns date, requested and delivered
   outages: List<cli.File>,  // CSV with the columns first_day, last_day, party and capacity
+  prices: cli.File?,        // CSV with the columns first_day and price, to show the bills
   on: Date?,                // the morning to report on (default: the day after the latest delivery)
   json: Bool,               // print the report as JSON
 }
@@ -66,6 +68,12 @@ fn each_row<Row: csv.Csv + Owned>(text: Str, add: fn(Row) fails InvalidRecord) {
   }
 }
 
+fn read_prices(file: cli.File, edit contract: Contract) {
+  var rows = List<PriceChange>()
+  read_rows<PriceChange>(file, row => rows.push(row))
+  contract.set_prices(rows) catch e { fail Failure.invalid("{file.text()}: {e}") }
+}
+
 fn run(options: Options) -> Text {
   var contract = read_contract(options.terms)
   read_rows<Delivery>(options.deliveries, delivery => contract.record(delivery))
@@ -73,6 +81,7 @@ fn run(options: Options) -> Text {
     read_rows<Outage>(file, outage => contract.add_outage(outage))
   }
 
+  if options.prices is some(file) { read_prices(file, edit contract) }
   position = Report.of(contract, options.on else contract.next_day())
   if options.json { json.pretty(json.encode(position)) + "\n" } else { render(position) }
 }

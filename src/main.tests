@@ -349,3 +349,298 @@ test "the JSON's outlook ends with both losses" with scenarios {
       """)
   })
 }
+
+const price_header = "first_day,price\n"
+
+// Returns what prices add to the end of the report. `days` and `prices` are rows with no header.
+fn added_by_prices(terms: Str, days: Str, prices: Str, options: Str = "") -> Text {
+  write_file("terms", "\{{terms}}")
+  write_file("days", header + days)
+  write_file("prices", price_header + prices)
+  plain = run_command("terms days {options}").stdout
+  priced = run_command("terms days --prices prices {options}")
+  shared_part = plain.trim_suffix("\n}\n")
+  expect priced.exit_code == 0 and priced.stdout.starts_with(shared_part)
+  priced.stdout.trim_prefix(shared_part)
+}
+
+test "prices add the bills, the prepaid gas's worth, and what each plan would cost" with scenarios {
+  with_tool(() => {
+    terms = """
+      "start": "2025-01-01", "minimums": [36500, 36500, 36500], "daily_maximum": 150,
+      "prepaid_years": 1, "surplus_years": 2, "top_up": true
+      """
+    days = "2025-12-31,0,34500\n2026-09-22,0,26500\n"
+    prices = "2025-01-01,30\n2026-01-01,32\n"
+    expect added_by_prices(terms, days, prices) == """
+
+      Year    Gas bought  Top-up  Shortfall  Refund          Bill
+      1     1,035,000.00    0.00  60,000.00    0.00  1,095,000.00
+
+      Year  Price paid    Prepaid  recovered  refunded  lost       left
+      1        30.0000  60,000.00       0.00      0.00  0.00  60,000.00
+
+      If you                                         Bill  Prepaid lost  Prepaid left
+      take nothing more                      1,168,000.00     60,000.00    320,000.00
+      meet the minimum                       1,168,000.00     60,000.00          0.00
+      and save the 2,000 expiring this year  1,172,000.00          0.00          0.00
+
+      """
+  })
+}
+
+test "recovered gas is the first above the obligation, and prices may come in any order"
+    with scenarios {
+  with_tool(() => {
+    terms = """
+      "start": "2025-01-01", "minimums": [36500, 36500, 36500], "daily_maximum": 150,
+      "prepaid_years": 1, "surplus_years": 2
+      """
+    days = "2025-12-31,0,34500\n2026-03-01,0,36000\n2026-07-01,0,1500\n2026-12-31,0,1300\n"
+    prices = "2026-12-31,50\n2024-06-01,30\n2026-07-01,40\n2025-10-20,35\n"
+    expect added_by_prices(terms, days, prices) == """
+
+      Year    Gas bought  Top-up  Shortfall  Refund          Bill
+      1     1,207,500.00    0.00  62,000.00    0.00  1,269,500.00
+      2     1,295,000.00    0.00       0.00    0.00  1,295,000.00
+
+      Year  Price paid    Prepaid  recovered  refunded  lost       left
+      1        31.0000  62,000.00       0.00      0.00  0.00  62,000.00
+      2        37.5479       0.00  62,000.00      0.00  0.00       0.00
+
+      If you                     Bill  Prepaid lost  Prepaid left
+      take nothing more  1,810,000.00  1,810,000.00          0.00
+      meet the minimum   1,810,000.00          0.00          0.00
+
+      """
+  })
+}
+
+test "the top-up draws on the oldest prepaid gas first, and is never negative" with scenarios {
+  with_tool(() => {
+    terms = """
+      "start": "2025-01-01", "minimums": [36500, 36500, 36500, 36500], "daily_maximum": 150,
+      "prepaid_years": 2, "surplus_years": 2, "top_up": true
+      """
+    days = "2025-12-31,0,35500\n2026-12-31,0,35000\n2027-06-01,0,37700\n2027-12-31,0,300\n"
+    prices = "2025-01-01,20\n2026-01-01,40\n2027-01-01,30\n2027-12-01,45\n"
+    expect added_by_prices(terms, days, prices) == """
+
+      Year    Gas bought     Top-up  Shortfall  Refund          Bill
+      1       710,000.00       0.00  20,000.00    0.00    730,000.00
+      2     1,400,000.00       0.00  60,000.00    0.00  1,460,000.00
+      3     1,095,000.00  11,500.00       0.00    0.00  1,106,500.00
+
+      Year  Price paid    Prepaid  recovered  refunded  lost       left
+      1        20.0000  20,000.00       0.00      0.00  0.00  20,000.00
+      2        40.0000  60,000.00       0.00      0.00  0.00  80,000.00
+      3        31.2740       0.00  40,000.00      0.00  0.00  40,000.00
+
+      If you                                         Bill  Prepaid lost  Prepaid left
+      take nothing more                      1,642,500.00  1,682,500.00          0.00
+      meet the minimum                       1,642,500.00     40,000.00          0.00
+      and save the 1,000 expiring this year  1,647,500.00          0.00          0.00
+
+      """
+  })
+}
+
+test "the obligation that recovery starts from counts a surplus that wasn't spent" with scenarios {
+  with_tool(() => {
+    terms = """
+      "start": "2025-01-01", "minimums": [36500, 36500, 36500, 36500], "daily_maximum": 150,
+      "prepaid_years": 1, "surplus_years": 2, "surplus_cap": 500, "top_up": true
+      """
+    days = "2025-12-31,0,37500\n2026-12-31,0,35000\n2027-03-01,0,35900\n2027-06-01,0,1000\n2027-12-30,0,600\n2027-12-31,150,0\n"
+    prices = "2025-01-01,30\n2027-06-01,33\n2027-12-01,60\n"
+    expect added_by_prices(terms, days, prices) == """
+
+      Year    Gas bought    Top-up  Shortfall  Refund          Bill
+      1     1,125,000.00      0.00       0.00    0.00  1,125,000.00
+      2     1,050,000.00      0.00  30,000.00    0.00  1,080,000.00
+      3     1,113,150.00  2,850.00       0.00    0.00  1,116,000.00
+
+      Year  Price paid    Prepaid  recovered  refunded  lost       left
+      1        30.0000       0.00       0.00      0.00  0.00       0.00
+      2        30.0000  30,000.00       0.00      0.00  0.00  30,000.00
+      3        34.0521       0.00  30,000.00      0.00  0.00       0.00
+
+      If you                     Bill  Prepaid lost  Prepaid left
+      take nothing more  2,181,000.00  2,181,000.00          0.00
+      meet the minimum   2,181,000.00          0.00          0.00
+
+      """
+  })
+}
+
+test "the contract's end refunds earlier years' gas, and a bill may be negative" with scenarios {
+  with_tool(() => {
+    terms = """
+      "start": "2024-01-01", "minimums": [36600, 36500, 100], "daily_maximum": 150,
+      "prepaid_years": 2, "surplus_years": 0, "refund_percent": 75
+      """
+    days = "2024-12-31,0,35576\n2025-12-31,0,36833\n2026-12-31,0,90\n"
+    prices = "2024-01-01,3.1255\n2024-03-01,2.9871\n2026-01-01,3.0005\n"
+    expect added_by_prices(terms, days, prices) == """
+
+      Year  Gas bought  Top-up  Shortfall    Refund        Bill
+      1     106,269.07    0.00   3,082.04      0.00  109,351.11
+      2     109,029.15    0.00       0.00      0.00  109,029.15
+      3         270.05    0.00      30.01  1,559.83   -1,259.77
+
+      Year  Price paid   Prepaid  recovered  refunded    lost      left
+      1         3.0098  3,082.04       0.00      0.00    0.00  3,082.04
+      2         2.9871      0.00   1,002.27      0.00    0.00  2,079.77
+      3         3.0005     30.01       0.00  1,559.83  549.95      0.00
+
+      """
+  })
+}
+
+test "a goal that's out of reach gives way to taking all that can flow" with scenarios {
+  with_tool(() => {
+    terms = """
+      "start": "2025-01-01", "minimums": [36500, 36500, 36500], "daily_maximum": 150,
+      "prepaid_years": 1, "surplus_years": 2, "top_up": true
+      """
+    days = "2025-12-31,0,34500\n2026-12-01,0,33500\n2026-12-20,0,999\n"
+    prices = "2025-01-01,30\n2026-12-15,36.5\n"
+    write_file("outages", outage_header + "2026-12-27,2026-12-31,seller,0\n")
+    expect added_by_prices(terms, days, prices, "--outages outages --on 2026-12-02") == """
+
+      Year    Gas bought  Top-up  Shortfall  Refund          Bill
+      1     1,035,000.00    0.00  60,000.00    0.00  1,095,000.00
+
+      Year  Price paid    Prepaid  recovered  refunded  lost       left
+      1        30.0000  60,000.00       0.00      0.00  0.00  60,000.00
+
+      If you                          Bill  Prepaid lost  Prepaid left
+      take nothing more       1,080,756.75     60,000.00     75,756.75
+      meet the minimum        1,087,800.00     60,000.00          0.00
+      take all that can flow  1,091,700.00     22,500.00          0.00
+
+      """
+  })
+}
+
+test "the JSON ends with amounts that are exact at any size" with scenarios {
+  with_tool(() => {
+    terms = """
+      "start": "2025-01-01", "minimums": [2000000000000, 1000000000000], "daily_maximum": 1000000000000,
+      "prepaid_years": 1, "surplus_years": 0, "top_up": true, "refund_percent": 50
+      """
+    days = "2025-12-31,0,999999999999\n2026-12-29,0,1000000000000\n"
+    prices = "2025-01-01,999999.9999\n2026-12-31,1000000\n"
+    expect added_by_prices(terms, days, prices, "--json") == """
+      ,
+        "money": \{
+          "closed_years": [
+            \{
+              "gas_bought": "999999999899000000.00",
+              "top_up": "0.00",
+              "shortfall": "999999999901000000.00",
+              "refund": "0.00",
+              "bill": "1999999999800000000.00",
+              "price_paid": "999999.9999",
+              "recovered": "0.00",
+              "lost": "0.00",
+              "left": "999999999901000000.00"
+            }
+          ],
+          "plans": [
+            \{
+              "plan": "nothing_more",
+              "account": \{
+                "gas_bought": "999999999900000000.00",
+                "top_up": "0.00",
+                "shortfall": "0.00",
+                "refund": "499999999950500000.00",
+                "bill": "499999999949500000.00",
+                "price_paid": "999999.9999",
+                "recovered": "0.00",
+                "lost": "499999999950500000.00",
+                "left": "0.00"
+              }
+            },
+            \{
+              "plan": "meet_minimum",
+              "account": \{
+                "gas_bought": "999999999900000000.00",
+                "top_up": "0.00",
+                "shortfall": "0.00",
+                "refund": "499999999950500000.00",
+                "bill": "499999999949500000.00",
+                "price_paid": "999999.9999",
+                "recovered": "0.00",
+                "lost": "499999999950500000.00",
+                "left": "0.00"
+              }
+            },
+            \{
+              "plan": "save_expiring",
+              "account": \{
+                "gas_bought": "999999999900000000.00",
+                "top_up": "50000000.00",
+                "shortfall": "0.00",
+                "refund": "0.00",
+                "bill": "999999999950000000.00",
+                "price_paid": "999999.9999",
+                "recovered": "999999999901000000.00",
+                "lost": "0.00",
+                "left": "0.00"
+              }
+            }
+          ]
+        }
+      }
+
+      """
+  })
+}
+
+test "both of the JSON's lists of accounts are there when they're empty" with scenarios {
+  with_tool(() => {
+    write_file("prices", price_header + "2025-01-01,1\n")
+    before = json.parse(run_command("terms days --prices prices --json --on 2020-01-01").stdout)
+    expect before.at("money").at("closed_years").json() == "[]"
+    after = json.parse(run_command("terms days --prices prices --json --on 2030-01-01").stdout)
+    expect after.at("money").at("plans").json() == "[]"
+    expect not run_command("terms days --json").stdout.contains("money")
+  })
+}
+
+test "bad prices are refused, wherever they lie" with scenarios {
+  with_tool(() => {
+    arguments = "terms days --prices bad"
+    first = price_header + "2025-01-01,30\n"
+    not_in_force = "no price is in force on 2025-01-01, when the contract starts"
+    expect refusal(arguments, price_header + "2025-01-02,30\n") == not_in_force
+    expect refusal(arguments, price_header) == not_in_force
+    expect refusal(arguments, first + "2025-01-01,30\n") == "2025-01-01 has two prices"
+    expect refusal(arguments, first + "2040-01-01,30.00001\n")
+      == "price: must be a number with at most 4 decimal places, on line 3"
+    for price in ["-0.0001", "1000000.0001"] {
+      expect refusal(arguments, first + "2020-01-01,{price}\n")
+        == "price: must be 0 to 1000000, on line 3"
+    }
+
+    expect refusal(arguments, "2025-01-01,30\n") == "the header has no column named first_day"
+    expect run_command("terms days --prices missing").exit_code == 2
+  })
+}
+
+test "a price's columns may come in either order, and it's judged by its value" with scenarios {
+  with_tool(() => {
+    write_file("prices", "price,first_day\n30.00000,2025-01-01\n")
+    expect run_command("terms days --prices prices").stdout.contains("\n1        30.0000  ")
+  })
+}
+
+test "a refund is a whole percentage" with scenarios {
+  with_tool(() => {
+    for percent in ["-1", "101", "2.5"] {
+      terms = terms_json.replace("}", ", \"refund_percent\": {percent}}")
+      expect refusal("bad days", terms).starts_with(`"refund_percent": must be`)
+    }
+  })
+}
