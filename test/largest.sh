@@ -15,6 +15,12 @@ printf 'date,requested,delivered\n9998-01-01,1000000000000,1000000000000\n' > da
 grep -qF 'Year 9999 ends on 9998-12-31, with 364 days left.' out
 grep -qF 'Even at full intake, 3,649,270,000,000,000,000 of the prepaid gas will expire.' out
 
+# At the highest price, all of that gas is worth more cents than an Int holds.
+printf 'first_day,price\n0000-01-01,1000000\n' > prices.csv
+sed 's/"start"/"top_up": true, "refund_percent": 100, "start"/' terms.json > refunded.json
+"$PROGRAM" refunded.json days.csv --prices prices.csv > out
+grep -q '^meet the minimum  *-3,648,905,000,000,000,000,000,000.00  *0.00  *0.00$' out
+
 # The other extreme: no minimums, and the most gas on every day, all of it carried as a surplus.
 sed 's/365000000000000/0/g' terms.json > free.json
 awk 'BEGIN {
@@ -34,3 +40,8 @@ grep -qF 'A surplus of 3,651,695,000,000,000,000 expires this year, and none of 
 # From the middle, that surplus is followed through 4,998 years that have no room for it.
 "$PROGRAM" free.json days.csv --on 5000-01-01 > out
 grep -qF 'Later years have no room for 1,826,213,000,000,000,000 of the surplus, and none' out
+
+# Every day has its own price too, and the latest comes first.
+{ echo first_day,price; sed '1d; s/,.*/,999999.9999/' days.csv | sort -r; } > prices.csv
+"$PROGRAM" free.json days.csv --prices prices.csv > out
+grep -q '^9997  *365,999,999,963,400,000,000.00 ' out

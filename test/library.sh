@@ -9,7 +9,7 @@ stet add "$library" trader/gas_ahead
 
 cat > src/main.stet <<'END'
 import time { Date }
-import trader/gas_ahead { Contract, Delivery, InvalidRecord, Outage, Report, Terms }
+import trader/gas_ahead { Contract, Delivery, InvalidRecord, Outage, PriceChange, Report, Terms }
 
 fn main() {
   start = Date { year: 2025, month: 1, day: 1 }
@@ -25,8 +25,20 @@ fn main() {
   outlook = Report.of(contract, contract.next_day()).outlook else return
   Console.print("{outlook.obligation.excused} {outlook.meet_minimum.pace}")
   Console.print("{outlook.lowered_by_requests} {outlook.surplus_without_room is none}")
+
+  contract.set_prices([PriceChange { first_day: start, price: 2.5 }])
+  money = Report.of(contract, contract.next_day()).money else return
+  for row in money.plans {
+    Console.print("{row.plan} {row.account.price_paid} {row.account.bill} {row.account.lost}")
+  }
 }
 END
 
 stet run src/main.stet > out
-printf '2025-01-01 is already recorded\n40 daily(100)\n0 true\n' | diff - out
+diff - out <<'END'
+2025-01-01 is already recorded
+40 daily(100)
+0 true
+nothing_more 2.5000 91150.00 91000.00
+meet_minimum 2.5000 91150.00 0.00
+END
