@@ -4,7 +4,7 @@ import csv
 import time { Date, epoch_day }
 import ./day { Day, add_up }
 import ./ledger { Ledger, Statement }
-import ./prices { InvalidPrices, Price, PriceChange, PriceHistory }
+import ./prices { InvalidPrices, Price, PriceChange, PriceHistory, has_one_a_day, is_in_force }
 import ./settlement { Settlement, Totals, is_fair }
 import ./terms { InvalidTerms, Terms, Year }
 import ./units { DailyQuantity }
@@ -43,6 +43,10 @@ pub type Contract {
   claim @years.size == @terms.minimums.size > 0
   claim every y, recorded in @years { @terms.has_year(y, recorded.year) }
   claim every recorded in @years { recorded.is_laid_out(@terms.daily_maximum) }
+  claim if @prices is some(prices) {
+    prices.size == @years.size
+      and every y, recorded in @years { prices[y].size == recorded.days.size }
+  }
 
 // The year has a Day for each date. Their shares split its minimum evenly, and none is more than
 // the seller has to deliver.
@@ -65,7 +69,7 @@ pub spec fn RecordedYear.days_gone(self, today: Date) -> [Day] {
 pub fn Contract.new(take terms: Terms) -> Contract fails InvalidTerms {
   claim succeeds == terms.can_be_kept()
   claim if succeeds {
-    result.terms == terms and every recorded in result.years {
+    result.terms == terms and result.prices is none and every recorded in result.years {
       every day in recorded.days { is_blank(day, terms.daily_maximum) }
     }
   }
@@ -96,7 +100,7 @@ pub fn Contract.record(edit self, delivery: Delivery) fails InvalidRecord {
   spec before = old @years
 
   claim if fails { identical(self, old self) }
-  claim @terms == old @terms
+  claim @terms == old @terms and @prices == old @prices
 
   // The delivery goes on its own date, and no other day changes.
   claim if succeeds {
@@ -155,7 +159,7 @@ spec fn Outage.limiting(self, day: Day) -> Day {
 // Where outages overlap, the lowest capacity holds. One may reach past either end of the contract.
 pub fn Contract.add_outage(edit self, outage: Outage) fails InvalidRecord {
   claim if fails { identical(self, old self) }
-  claim @terms == old @terms
+  claim @terms == old @terms and @prices == old @prices
 
   // It limits each of its own days, and no other.
   claim if succeeds {
@@ -199,6 +203,13 @@ fn RecordedYear.add_outage(edit self, outage: Outage) {
 
 // The rows may come in any order, and lie outside the contract. They replace any earlier prices.
 pub fn Contract.set_prices(edit self, rows: [PriceChange]) fails InvalidPrices {
+  claim if fails { identical(self, old self) }
+  claim @terms == old @terms and @years == old @years
+  claim succeeds == (has_one_a_day(rows) and any row in rows { row.first_day <= @terms.start })
+  claim if succeeds {
+    @prices is some(prices) and every y, recorded in @years { recorded.has_prices(prices[y], rows) }
+  }
+
   history = PriceHistory.new(rows)
   start = @terms.start
   if history.on(start.day_number()) is none { fail InvalidPrices.none_at_start(start) }
@@ -206,7 +217,13 @@ pub fn Contract.set_prices(edit self, rows: [PriceChange]) fails InvalidPrices {
   @prices = @years.map(recorded => recorded.daily_prices(history))
 }
 
+spec fn RecordedYear.has_prices(self, prices: [Price], rows: [PriceChange]) -> Bool {
+  prices.size == @days.size and every d, price in prices { is_in_force(price, rows, @date_at(d)) }
+}
+
 fn RecordedYear.daily_prices(self, history: PriceHistory) -> List<Price> {
+  claim @has_prices(result, history.changes)
+
   first_day = @year.first_day.day_number()
   List.filled_by(@days.size, index => {
     history.on(first_day + index) else panic("a price is in force from the contract's start")

@@ -1,6 +1,6 @@
 // The price of one unit of gas, and which price is in force on a day.
 import csv
-import time { Date }
+import time { Date, epoch_day }
 
 pub type FourPlaces = Decimal(4)
 pub type Price = FourPlaces where 0 <= it <= 1_000_000
@@ -21,10 +21,30 @@ pub InvalidPrices is Shown {
   }
 }
 
-// The changes, in date order.
-pub type PriceHistory { changes: List<PriceChange> }
+pub spec fn PriceChange.day(self) -> Int { epoch_day(@first_day) }
+
+pub spec fn has_one_a_day(rows: [PriceChange]) -> Bool {
+  every row in rows { rows.count(other => other.day() == row.day()) == 1 }
+}
+
+// Whether this is the price of the latest row that has begun by `day`.
+pub spec fn is_in_force(price: Price, rows: [PriceChange], day: Int) -> Bool {
+  any row in rows {
+    row.price == price
+      and row.day() <= day
+      and every other in rows { other.day() <= row.day() or other.day() > day }
+  }
+}
+
+pub type PriceHistory { pub readonly changes: List<PriceChange> }
+  claim every a in 0..@changes.size {
+    every b in a + 1..@changes.size { @changes[a].day() < @changes[b].day() }
+  }
 
 pub fn PriceHistory.new(rows: [PriceChange]) -> PriceHistory fails InvalidPrices {
+  claim succeeds == has_one_a_day(rows)
+  claim if succeeds { is_permutation(result.changes, rows) }
+
   changes = rows.sorted_by(row => row.first_day.day_number())
   for index in 1..changes.size {
     date = changes[index].first_day
@@ -36,6 +56,9 @@ pub fn PriceHistory.new(rows: [PriceChange]) -> PriceHistory fails InvalidPrices
 
 // `day` is a date's `day_number`. Returns none if that's before the first price.
 pub fn PriceHistory.on(self, day: Int) -> Price? {
+  claim (result is none) == every change in @changes { change.day() > day }
+  claim if result is some(price) { is_in_force(price, @changes, day) }
+
   begun = @changes.partition_point(change => change.first_day.day_number() <= day)
   if begun == 0 { none } else { @changes[begun - 1].price }
 }
