@@ -1,10 +1,13 @@
 // One year in money: its bill, and what becomes of the prepaid gas's worth.
 import ./amount { Amount, PricePaid }
+import ./billing { Billing }
 import ./day { Day }
 import ./ledger { Statement }
 import ./lots { Lot, cost_of, top_up_on, worth_of }
 import ./prices { Price }
+import ./settlement { is_fair }
 import ./terms { Terms }
+import ./unit_prices { quantity_of }
 
 pub data Account {
   gas_bought: Amount,
@@ -27,6 +30,12 @@ internal fn Account.of(
   prices: [Price],
   year: Statement,
 ) -> Account {
+  proved require prices.size == days.size and year.totals.taken == days.sum(day => day.delivered)
+  proved require is_fair(year.totals, year.rights, year.settled)
+  proved require year.rights.prepaid <= quantity_of(earlier)
+
+  claim Billing.of(terms, earlier, days, prices, year).is_stated_by(result)
+
   deliveries = List.filled_by(days.size, d => Lot { quantity: days[d].delivered, price: prices[d] })
   held = year.rights.prepaid
 

@@ -1,5 +1,7 @@
 // Amounts of money, and how they're rounded. JSON has them as text, so that no reader rounds them.
+import ./billing { average }
 import ./prices { FourPlaces, Price }
+import ./unit_prices { nearest }
 
 // A count of cents. One year's gas can cost more of them than an Int holds.
 pub type Amount = distinct i128
@@ -40,12 +42,16 @@ pub PricePaid is Shown, FromText {
 
 // It's the average over all of the year's days.
 internal fn PricePaid.of(daily_prices: [Price]) -> PricePaid {
+  claim result.price == average(daily_prices)
+
   total = daily_prices.sum(price => price.units)
   PricePaid { price: FourPlaces.units(Int(divide_half_up(total, daily_prices.size))) }
 }
 
 fn divide_half_up(dividend: i128, divisor: Int) -> i128 {
   require dividend >= 0 and divisor > 0
+
+  claim result == nearest(dividend, divisor)
 
   (2 * dividend + divisor) / (2 * divisor)
 }

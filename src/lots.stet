@@ -2,15 +2,39 @@
 // are listed oldest first, and costs are in ten-thousandths, as a price's `units` are.
 import ./amount { Amount }
 import ./prices { Price }
+import ./unit_prices { price_of, quantity_of, units_cost, units_top_up, units_worth }
 import ./units { Quantity, excess }
+
+part proofs/lots
 
 pub data Lot { quantity: Quantity, price: Price }
 
 // What the units `from..to` cost, if `paid` is taken off each one's price, down to 0.
 pub fn cost_of(lots: [Lot], from: Quantity, to: Quantity, paid: Price = 0) -> i128 {
+  proved require to <= quantity_of(lots)
+
+  claim result == units_cost(lots, from, to, paid.units)
+
   var cost: i128 = 0, first: Quantity = 0
-  for lot in lots {
+  for index, lot in lots {
+    invariant first == quantity_of(lots[..index])
+    invariant cost == units_cost(lots, from, min(first, to), paid.units)
+
     count = excess(min(first + lot.quantity, to), max(first, from))
+    prove units_cost(lots, from, min(first + lot.quantity, to), paid.units)
+        == cost + count * max(lot.price.units - paid.units, 0) by {
+      if count > 0 {
+        a_run_costs_alike(
+          lots,
+          index,
+          from,
+          max(first, from),
+          min(first + lot.quantity, to),
+          paid.units,
+        )
+      }
+    }
+
     cost += i128(count) * max(lot.price.units - paid.units, 0)
     first += lot.quantity
   }
@@ -21,8 +45,12 @@ pub fn cost_of(lots: [Lot], from: Quantity, to: Quantity, paid: Price = 0) -> i1
 // What `held` units of prepaid gas are worth. The oldest are used first and expire first, so these
 // are the newest. Each year's part is rounded by itself.
 pub fn worth_of(shortfalls: [Lot], held: Quantity) -> Amount {
+  claim i128(result) == units_worth(shortfalls, held)
+
   var worth: Amount = 0, rest = held
-  for lot in reverse shortfalls {
+  for index, lot in reverse shortfalls {
+    invariant i128(worth) + units_worth(shortfalls[..index], rest) == units_worth(shortfalls, held)
+
     count = min(lot.quantity, rest)
     worth += Amount.rounding(i128(count) * lot.price.units)
     rest -= count
@@ -39,10 +67,23 @@ pub fn top_up_on(
   shortfalls: [Lot],
   held: Quantity,
 ) -> i128 {
+  proved require held <= quantity_of(shortfalls) and to <= min(from + held, quantity_of(deliveries))
+
+  spec offset = quantity_of(shortfalls) - held - from
+
+  claim result == units_top_up(deliveries, from, to, shortfalls, offset)
+
   var cost: i128 = 0, rest = held
-  for lot in reverse shortfalls {
+  for index, lot in reverse shortfalls {
+    invariant rest == max(quantity_of(shortfalls[..index]) - offset - from, 0)
+    invariant cost == units_top_up(deliveries, from + rest, to, shortfalls, offset)
+
     older = excess(rest, lot.quantity)
     end = min(from + rest, to)
+    proof if from + older < end {
+      a_run_was_paid_alike(deliveries, from + older, end, to, shortfalls, offset, index)
+    }
+
     if from + older < end { cost += cost_of(deliveries, from + older, end, lot.price) }
     rest = older
   }

@@ -2,12 +2,15 @@
 // each plan.
 import time { Date }
 import ./account { Account }
+import ./billing { Billing, shortfalls_of }
+import ./carry { Kind }
 import ./contract { Contract }
 import ./day { Day, add_up }
-import ./ledger { Ledger }
+import ./ledger { Ledger, Statement }
 import ./lots { Lot }
 import ./outlook { Outlook }
 import ./plan { Plan }
+import ./unit_prices { quantity_of }
 import ./units { DailyQuantity, max_daily_quantity }
 
 pub data Money {
@@ -21,11 +24,50 @@ pub data PricedPlan { plan: Plan, account: Account }
 // What a plan takes each day, or all that can flow if that's less. It's as in a Target.
 data Schedule { plan: Plan, rate: DailyQuantity, slower_days: Size = 0 }
 
+// Whether this is the account of the year after the `closed` ones, if it has these days and closes
+// with this statement.
+internal spec fn is_account_of(
+  contract: Contract,
+  closed: [Statement],
+  days: [Day],
+  year: Statement,
+  account: Account,
+) -> Bool {
+  prices = contract.prices else return false
+  if not (closed.size < prices.size and prices[closed.size].size == days.size) { return false }
+  Billing.of(contract.terms, shortfalls_of(closed, prices), days, prices[closed.size], year)
+    .is_stated_by(account)
+}
+
+internal spec fn are_accounts_of(
+  contract: Contract,
+  years: [Statement],
+  accounts: [Account],
+) -> Bool {
+  accounts.size == years.size <= contract.years.size and every y, account in accounts {
+    is_account_of(contract, years[..y], contract.years[y].days, years[y], account)
+  }
+}
+
 // `ledger` is the contract's replay up to `today`. Returns none if the contract has no prices.
 internal fn Money.of(contract: Contract, ledger: Ledger, outlook: Outlook?, today: Date) -> Money? {
+  proved require ledger.statements.size <= contract.years.size
+  proved require every y, statement in ledger.statements {
+    contract.years[y].adds_up_to(statement.totals)
+  }
+
+  claim (result is none) == (contract.prices is none)
+  claim if result is some(money) {
+    are_accounts_of(contract, ledger.statements, money.closed_years)
+  }
+
   prices = try contract.prices
   var closed_years = List<Account>(), shortfalls = List<Lot>()
   for y, statement in ledger.statements {
+    invariant shortfalls == shortfalls_of(ledger.statements[..y], prices)
+    invariant Kind.prepaid.held(ledger.statements[..y]) <= quantity_of(shortfalls)
+    invariant are_accounts_of(contract, ledger.statements[..y], closed_years)
+
     account = Account.of(contract.terms, shortfalls, contract.years[y].days, prices[y], statement)
     shortfalls.push(Lot { quantity: statement.settled.shortfall, price: account.price_paid.price })
     closed_years.push(account)

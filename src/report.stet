@@ -3,7 +3,7 @@ import json { Json }
 import time { Date }
 import ./contract { Contract, RecordedYear }
 import ./ledger { Statement }
-import ./money { Money }
+import ./money { Money, are_accounts_of }
 import ./open_year { OpenYear }
 import ./outlook { Outlook }
 import ./units { Quantity }
@@ -57,6 +57,12 @@ pub fn Report.of(contract: Contract, today: Date) -> Report {
   // Rule 6.
   claim if result.outlook is some(outlook) {
     OpenYear.of(contract, result.statements(), today).is_advised_by(outlook)
+  }
+
+  // Rule 9, and the other rules of a closed year's account.
+  claim (result.money is none) == (contract.prices is none)
+  claim if result.money is some(money) {
+    are_accounts_of(contract, result.statements(), money.closed_years)
   }
 
   claim result.unrecorded_days
