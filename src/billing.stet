@@ -1,9 +1,14 @@
 // What a year's account has to say, told from its days, its prices and the statements. Only claims
 // use this module, and it calls none of the code that they judge.
+import time { Date }
 import ./account { Account }
+import ./contract { Contract }
 import ./day { Day }
 import ./ledger { Statement }
 import ./lots { Lot }
+import ./money { PricedPlan }
+import ./outlook { Outlook }
+import ./plan { Plan, are_as_planned, keeps_to, takes_all }
 import ./prices { FourPlaces, Price }
 import ./terms { Terms }
 import ./unit_prices { nearest, quantity_of, units_cost, units_top_up, units_worth }
@@ -83,4 +88,70 @@ pub spec fn Billing.is_stated_by(self, account: Account) -> Bool {
     and @values_the_prepaid_gas(account)
     and i128(account.bill) + i128(account.refund)
       == i128(account.gas_bought) + i128(account.top_up) + i128(account.shortfall)
+}
+
+// Whether this is the account of the year after the `closed` ones, if it has these days and closes
+// with this statement.
+pub spec fn is_account_of(
+  contract: Contract,
+  closed: [Statement],
+  days: [Day],
+  year: Statement,
+  account: Account,
+) -> Bool {
+  prices = contract.prices else return false
+  if not (closed.size < prices.size and prices[closed.size].size == days.size) { return false }
+  Billing.of(contract.terms, shortfalls_of(closed, prices), days, prices[closed.size], year)
+    .is_stated_by(account)
+}
+
+pub spec fn are_accounts_of(contract: Contract, years: [Statement], accounts: [Account]) -> Bool {
+  accounts.size == years.size <= contract.years.size and every y, account in accounts {
+    is_account_of(contract, years[..y], contract.years[y].days, years[y], account)
+  }
+}
+
+// On each of the open year's last days, the buyer took just what the plan said.
+pub spec fn keeps_to_plan(plan: Plan, outlook: Outlook, days: [Day]) -> Bool {
+  match plan {
+    :nothing_more => every day in days { day.delivered == 0 }
+    :meet_minimum => keeps_to(outlook.meet_minimum, days)
+    :save_expiring => keeps_to(outlook.save_expiring, days)
+    :save_all => keeps_to(outlook.save_all, days)
+    :full_intake => takes_all(days)
+  }
+}
+
+// Whether the year after the `closed` ones closes with this statement and account, if its days from
+// `today` on go as `rest` has them.
+pub spec fn closes_with(
+  contract: Contract,
+  closed: [Statement],
+  today: Date,
+  rest: [Day],
+  year: Statement,
+  account: Account,
+) -> Bool {
+  open = contract.years.get(closed.size) else return false
+  gone = open.days_gone(today)
+  are_as_planned(open.days[gone.size..], rest)
+    and year.totals.minimum == open.year.minimum
+    and year.totals.taken == (gone + rest).sum(day => day.delivered)
+    and year.totals.undelivered == (gone + rest).sum(day => day.seller_failure())
+    and contract.terms.carry().follows(closed, year)
+    and is_account_of(contract, closed, gone + rest, year, account)
+}
+
+// The plan can be kept to, and then the year has the row's account.
+pub spec fn is_row_of(
+  contract: Contract,
+  closed: [Statement],
+  outlook: Outlook,
+  today: Date,
+  row: PricedPlan,
+) -> Bool {
+  any rest: List<Day>, year: Statement {
+    keeps_to_plan(row.plan, outlook, rest)
+      and closes_with(contract, closed, today, rest, year, row.account)
+  }
 }

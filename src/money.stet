@@ -2,14 +2,14 @@
 // each plan.
 import time { Date }
 import ./account { Account }
-import ./billing { Billing, shortfalls_of }
+import ./billing { are_accounts_of, closes_with, is_row_of, keeps_to_plan, shortfalls_of }
 import ./carry { Kind }
 import ./contract { Contract }
 import ./day { Day, add_up }
-import ./ledger { Ledger, Statement }
+import ./ledger { Ledger }
 import ./lots { Lot }
 import ./outlook { Outlook }
-import ./plan { Plan }
+import ./plan { Plan, Target }
 import ./unit_prices { quantity_of }
 import ./units { DailyQuantity, max_daily_quantity }
 
@@ -24,34 +24,10 @@ pub data PricedPlan { plan: Plan, account: Account }
 // What a plan takes each day, or all that can flow if that's less. It's as in a Target.
 data Schedule { plan: Plan, rate: DailyQuantity, slower_days: Size = 0 }
 
-// Whether this is the account of the year after the `closed` ones, if it has these days and closes
-// with this statement.
-internal spec fn is_account_of(
-  contract: Contract,
-  closed: [Statement],
-  days: [Day],
-  year: Statement,
-  account: Account,
-) -> Bool {
-  prices = contract.prices else return false
-  if not (closed.size < prices.size and prices[closed.size].size == days.size) { return false }
-  Billing.of(contract.terms, shortfalls_of(closed, prices), days, prices[closed.size], year)
-    .is_stated_by(account)
-}
-
-internal spec fn are_accounts_of(
-  contract: Contract,
-  years: [Statement],
-  accounts: [Account],
-) -> Bool {
-  accounts.size == years.size <= contract.years.size and every y, account in accounts {
-    is_account_of(contract, years[..y], contract.years[y].days, years[y], account)
-  }
-}
-
 // `ledger` is the contract's replay up to `today`. Returns none if the contract has no prices.
 internal fn Money.of(contract: Contract, ledger: Ledger, outlook: Outlook?, today: Date) -> Money? {
   proved require ledger.statements.size <= contract.years.size
+    and ledger.carry() == contract.terms.carry()
   proved require every y, statement in ledger.statements {
     contract.years[y].adds_up_to(statement.totals)
   }
@@ -59,6 +35,13 @@ internal fn Money.of(contract: Contract, ledger: Ledger, outlook: Outlook?, toda
   claim (result is none) == (contract.prices is none)
   claim if result is some(money) {
     are_accounts_of(contract, ledger.statements, money.closed_years)
+  }
+
+  claim if result is some(money) {
+    money.plans.is_empty() == (outlook is none)
+      and if outlook is some(advice) {
+        every row in money.plans { is_row_of(contract, ledger.statements, advice, today, row) }
+      }
   }
 
   prices = try contract.prices
@@ -82,13 +65,31 @@ internal fn Money.of(contract: Contract, ledger: Ledger, outlook: Outlook?, toda
     var closing = copy ledger
     statement = closing.close_year(add_up(open.year.minimum, days))
     account = Account.of(contract.terms, shortfalls, days, prices[index], statement)
+    prove keeps_to_plan(schedule.plan, advice, days[gone..])
+    prove closes_with(contract, ledger.statements, today, days[gone..], statement, account)
     PricedPlan { plan: schedule.plan, account }
   })
 
   Money { closed_years, plans }
 }
 
+spec fn Schedule.is_from(self, outlook: Outlook) -> Bool {
+  match @plan {
+    :nothing_more => @rate == 0 and @slower_days == 0
+    :meet_minimum => @has_pace_of(outlook.meet_minimum)
+    :save_expiring => @has_pace_of(outlook.save_expiring)
+    :save_all => @has_pace_of(outlook.save_all)
+    :full_intake => @rate == max_daily_quantity and @slower_days == 0
+  }
+}
+
+spec fn Schedule.has_pace_of(self, target: Target) -> Bool {
+  target.pace == :daily(@rate) and target.slower_days == @slower_days
+}
+
 fn schedules(outlook: Outlook) -> List<Schedule> {
+  claim result.size > 0 and every schedule in result { schedule.is_from(outlook) }
+
   var all: List<Schedule> = [Schedule { plan: :nothing_more, rate: 0 }]
   for (plan, target) in outlook.goals() {
     // Each goal includes the ones before it, so the rest are out of reach too.

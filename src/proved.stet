@@ -1,18 +1,21 @@
-// Rules 6 to 8 of NOTES.md, which compare two reports: today's, and one that's made once the buyer
-// has acted on it.
+// Rules 6 to 8 and 11 of NOTES.md, which compare two reports: today's, and one that's made once the
+// buyer has acted on it.
 import time { Date }
+import ./account { Account }
+import ./billing { closes_with, is_row_of, keeps_to_plan }
 import ./carry { Carry, Kind }
 import ./contract { Contract, RecordedYear }
 import ./day { Day }
 import ./ledger { Statement }
+import ./money { PricedPlan }
 import ./open_year { OpenYear }
 import ./outlook { Outlook }
-import ./plan { Target, flow }
+import ./plan { Target, are_as_planned, flow, keeps_to, takes_all }
 import ./report { Report }
 import ./stock { Intake, Stock, keeps_step, more_loses_no_more }
 import ./surplus_stock { SurplusStock, each_unit_used_is_saved, surplus_keeps_step }
 
-part proofs/advice, proofs/surplus
+part proofs/advice, proofs/plans, proofs/surplus
 
 // `later` is the contract `now`, with the same past. In the rest of the year `open`, no new outage
 // came, and the buyer asked only for what could flow, and got it.
@@ -27,15 +30,6 @@ pub spec fn has_same_past(now: Contract, later: Contract, open: Int, today: Date
   gone = now.years[open].days_gone(today).size
   later.years[..open] == now.years[..open]
     and later.years[open].days[..gone] == now.years[open].days[..gone]
-}
-
-pub spec fn are_as_planned(planned: [Day], actual: [Day]) -> Bool {
-  actual.size == planned.size and every d, day in actual {
-    day.share == planned[d].share
-      and day.seller_limit == planned[d].seller_limit
-      and day.buyer_limit == planned[d].buyer_limit
-      and day.requested == day.delivered <= min(day.seller_limit, day.buyer_limit)
-  }
 }
 
 // The target's goal is met just if its quantity is taken. Its pace does that and buys nothing more,
@@ -56,22 +50,10 @@ pub spec fn keeps_up(days: [Day], rate: Int) -> Bool {
   }
 }
 
-// On each day the buyer took just what the target said.
-pub spec fn keeps_to(target: Target, days: [Day]) -> Bool {
-  target.pace is :daily(rate) and every d, day in days {
-    that_day = if d < days.size - target.slower_days { rate } else { rate - 1 }
-    day.delivered == min(that_day, min(day.seller_limit, day.buyer_limit))
-  }
-}
-
 pub spec fn keeps_to_a_pace(outlook: Outlook, days: [Day]) -> Bool {
   keeps_to(outlook.meet_minimum, days)
     or keeps_to(outlook.save_expiring, days)
     or keeps_to(outlook.save_all, days)
-}
-
-pub spec fn takes_all(days: [Day]) -> Bool {
-  every day in days { day.delivered == min(day.seller_limit, day.buyer_limit) }
 }
 
 // In the years after `open`, no new outage came, and the buyer took all that could flow.
@@ -277,6 +259,49 @@ pub proof fn no_surplus_is_lost_unawares(now: Contract, today: Date, later: Cont
       }
 
       the_surplus_ends_as_foreseen(year, outlook, days, outcome.statements())
+    }
+  }
+}
+
+// Rule 11.
+pub proof fn a_row_comes_true(now: Contract, today: Date, later: Contract, then: Date) {
+  claim if Report.of(now, today) returns advice and Report.of(later, then) returns outcome {
+    open = advice.closed_years.size
+    if advice.outlook is some(outlook)
+        and advice.money is some(money)
+        and open < outcome.closed_years.size
+        and goes_as_planned(now, later, open, today)
+        and later.prices == now.prices {
+      days = later.years[open].days[now.years[open].days_gone(today).size..]
+      outcome.money is some(billed) and every row in money.plans {
+        if keeps_to_plan(row.plan, outlook, days) { billed.closed_years[open] == row.account }
+      }
+    }
+  }
+
+  if Report.of(now, today) returns advice and Report.of(later, then) returns outcome {
+    open = advice.closed_years.size
+    if advice.outlook is some(outlook)
+        and advice.money is some(money)
+        and outcome.money is some(billed)
+        and open < outcome.closed_years.size
+        and goes_as_planned(now, later, open, today)
+        and later.prices == now.prices {
+      gone = now.years[open].days_gone(today)
+      days = later.years[open].days[gone.size..]
+      closed = advice.statements()
+      year = outcome.statements()[open]
+      account = billed.closed_years[open]
+      the_past_is_reported_alike(now, later, advice, outcome)
+      prove later.years[open].days == gone + days
+      prove closes_with(now, closed, today, days, year, account)
+      prove every row in money.plans {
+        if keeps_to_plan(row.plan, outlook, days) { account == row.account }
+      } by {
+        if keeps_to_plan(row.plan, outlook, days) {
+          a_row_is_the_only_outcome(now, closed, outlook, today, row, days, year, account)
+        }
+      }
     }
   }
 }

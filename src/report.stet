@@ -1,9 +1,10 @@
 // Where a contract stands on the morning of one day. This is the library's main answer.
 import json { Json }
 import time { Date }
+import ./billing { are_accounts_of, is_row_of }
 import ./contract { Contract, RecordedYear }
 import ./ledger { Statement }
-import ./money { Money, are_accounts_of }
+import ./money { Money }
 import ./open_year { OpenYear }
 import ./outlook { Outlook }
 import ./units { Quantity }
@@ -63,6 +64,16 @@ pub fn Report.of(contract: Contract, today: Date) -> Report {
   claim (result.money is none) == (contract.prices is none)
   claim if result.money is some(money) {
     are_accounts_of(contract, result.statements(), money.closed_years)
+  }
+
+  // Rule 11. proved.stet shows what comes of keeping to a row.
+  claim if result.money is some(money) {
+    money.plans.is_empty() == (result.outlook is none)
+      and if result.outlook is some(outlook) {
+        every row in money.plans {
+          is_row_of(contract, result.statements(), outlook, today, row)
+        }
+      }
   }
 
   claim result.unrecorded_days
