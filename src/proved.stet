@@ -1,12 +1,15 @@
 // Rules 6 to 8 and 11 of NOTES.md, which compare two reports: today's, and one that's made once the
-// buyer has acted on it.
+// buyer has acted on it. Also rules 9 and 10, from the buyer's side.
 import time { Date }
 import ./account { Account }
-import ./billing { closes_with, is_row_of, keeps_to_plan }
+import ./billing {
+  Billing, are_accounts_of, closes_with, is_account_of, is_row_of, keeps_to_plan, shortfalls_of,
+}
 import ./carry { Carry, Kind }
 import ./contract { Contract, RecordedYear }
 import ./day { Day }
 import ./ledger { Statement }
+import ./lots { Lot }
 import ./money { PricedPlan }
 import ./open_year { OpenYear }
 import ./outlook { Outlook }
@@ -14,8 +17,9 @@ import ./plan { Target, are_as_planned, flow, keeps_to, takes_all }
 import ./report { Report }
 import ./stock { Intake, Stock, keeps_step, more_loses_no_more }
 import ./surplus_stock { SurplusStock, each_unit_used_is_saved, surplus_keeps_step }
+import ./unit_prices { nearest, price_of, quantity_of, units_cost, units_top_up, units_worth }
 
-part proofs/advice, proofs/plans, proofs/surplus
+part proofs/advice, proofs/cents, proofs/plans, proofs/surplus
 
 // `later` is the contract `now`, with the same past. In the rest of the year `open`, no new outage
 // came, and the buyer asked only for what could flow, and got it.
@@ -259,6 +263,52 @@ pub proof fn no_surplus_is_lost_unawares(now: Contract, today: Date, later: Cont
       }
 
       the_surplus_ends_as_foreseen(year, outlook, days, outcome.statements())
+    }
+  }
+}
+
+// What's left once these years have closed.
+pub spec fn worth_left(years: [Account]) -> Int {
+  if years.size == 0 { 0 } else { i128(years[years.size - 1].left) }
+}
+
+pub spec fn has_every_cent(years: [Account]) -> Bool {
+  years.sum(year => i128(year.shortfall))
+      == years.sum(year => i128(year.recovered))
+        + years.sum(year => i128(year.refund))
+        + years.sum(year => i128(year.lost))
+        + worth_left(years)
+    and every year in years {
+      year.recovered >= 0 and year.refund >= 0 and year.lost >= 0 and year.left >= 0
+    }
+}
+
+// No cent is put down to something that happened to no gas.
+pub spec fn follows_the_gas(account: Account, year: Statement) -> Bool {
+  (account.shortfall == 0 or year.settled.shortfall > 0)
+    and (account.recovered == 0 or year.settled.recovered > 0)
+    and (account.refund == account.lost == 0 or year.prepaid_expired > 0)
+    and (account.left == 0 or year.prepaid_left > 0)
+}
+
+// Rule 10, in the closed years and under each plan.
+pub proof fn no_cent_vanishes(contract: Contract, today: Date) {
+  claim if Report.of(contract, today) returns report and report.money is some(money) {
+    has_every_cent(money.closed_years)
+      and (every row in money.plans { has_every_cent(money.closed_years + [row.account]) })
+      and (report.outlook is not none or worth_left(money.closed_years) == 0)
+      and every y, account in money.closed_years {
+        follows_the_gas(account, report.closed_years[y].statement)
+      }
+  }
+
+  if Report.of(contract, today) returns report and report.money is some(money) {
+    closed = report.statements()
+    the_cents_add_up(contract, closed, money.closed_years)
+    if report.outlook is some(outlook) {
+      prove every row in money.plans { has_every_cent(money.closed_years + [row.account]) } by {
+        a_row_keeps_every_cent(contract, closed, money.closed_years, outlook, today, row)
+      }
     }
   }
 }

@@ -1,0 +1,115 @@
+// The lemmas of rules 9 and 10.
+part of proved
+
+proof fn less_is_worth_no_more(shortfalls: [Lot], less: Int, more: Int) {
+  require less <= more
+  decreases shortfalls.size
+
+  claim units_worth(shortfalls, less) <= units_worth(shortfalls, more)
+
+  if shortfalls.last() is some(last) {
+    less_is_worth_no_more(
+      shortfalls[..shortfalls.size - 1],
+      less - last.quantity,
+      more - last.quantity,
+    )
+  }
+}
+
+// The accounts have every cent, and what they leave is the worth of the gas that's held.
+spec fn are_in_balance(contract: Contract, years: [Statement], accounts: [Account]) -> Bool {
+  prices = contract.prices else return false
+  years.size <= prices.size
+    and has_every_cent(accounts)
+    and worth_left(accounts) == units_worth(shortfalls_of(years, prices), Kind.prepaid.held(years))
+}
+
+proof fn a_year_keeps_every_cent(billing: Billing, closed: [Statement], account: Account) {
+  require billing.values_the_prepaid_gas(account) and billing.earlier.size == closed.size
+  require billing.terms.carry().follows(closed, billing.year)
+
+  claim account.recovered >= 0 and account.refund >= 0 and account.lost >= 0 and account.left >= 0
+  claim follows_the_gas(account, billing.year)
+
+  year = billing.year
+  unrecovered = year.rights.prepaid - year.settled.recovered
+  own = Lot { quantity: year.settled.shortfall, price: billing.price_paid }
+  all = billing.earlier + [own]
+  less_is_worth_no_more(billing.earlier, unrecovered, year.rights.prepaid)
+  less_is_worth_no_more(all, year.prepaid_left, unrecovered + own.quantity)
+  prove all[..all.size - 1] == billing.earlier
+  prove units_worth(all, unrecovered + own.quantity)
+    == units_worth(billing.earlier, unrecovered) + i128(account.shortfall)
+}
+
+proof fn the_balance_is_kept(
+  contract: Contract,
+  closed: [Statement],
+  accounts: [Account],
+  days: [Day],
+  year: Statement,
+  account: Account,
+) {
+  require are_in_balance(contract, closed, accounts)
+    and contract.terms.carry().follows(closed, year)
+  require is_account_of(contract, closed, days, year, account)
+
+  claim are_in_balance(contract, closed + [year], accounts + [account])
+  claim follows_the_gas(account, year)
+
+  if contract.prices is some(prices) {
+    billing =
+      Billing.of(contract.terms, shortfalls_of(closed, prices), days, prices[closed.size], year)
+    a_year_keeps_every_cent(billing, closed, account)
+    own = Lot { quantity: year.settled.shortfall, price: billing.price_paid }
+    prove shortfalls_of(closed + [year], prices) == billing.earlier + [own]
+  }
+}
+
+proof fn the_cents_add_up(contract: Contract, years: [Statement], accounts: [Account]) {
+  require contract.prices is not none and are_accounts_of(contract, years, accounts)
+  require contract.terms.carry().is_kept_by(years)
+  decreases years.size
+
+  claim are_in_balance(contract, years, accounts)
+  claim every y, account in accounts { follows_the_gas(account, years[y]) }
+
+  if years.size > 0 {
+    y = years.size - 1
+    the_cents_add_up(contract, years[..y], accounts[..y])
+    the_balance_is_kept(
+      contract,
+      years[..y],
+      accounts[..y],
+      contract.years[y].days,
+      years[y],
+      accounts[y],
+    )
+    prove years[..y] + [years[y]] == years and accounts[..y] + [accounts[y]] == accounts
+  }
+}
+
+proof fn a_row_keeps_every_cent(
+  contract: Contract,
+  closed: [Statement],
+  accounts: [Account],
+  outlook: Outlook,
+  today: Date,
+  row: PricedPlan,
+) {
+  require are_in_balance(contract, closed, accounts)
+    and is_row_of(contract, closed, outlook, today, row)
+
+  claim has_every_cent(accounts + [row.account])
+
+  prove every rest: List<Day>, year: Statement {
+    if closes_with(contract, closed, today, rest, year, row.account) {
+      has_every_cent(accounts + [row.account])
+    }
+  } by {
+    if closes_with(contract, closed, today, rest, year, row.account) {
+      days = contract.years[closed.size].days_gone(today) + rest
+      the_balance_is_kept(contract, closed, accounts, days, year, row.account)
+    }
+  }
+}
