@@ -14,6 +14,7 @@ import ./money { PricedPlan }
 import ./open_year { OpenYear }
 import ./outlook { Outlook }
 import ./plan { Target, are_as_planned, flow, keeps_to, takes_all }
+import ./prices { Price }
 import ./report { Report }
 import ./stock { Intake, Stock, keeps_step, more_loses_no_more }
 import ./surplus_stock { SurplusStock, each_unit_used_is_saved, surplus_keeps_step }
@@ -263,6 +264,58 @@ pub proof fn no_surplus_is_lost_unawares(now: Contract, today: Date, later: Cont
       }
 
       the_surplus_ends_as_foreseen(year, outlook, days, outcome.statements())
+    }
+  }
+}
+
+// None of a year's prices is above `highest`, and no earlier year paid less than `lowest`.
+pub spec fn are_within(prices: [Price], earlier: [Account], lowest: Price, highest: Price) -> Bool {
+  (every price in prices { price <= highest })
+    and every year in earlier { year.price_paid.price >= lowest }
+}
+
+// Whichever units were recovered, the year charges for no more than the rest, and for no more than
+// the rise in price on those.
+pub spec fn is_not_overcharged(
+  account: Account,
+  year: Statement,
+  lowest: Int,
+  highest: Int,
+) -> Bool {
+  recovered = year.settled.recovered
+  i128(account.gas_bought) <= nearest((year.totals.taken - recovered) * highest, 100)
+    and i128(account.top_up) <= nearest(recovered * max(highest - lowest, 0), 100)
+}
+
+// Rule 9. `Report.of` claims what each unit costs, and this is the harm that that rules out.
+pub proof fn no_unit_is_paid_for_twice(
+  contract: Contract,
+  today: Date,
+  lowest: Price,
+  highest: Price,
+) {
+  claim if Report.of(contract, today) returns report
+      and report.money is some(money)
+      and contract.prices is some(prices) {
+    every y, account in money.closed_years {
+      if are_within(prices[y], money.closed_years[..y], lowest, highest) {
+        is_not_overcharged(account, report.closed_years[y].statement, lowest.units, highest.units)
+      }
+    }
+  }
+
+  if Report.of(contract, today) returns report
+      and report.money is some(money)
+      and contract.prices is some(prices) {
+    years = report.statements()
+    prove every y, account in money.closed_years {
+      if are_within(prices[y], money.closed_years[..y], lowest, highest) {
+        is_not_overcharged(account, years[y], lowest.units, highest.units)
+      }
+    } by {
+      if are_within(prices[y], money.closed_years[..y], lowest, highest) {
+        a_year_is_not_overcharged(contract, years, money.closed_years, y, lowest, highest)
+      }
     }
   }
 }
