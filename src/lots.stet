@@ -17,25 +17,14 @@ pub fn cost_of(lots: [Lot], from: Quantity, to: Quantity, paid: Price = 0) -> i1
 
   var cost: i128 = 0, first: Quantity = 0
   for index, lot in lots {
+    // The cost so far is that of the run's units in the lots before this one.
     invariant first == quantity_of(lots[..index])
-    invariant cost == units_cost(lots, from, min(first, to), paid.units)
+      and cost == units_cost(lots, from, min(first, to), paid.units)
 
-    count = excess(min(first + lot.quantity, to), max(first, from))
-    prove units_cost(lots, from, min(first + lot.quantity, to), paid.units)
-        == cost + count * max(lot.price.units - paid.units, 0) by {
-      if count > 0 {
-        a_run_costs_alike(
-          lots,
-          index,
-          from,
-          max(first, from),
-          min(first + lot.quantity, to),
-          paid.units,
-        )
-      }
-    }
-
-    cost += i128(count) * max(lot.price.units - paid.units, 0)
+    start = max(first, from)
+    end = min(first + lot.quantity, to)
+    proof if start < end { a_run_costs_alike(lots, index, from, start, end, paid.units) }
+    cost += i128(excess(end, start)) * max(lot.price.units - paid.units, 0)
     first += lot.quantity
   }
 

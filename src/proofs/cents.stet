@@ -18,10 +18,7 @@ proof fn the_cost_is_bounded(deliveries: [Lot], from: Int, to: Int, highest: Pri
 
   claim units_cost(deliveries, from, to, 0) <= (to - from) * highest.units
 
-  if from < to {
-    the_cost_is_bounded(deliveries, from, to - 1, highest)
-    is_some_lots_price(deliveries, to - 1)
-  }
+  if from < to { the_cost_is_bounded(deliveries, from, to - 1, highest) }
 }
 
 proof fn the_top_up_is_bounded(
@@ -146,9 +143,6 @@ proof fn a_year_keeps_every_cent(billing: Billing, closed: [Statement], account:
   all = billing.earlier + [own]
   less_is_worth_no_more(billing.earlier, unrecovered, year.rights.prepaid)
   less_is_worth_no_more(all, year.prepaid_left, unrecovered + own.quantity)
-  prove all[..all.size - 1] == billing.earlier
-  prove units_worth(all, unrecovered + own.quantity)
-    == units_worth(billing.earlier, unrecovered) + i128(account.shortfall)
 }
 
 proof fn the_balance_is_kept(
@@ -194,7 +188,6 @@ proof fn the_cents_add_up(contract: Contract, years: [Statement], accounts: [Acc
       years[y],
       accounts[y],
     )
-    prove years[..y] + [years[y]] == years and accounts[..y] + [accounts[y]] == accounts
   }
 }
 
