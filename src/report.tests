@@ -4,6 +4,7 @@ import ./helpers { rate_on }
 import ./model { History, ModelYear, following }
 import ./outlook { Obligation, Outlook, Right }
 import ./plan { Target }
+import ./prices { Price, PriceChange }
 import ./render { render }
 import ./terms { Terms }
 import ./units { DailyQuantity, max_daily_quantity }
@@ -285,6 +286,8 @@ test "odd contracts get a report on any day" (seed: u64) {
     prepaid_years: lifetimes[rng.below(4)],
     surplus_years: lifetimes[rng.below(4)],
     surplus_cap: caps[rng.below(3)],
+    top_up: rng.below(2) == 0,
+    refund_percent: [0, 1, 100][rng.below(3)],
   })
 
   edges = contract.years.flat_map(recorded => [recorded.year.first_day, recorded.year.last_day])
@@ -304,8 +307,15 @@ test "odd contracts get a report on any day" (seed: u64) {
     })
   }
 
+  prices: List<Price> = [0, 0.0001, 1_000_000]
+  var priced = copy contract
+  priced.set_prices(Set.of(dates)
+    .keys()
+    .map(first_day => PriceChange { first_day, price: prices[rng.below(3)] }))
+
   for today in dates + [contract.next_day()] {
     has_ended = today > edges[edges.size - 1]
     expect render(Report.of(contract, today)).contains("The contract has ended") == has_ended
+    expect render(Report.of(priced, today)).contains("take nothing more") != has_ended
   }
 }
