@@ -1,6 +1,6 @@
 # Gas Paid For Ahead
 
-A library, with a small command, that replays deliveries under a take-or-pay gas contract. It keeps two balances by year: **prepaid gas**, which was paid for but not taken and can be recovered later, and **surplus**, which was bought above the minimum and lowers a later one. It reports the current obligation, the rights about to expire, and the daily intake that saves them.
+A library, with a small command, that replays deliveries under a take-or-pay gas contract. It keeps two balances by year: **prepaid gas**, which was paid for but not taken and can be recovered later, and **surplus**, which was bought above the minimum and lowers a later one. It reports the current obligation, the rights about to expire, and the daily intake that saves them. Given prices, it also shows each year's bill and what the prepaid gas is worth.
 
 ## The command
 
@@ -49,24 +49,47 @@ Quantities are whole numbers of any one unit, such as MWh, up to 10^12 a day.
 | `daily_maximum` | The most that the seller has to deliver in a day |
 | `prepaid_years`, `surplus_years` | How many later years each kind of right can be used in |
 | `surplus_cap` | Optional: the most that a surplus may take off one year's minimum |
+| `top_up` | Whether recovered gas costs its day's price less the price paid for it, if that's more than 0. By default it's free |
+| `refund_percent` | How much of the worth of earlier years' prepaid gas is refunded when the contract ends, from 0 (the default) to 100 |
 
 Deliveries are CSV with the columns `date,requested,delivered`, at most one row a day, in any order. Outages are CSV with `first_day,last_day,party,capacity`, where the party is `seller` or `buyer`, and the capacity is what it can still handle in a day. They may be in the future. If they're in several files, give `--outages` for each.
 
 The exit code is 1 for invalid data, 2 for a wrong option or an unreadable file, and 3 for lost output. [NOTES.md](NOTES.md) has the choices made where contracts differ, so compare them with yours.
 
+## Bills
+`--prices example/prices.csv` reads CSV with the columns `first_day,price`, in any order. A price is for one unit, from 0 to 1,000,000 with at most four decimals, and holds until the next. One has to be in force when the contract starts. The report then ends with:
+
+```text
+Year     Gas bought  Top-up     Shortfall  Refund           Bill
+1     11,344,490.00    0.00  1,218,532.00    0.00  12,563,022.00
+
+Year  Price paid       Prepaid  recovered  refunded  lost          left
+1        34.8152  1,218,532.00       0.00      0.00  0.00  1,218,532.00
+
+If you                                           Bill  Prepaid lost  Prepaid left
+take nothing more                       13,369,477.74  1,218,532.00  3,580,443.24
+meet the minimum                        13,784,509.50  1,218,532.00          0.00
+and save the 35,000 expiring this year  13,784,509.50          0.00          0.00
+```
+
+The first two tables are for the closed years. The last gives the open year's whole account if you take nothing more, and if you keep to each goal's "each day". Goals that are out of reach give way to one last row, "take all that can flow". Every row supposes that you ask only for what can flow, and get it. [NOTES.md](NOTES.md) says how each figure is worked out and rounded.
+
+The JSON then ends with `money`, which has an account for each of the `closed_years` and for each of the `plans`: `nothing_more`, `meet_minimum`, `save_expiring`, `save_all` and `full_intake`, as the table has them. Amounts and the price paid are strings, such as `"1218532.00"`, so that no reader rounds them.
+
 ## The library
 In your own Stet project, run `stet add DIR trader/gas_ahead`, where DIR is this folder and `trader` is any scope, and write `import trader/gas_ahead`. [gas_ahead.stet](gas_ahead.stet) lists its types.
 
-Make a `Contract.new(terms)`, give it deliveries with `record` and outages with `add_outage`, and ask for `Report.of(contract, today)`. [example/demo.stet](example/demo.stet) does that in a few lines. Only src/main.stet reads or prints anything.
+Make a `Contract.new(terms)`, give it deliveries with `record` and outages with `add_outage`, and ask for `Report.of(contract, today)`. [example/demo.stet](example/demo.stet) does that in a few lines. If you also give the contract prices with `set_prices`, the report has `money`. An `Amount` prints with its two decimals, and `i128(amount)` is its cents. Only src/main.stet reads or prints anything.
 
 ## What's proved, and what's tested
-The proofs run from `Contract.new`, `record` and `add_outage` to the value that `Report.of` returns. They cover every call that returns.
+The proofs run from `Contract.new`, `record`, `add_outage` and `set_prices` to the value that `Report.of` returns. They cover every call that returns.
 
 **The contract**
 - Its years run from anniversary to anniversary, and each minimum is split evenly among its days. Terms, deliveries and outages are refused just when NOTES.md says, or when a day is recorded twice or an outage ends before it starts. Each delivery and outage goes on its own dates, and changes no other day.
+- Prices are refused just when two are for one day, or none is in force at the start. Each day gets the latest price that has begun.
 - The report closes the years that ended before its day, and counts the earlier days that have no record.
 
-**The eight rules of NOTES.md**
+**The eleven rules of NOTES.md**
 1. A closed year's shortfall is never more than the part of its minimum that the buyer didn't validly request. Nor is it more than the gas that the seller had, and that the buyer neither asked for nor got. A year, closed or open, excuses its unfilled requests and the shares that the seller's outages blocked, each unit once and up to its minimum. It excuses nothing else, and never gas that was delivered.
 2. A year, closed or open, recovers just what it took above its lowered minimum, while it has prepaid gas. A surplus lowers the minimum no further than its cap. Outages still to come lower the obligation, but recover nothing.
 3. In a closed year, each unit taken and each unit of the minimum counts toward exactly one purpose. In the open year, the obligation and the three things that lower it add up to the minimum.
@@ -81,15 +104,19 @@ The proofs run from `Contract.new`, `record` and `add_outage` to the value that 
    - The part that can't be used is lost whatever is taken. If the buyer stays within "take at most", and later years use all they can, no more is lost.
    - Each unit beyond "take at most" loses one more, until the usable part is gone. Keeping to any goal's "each day" stays within it.
    - If the report warns of no surplus at all, and later years use all they can, none is lost.
+9. In each closed year and each row of the last table, the recovered units are the first above the final obligation. Each costs nothing, or with `top_up` the rise from the price paid for the oldest prepaid unit that's left. Every other unit is bought once, at its day's price. The price paid, the shortfall, the prepaid gas's worth, the refund and the bill are as NOTES.md says, with its rounding.
+10. The cents paid for shortfalls add up to those recovered, refunded, lost and left, in the closed years and under each row. None of those is negative, and nothing is left once the contract has ended. A closed year shows cents as recovered, as refunded or lost, or as left only if some gas was recovered, expired or was left.
+11. Each row can be kept to. If it is, a later report closes the year with just that row's account.
 
 **Where the proofs stop**
-- Rules 6 to 8 suppose that past records don't change, and that no new outage comes. Rules 6 and 8 also suppose that the buyer asks only for what can flow, and gets it. Requests that the seller can't fill lower the minimum, so they can still meet a goal that's "out of reach", but can also waste a surplus (the open question in NOTES.md). For prepaid gas that expires after the open year, rule 6 also supposes that each later year takes all that can flow.
-- They don't show that a call returns. Overflow and indexes are checked at run time. Tests try odd terms and dates, and a script runs the longest contract with the most prepaid gas, and with the most surplus.
+- Rules 6 to 8 and 11 suppose that past records don't change, and that no new outage comes. Rule 11 supposes that no price changes. Rules 6, 8 and 11 also suppose that the buyer asks only for what can flow, and gets it. Requests that the seller can't fill lower the minimum, so they can still meet a goal that's "out of reach", but can also waste a surplus, which "take at most" ignores. For prepaid gas that expires after the open year, rule 6 also supposes that each later year takes all that can flow.
+- They don't show that a call returns. Overflow and indexes are checked at run time. Tests try odd terms, dates and prices, and a script runs the longest contract with the most prepaid gas, and with the most surplus, each with and without prices at the top of their range.
 
 **Only tested**
-- Reading the files and options, choosing the report's day when `--on` is left out, and printing the report as text or JSON, which includes when the paragraph on requests is shown. One test prints a report in which no two figures are alike, and one runs random contracts through the command.
+- Reading the files and options, choosing the report's day when `--on` is left out, and printing the report as text or JSON, which includes when the paragraph on requests is shown. Tests print a report and its amounts with no two figures alike, and one runs random contracts through the command.
+- Which rows the last table has. It's proved only that an open year has at least one.
 - Which days get the odd units of a minimum that doesn't divide evenly, and which reason a refusal gives.
 
-Random contracts are also compared with a model that follows each unit, and each pace, the largest requests and the "take at most" for later years' room are played out in that model.
+Random contracts are also compared with a model that follows and prices each unit, and each pace, each row of the last table, the largest requests and the "take at most" for later years' room are played out in that model.
 
-The claims are at the top of `Report.of` and of the functions that it calls. Their terms are defined in src/carry.stet, src/open_year.stet, src/stock.stet and src/surplus_stock.stet, and in the `spec fn`s beside the code.
+The claims are at the top of `Report.of` and of the functions that it calls. Their terms are defined in src/billing.stet, src/carry.stet, src/open_year.stet, src/stock.stet, src/surplus_stock.stet and src/unit_prices.stet, and in the `spec fn`s beside the code.
