@@ -8,6 +8,7 @@ import ./prices { Price }
 import ./settlement { is_fair }
 import ./terms { Terms }
 import ./unit_prices { quantity_of }
+import ./units { Quantity }
 
 pub data Account {
   gas_bought: Amount,
@@ -50,10 +51,15 @@ internal fn Account.of(
   price_paid = PricePaid.of(prices)
   own = Lot { quantity: year.settled.shortfall, price: price_paid.price }
   shortfall = worth_of([own], own.quantity)
-  unrecovered = worth_of(earlier, held - year.settled.recovered)
+  still_held = held - year.settled.recovered
+  unrecovered = worth_of(earlier, still_held)
   left = worth_of(earlier + [own], year.prepaid_left)
+
   is_last = earlier.size + 1 == terms.minimums.size
-  refund: Amount = if is_last { unrecovered.percent(terms.refund_percent) } else { 0 }
+  refunded = if terms.refund_undelivered { undelivered_prepaid(year) } else { 0 }
+  unrefunded = if refunded == 0 { unrecovered } else { worth_of(earlier, still_held - refunded) }
+  final_refund: Amount = if is_last { unrefunded.percent(terms.refund_percent) } else { 0 }
+  refund = unrecovered - unrefunded + final_refund
 
   Account {
     gas_bought,
@@ -66,4 +72,11 @@ internal fn Account.of(
     lost: unrecovered + shortfall - left - refund,
     left,
   }
+}
+
+// How much of the earlier years' gas that expires with this year the seller failed to deliver. A
+// failed unit that was excused from the minimum has counted once already (rule 3 of NOTES.md).
+fn undelivered_prepaid(year: Statement) -> Quantity {
+  expired = min(year.prepaid_expired, year.rights.prepaid - year.settled.recovered)
+  min(year.totals.undelivered - year.settled.excused, expired)
 }

@@ -7,14 +7,15 @@ import ./units { DailyQuantity, Quantity }
 pub type Percent = Int where 0 <= it <= 100
 
 pub data Terms {
-  start: Date,                    // Each contract year begins on this date's anniversary.
-  minimums: List<Quantity>,       // What's paid for in each year, taken or not.
-  daily_maximum: DailyQuantity,   // The most that the seller has to deliver in a day.
-  prepaid_years: Size,            // How many later years prepaid gas can be recovered in.
-  surplus_years: Size,            // How many later years a surplus can be used in.
-  surplus_cap: Quantity? = none,  // The most that a surplus may take off one year's minimum.
-  top_up: Bool = false,           // Whether recovered gas costs any rise in its price.
-  refund_percent: Percent = 0,    // How much of earlier years' prepaid gas the end refunds.
+  start: Date,                       // Each contract year begins on this date's anniversary.
+  minimums: List<Quantity>,          // What's paid for in each year, taken or not.
+  daily_maximum: DailyQuantity,      // The most that the seller has to deliver in a day.
+  prepaid_years: Size,               // How many later years prepaid gas can be recovered in.
+  surplus_years: Size,               // How many later years a surplus can be used in.
+  surplus_cap: Quantity? = none,     // The most that a surplus may take off one year's minimum.
+  top_up: Bool = false,              // Whether recovered gas costs any rise in its price.
+  refund_percent: Percent = 0,       // How much of earlier years' prepaid gas the end refunds.
+  refund_undelivered: Bool = false,  // Whether the seller's failure refunds gas that expires.
 }
 
 pub Terms is Json
