@@ -16,6 +16,7 @@ pub data History {
 // Each right is one unit, written as the index of the year that earned it.
 pub data ModelYear {
   taken: Int = 0,
+  failed: Int = 0,  // What the seller failed to deliver.
   excused: Int = 0,
   obligation: Int = 0,  // What had to be taken to avoid a shortfall.
   shortfall: Int = 0,
@@ -81,6 +82,30 @@ pub fn History.random_with_prices(edit rng: random.Rng) -> History {
   }
 
   rng.shuffle(edit history.prices)
+  history.terms.refund_undelivered = rng.below(2) == 0
+  history
+}
+
+// Little gas is taken, so most years fall short. But some have a low minimum, and a seller that
+// leaves requests unfilled.
+pub fn History.random_with_failures(edit rng: random.Rng) -> History {
+  var history = History.random_with_prices(edit rng)
+  history.terms.refund_undelivered = true
+  for year in 0..history.terms.minimums.size {
+    is_failing = year > 0 and rng.below(2) == 0
+    if is_failing {
+      history.terms.minimums[year] = [0, rng.below(200)][rng.below(2)]
+    }
+
+    unfilled_percent = if is_failing { rng.below(101) } else { 0 }
+    for date in history.dates_of(year) {
+      edit day = history.deliveries.get(date) else continue
+      if rng.below(10) == 0 { continue }
+      day.delivered = 0
+      if rng.below(100) >= unfilled_percent { day.requested = 0 }
+    }
+  }
+
   history
 }
 
@@ -162,7 +187,8 @@ pub fn History.settle(self) -> List<ModelYear> {
   var years = List<ModelYear>(), prepaid = List<Int>(), surplus = List<Int>()
   for index, minimum in @terms.minimums {
     (taken, failed) = @count_units(index)
-    var year = ModelYear { taken, excused: min(failed, minimum) }, owed = max(minimum - failed, 0)
+    var year = ModelYear { taken, failed, excused: min(failed, minimum) }
+    var owed = max(minimum - failed, 0)
 
     // The surplus is set against the minimum at once, and handed back if gas takes its place.
     year.surplus_used = min(min(owed, surplus.size), @terms.surplus_cap else owed)
@@ -265,8 +291,18 @@ pub fn History.accounts(self) -> List<ModelAccount> {
     }
 
     recovered = carried_in - worth(prepaid, paid)
+    for unit in 1..=year.failed {
+      if not @terms.refund_undelivered or unit <= @terms.minimums[index] { continue }
+      oldest = prepaid.first() else break
+      if dates.last() == @last_day(oldest, @terms.prepaid_years) { _ = prepaid.remove(0) }
+    }
+
+    var refund = carried_in - recovered - worth(prepaid, paid)
     is_last = index == @terms.minimums.size - 1
-    refund = if is_last { rounded(worth(prepaid, paid) * @terms.refund_percent, 100) } else { 0 }
+    if is_last {
+      refund += rounded(worth(prepaid, paid) * @terms.refund_percent, 100)
+    }
+
     shortfall = rounded(year.shortfall * paid[index], 100)
     prepaid = copy year.prepaid
     accounts.push(ModelAccount {

@@ -5,6 +5,7 @@ import ./amount { Amount }
 import ./helpers { rate_on }
 import ./model { History, ModelAccount, following }
 import ./report { Report }
+import ./terms { Terms }
 
 const after_the_end = Date { year: 2040, month: 1, day: 1 }
 
@@ -28,9 +29,17 @@ fn as_model(account: Account) -> ModelAccount {
   }
 }
 
+fn random_history(edit rng: random.Rng, has_failures: Bool) -> History {
+  if has_failures {
+    History.random_with_failures(edit rng)
+  } else {
+    History.random_with_prices(edit rng)
+  }
+}
+
 test "closed years' accounts match a model that prices each unit" (seed: u64) {
   var rng = random.new(seed)
-  history = History.random_with_prices(edit rng)
+  history = random_history(edit rng, has_failures: each(false, true))
   expected = history.accounts()
   expect money_on(history, after_the_end).closed_years.map(as_model) == expected
 
@@ -54,7 +63,7 @@ fn rate_of(plan: Plan, outlook: Outlook, day: Date) -> Int {
 
 test "a year that keeps to a plan closes with its figures, here and in the model" (seed: u64) {
   var rng = random.new(seed)
-  history = History.random_with_prices(edit rng)
+  history = random_history(edit rng, has_failures: each(false, true))
   today = history.dates()[rng.below(history.dates().size)]
   outlook = Report.of(history.contract(), today).outlook else panic("the contract is running")
   open = outlook.year - 1
@@ -114,4 +123,45 @@ test "the random prices reach the rare cases" {
   expect accounts.any(year => year.shortfall > 0 and year.refund > 0)
   expect accounts.any(year => year.recovered > 0 and year.lost > 0 and year.left > 0)
   expect accounts.any(year => year.bill < 0)
+}
+
+fn without_the_refund(history: History) -> History {
+  History { ..history, terms: Terms { ..history.terms, refund_undelivered: false } }
+}
+
+// Checks that the refund is no lower, and puts its rise back on the bill and on what's lost.
+fn undo_refund(edit account: Account, without: Account) {
+  rise = account.refund - without.refund
+  expect rise >= 0
+  account.refund -= rise
+  account.bill += rise
+  account.lost += rise
+}
+
+test "refund_undelivered only moves money from what's lost to the refund" (seed: u64) {
+  var rng = random.new(seed)
+  history = History.random_with_failures(edit rng)
+  for today in [history.dates()[rng.below(history.dates().size)], after_the_end] {
+    without = money_on(without_the_refund(history), today)
+    var report = Report.of(history.contract(), today)
+    edit money = report.money else panic("it has prices")
+    for y, account in without.closed_years { undo_refund(edit money.closed_years[y], account) }
+    for p, row in without.plans { undo_refund(edit money.plans[p].account, row.account) }
+    expect report == Report.of(without_the_refund(history).contract(), today)
+  }
+}
+
+test "the random failures reach the rare refunds" {
+  var rng = random.new(1), refunds = List<(Account, Account)>()
+  for _ in 0..300 {
+    history = History.random_with_failures(edit rng)
+    without = money_on(without_the_refund(history), after_the_end).closed_years
+    for y, year in money_on(history, after_the_end).closed_years {
+      if year.refund > without[y].refund { refunds.push((year, without[y])) }
+    }
+  }
+
+  expect refunds.any(((year, _)) => year.recovered > 0 and year.lost > 0 and year.left > 0)
+  expect refunds.any(((year, _)) => year.lost == 0 and year.left > 0)
+  expect refunds.any(((year, without)) => year.lost > 0 and without.refund > 0)
 }

@@ -288,6 +288,7 @@ test "odd contracts get a report on any day" (seed: u64) {
     surplus_cap: caps[rng.below(3)],
     top_up: rng.below(2) == 0,
     refund_percent: [0, 1, 100][rng.below(3)],
+    refund_undelivered: rng.below(2) == 0,
   })
 
   edges = contract.years.flat_map(recorded => [recorded.year.first_day, recorded.year.last_day])
