@@ -69,11 +69,22 @@ pub spec fn Billing.charges_each_unit_once(self, account: Account) -> Bool {
     and i128(account.top_up) == if @terms.top_up { nearest(top_up, 100) } else { 0 }
 }
 
+// The seller's failure lowers the minimum first. Each unit beyond that refunds one of the earlier
+// years' units that expire.
+pub spec fn Billing.refunded_units(self) -> Int {
+  if not @terms.refund_undelivered { return 0 }
+  beyond_minimum = max(@year.totals.undelivered - @year.totals.minimum, 0)
+  min(beyond_minimum, min(@year.prepaid_expired, @year.rights.prepaid - @year.settled.recovered))
+}
+
 pub spec fn Billing.values_the_prepaid_gas(self, account: Account) -> Bool {
   own = Lot { quantity: @year.settled.shortfall, price: @price_paid }
   unrecovered = units_worth(@earlier, @year.rights.prepaid - @year.settled.recovered)
   is_last = @earlier.size + 1 == @terms.minimums.size
-  refund = if is_last { nearest(unrecovered * @terms.refund_percent, 100) } else { 0 }
+  unrefunded =
+    units_worth(@earlier, @year.rights.prepaid - @year.settled.recovered - @refunded_units())
+  final_refund = if is_last { nearest(unrefunded * @terms.refund_percent, 100) } else { 0 }
+  refund = unrecovered - unrefunded + final_refund
   account.price_paid.price == @price_paid
     and i128(account.shortfall) == nearest(own.quantity * own.price.units, 100)
     and i128(account.recovered) == units_worth(@earlier, @year.rights.prepaid) - unrecovered

@@ -142,7 +142,12 @@ proof fn a_year_keeps_every_cent(billing: Billing, closed: [Statement], account:
   own = Lot { quantity: year.settled.shortfall, price: billing.price_paid }
   all = billing.earlier + [own]
   less_is_worth_no_more(billing.earlier, unrecovered, year.rights.prepaid)
-  less_is_worth_no_more(all, year.prepaid_left, unrecovered + own.quantity)
+  less_is_worth_no_more(billing.earlier, unrecovered - billing.refunded_units(), unrecovered)
+  less_is_worth_no_more(
+    all,
+    year.prepaid_left,
+    unrecovered - billing.refunded_units() + own.quantity,
+  )
 }
 
 proof fn the_balance_is_kept(
