@@ -1,5 +1,5 @@
 // Rules 6 to 8 and 11 of NOTES.md, which compare two reports: today's, and one that's made once the
-// buyer has acted on it. Also rules 9 and 10, from the buyer's side.
+// buyer has acted on it. Also rules 9, 10, 12 and 13, from the buyer's side.
 import time { Date }
 import ./account { Account }
 import ./billing {
@@ -18,9 +18,10 @@ import ./prices { Price }
 import ./report { Report }
 import ./stock { Intake, Stock, keeps_step, more_loses_no_more }
 import ./surplus_stock { SurplusStock, each_unit_used_is_saved, surplus_keeps_step }
+import ./terms { Terms }
 import ./unit_prices { nearest, price_of, quantity_of, units_cost, units_top_up, units_worth }
 
-part proofs/advice, proofs/cents, proofs/plans, proofs/surplus
+part proofs/advice, proofs/cents, proofs/plans, proofs/refunds, proofs/surplus
 
 // `later` is the contract `now`, with the same past. In the rest of the year `open`, no new outage
 // came, and the buyer asked only for what could flow, and got it.
@@ -403,6 +404,116 @@ pub proof fn a_row_comes_true(now: Contract, today: Date, later: Contract, then:
       } by {
         if keeps_to_plan(row.plan, outlook, days) {
           a_row_is_the_only_outcome(now, closed, outlook, today, row, days, year, account)
+        }
+      }
+    }
+  }
+}
+
+// The two contracts are alike, but that `on` has `refund_undelivered` and `off` doesn't.
+pub spec fn turns_the_refund_on(off: Contract, on: Contract) -> Bool {
+  not off.terms.refund_undelivered
+    and on.terms == Terms { ..off.terms, refund_undelivered: true }
+    and on.years == off.years
+    and on.prices == off.prices
+}
+
+// The seller filled each valid request, and no outage kept a day's share from the buyer.
+pub spec fn delivers_all_it_owes(days: [Day]) -> Bool {
+  every day in days {
+    day.delivered >= min(day.requested, day.buyer_limit)
+      and max(day.delivered, day.seller_limit) >= day.share
+  }
+}
+
+pub spec fn only_refunds_more(off: Account, on: Account) -> Bool {
+  on.bill <= off.bill
+    and i128(on.refund) - i128(off.refund)
+      == i128(off.bill) - i128(on.bill)
+      == i128(off.lost) - i128(on.lost)
+    and on == Account { ..off, refund: on.refund, bill: on.bill, lost: on.lost }
+}
+
+// Rules 13 and 12, for a year with these days. Also rule 3: failures that the minimum has room for
+// are excused from it, and so refund nothing.
+pub spec fn is_harmless(off: Account, on: Account, days: [Day], minimum: Int) -> Bool {
+  only_refunds_more(off, on)
+    and (on == off or not delivers_all_it_owes(days))
+    and (on == off or days.sum(day => day.seller_failure()) > minimum)
+}
+
+pub proof fn the_refund_harms_no_year(off: Contract, on: Contract, today: Date) {
+  require turns_the_refund_on(off, on)
+
+  claim if Report.of(off, today) returns before and Report.of(on, today) returns after {
+    after.statements() == before.statements()
+      and if before.money is some(without) {
+        after.money is some(money) and every y, account in money.closed_years {
+          is_harmless(without.closed_years[y], account, on.years[y].days, on.terms.minimums[y])
+        }
+      }
+  }
+
+  if Report.of(off, today) returns before and Report.of(on, today) returns after {
+    years = before.statements()
+    the_past_is_reported_alike(off, on, before, after)
+    prove after.statements() == years
+    if before.money is some(without) and after.money is some(money) {
+      prove every y, account in money.closed_years {
+        is_harmless(without.closed_years[y], account, on.years[y].days, on.terms.minimums[y])
+      } by {
+        a_year_is_unharmed(
+          off,
+          on,
+          years[..y],
+          on.years[y].days,
+          years[y],
+          without.closed_years[y],
+          account,
+        )
+      }
+    }
+  }
+}
+
+// If the seller's failures so far, and those that its outages announce, are none or are all
+// excused, a row doesn't change at all.
+pub spec fn is_harmless_to_row(off: PricedPlan, on: PricedPlan, year: OpenYear) -> Bool {
+  only_refunds_more(off.account, on.account) and (on == off or year.will_fail() > year.minimum)
+}
+
+// The same rules in the last table. That the two outlooks are equal is only tested.
+pub proof fn the_refund_harms_no_row(off: Contract, on: Contract, today: Date) {
+  require turns_the_refund_on(off, on)
+
+  claim if Report.of(off, today) returns before and Report.of(on, today) returns after {
+    if before.money is some(without)
+        and after.money is some(money)
+        and after.outlook == before.outlook {
+      every row in money.plans {
+        every other in without.plans {
+          other.plan != row.plan
+            or is_harmless_to_row(other, row, OpenYear.of(on, after.statements(), today))
+        }
+      }
+    }
+  }
+
+  if Report.of(off, today) returns before and Report.of(on, today) returns after {
+    if before.money is some(without)
+        and after.money is some(money)
+        and after.outlook == before.outlook
+        and after.outlook is some(outlook) {
+      closed = after.statements()
+      the_past_is_reported_alike(off, on, before, after)
+      prove before.statements() == closed
+      prove every row in money.plans {
+        every other in without.plans {
+          other.plan != row.plan or is_harmless_to_row(other, row, OpenYear.of(on, closed, today))
+        }
+      } by {
+        if other.plan == row.plan {
+          a_row_is_unharmed(off, on, closed, outlook, today, other, row)
         }
       }
     }
