@@ -506,7 +506,6 @@ pub proof fn the_refund_harms_no_row(off: Contract, on: Contract, today: Date) {
         and after.outlook is some(outlook) {
       closed = after.statements()
       the_past_is_reported_alike(off, on, before, after)
-      prove before.statements() == closed
       prove every row in money.plans {
         every other in without.plans {
           other.plan != row.plan or is_harmless_to_row(other, row, OpenYear.of(on, closed, today))
