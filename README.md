@@ -50,7 +50,8 @@ Quantities are whole numbers of any one unit, such as MWh, up to 10^12 a day.
 | `prepaid_years`, `surplus_years` | How many later years each kind of right can be used in |
 | `surplus_cap` | Optional: the most that a surplus may take off one year's minimum |
 | `top_up` | Whether recovered gas costs its day's price less the price paid for it, if that's more than 0. By default it's free |
-| `refund_percent` | How much of the worth of earlier years' prepaid gas is refunded when the contract ends, from 0 (the default) to 100 |
+| `refund_percent` | How much of the worth of earlier years' prepaid gas is refunded when the contract ends, from 0 (the default) to 100. It applies to what remains after `refund_undelivered` |
+| `refund_undelivered` | Whether gas that the seller failed to deliver in a year earns a full refund, unit for unit, of earlier years' prepaid gas that expires as that year closes. A unit counts once, so the failure lowers the year's minimum first, and only the rest earns a refund. It's `false` by default, and does nothing without prices |
 
 Deliveries are CSV with the columns `date,requested,delivered`, at most one row a day, in any order. Outages are CSV with `first_day,last_day,party,capacity`, where the party is `seller` or `buyer`, and the capacity is what it can still handle in a day. They may be in the future. If they're in several files, give `--outages` for each.
 
@@ -72,7 +73,7 @@ meet the minimum                        13,784,509.50  1,218,532.00          0.0
 and save the 35,000 expiring this year  13,784,509.50          0.00          0.00
 ```
 
-The first two tables are for the closed years. The last gives the open year's whole account if you take nothing more, and if you keep to each goal's "each day". Goals that are out of reach give way to one last row, "take all that can flow". Every row supposes that you ask only for what can flow, and get it. [NOTES.md](NOTES.md) says how each figure is worked out and rounded.
+The first two tables are for the closed years. The refund is the sum of both kinds, and refunded gas still shows as expired among the quantities. The last table gives the open year's whole account if you take nothing more, and if you keep to each goal's "each day". Goals that are out of reach give way to one last row, "take all that can flow". Every row supposes that you ask only for what can flow, and get it. [NOTES.md](NOTES.md) says how each figure is worked out and rounded.
 
 The JSON then ends with `money`, which has an account for each of the `closed_years` and for each of the `plans`: `nothing_more`, `meet_minimum`, `save_expiring`, `save_all` and `full_intake`, as the table has them. Amounts and the price paid are strings, such as `"1218532.00"`, so that no reader rounds them.
 
@@ -89,10 +90,10 @@ The proofs run from `Contract.new`, `record`, `add_outage` and `set_prices` to t
 - Prices are refused just when two are for one day, or none is in force at the start. Each day gets the latest price that has begun.
 - The report closes the years that ended before its day, and counts the earlier days that have no record.
 
-**The eleven rules of NOTES.md**
+**The thirteen rules of NOTES.md**
 1. A closed year's shortfall is never more than the part of its minimum that the buyer didn't validly request. Nor is it more than the gas that the seller had, and that the buyer neither asked for nor got. A year, closed or open, excuses its unfilled requests and the shares that the seller's outages blocked, each unit once and up to its minimum. It excuses nothing else, and never gas that was delivered.
 2. A year, closed or open, recovers just what it took above its lowered minimum, while it has prepaid gas. A surplus lowers the minimum no further than its cap. Outages still to come lower the obligation, but recover nothing.
-3. In a closed year, each unit taken and each unit of the minimum counts toward exactly one purpose. In the open year, the obligation and the three things that lower it add up to the minimum.
+3. In a closed year, each unit taken and each unit of the minimum counts toward exactly one purpose. In the open year, the obligation and the three things that lower it add up to the minimum. `refund_undelivered` refunds no more units than the seller failed to deliver beyond the minimum.
 4. Every unit that was prepaid or carried is used, expired or still held, and the rights that are listed add up to what's held.
 5. The oldest right is used first. Each expires when the terms say for its kind, or with the contract, and is listed with that last day.
 6. A later report bears out today's advice ([src/proved.stet](src/proved.stet)):
@@ -107,14 +108,18 @@ The proofs run from `Contract.new`, `record`, `add_outage` and `set_prices` to t
 9. In each closed year and each row of the last table, the recovered units are the first above the final obligation. Each costs nothing, or with `top_up` the rise from the price paid for the oldest prepaid unit that's left. Every other unit is bought once, at its day's price. The price paid, the shortfall, the prepaid gas's worth, the refund and the bill are as NOTES.md says, with its rounding.
 10. The cents paid for shortfalls add up to those recovered, refunded, lost and left, in the closed years and under each row. None of those is negative, and nothing is left once the contract has ended. A closed year shows cents as recovered, as refunded or lost, or as left only if some gas was recovered, expired or was left.
 11. Each row can be kept to. If it is, a later report closes the year with just that row's account.
+12. If the seller delivered all that it owed in a closed year, that year's account is the same with `refund_undelivered` as without. So is a row's, if the seller has failed in nothing so far, and no announced outage blocks a day's share.
+13. In each closed year and each row, turning `refund_undelivered` on never raises the bill. The bill and what's lost fall by just what the refund rises, and the rest of the account stays the same. So do the closed years' quantities.
 
 **Where the proofs stop**
 - Rules 6 to 8 and 11 suppose that past records don't change, and that no new outage comes. Rule 11 supposes that no price changes. Rules 6, 8 and 11 also suppose that the buyer asks only for what can flow, and gets it. Requests that the seller can't fill lower the minimum, so they can still meet a goal that's "out of reach", but can also waste a surplus, which "take at most" ignores. For prepaid gas that expires after the open year, rule 6 also supposes that each later year takes all that can flow.
+- For the rows of the last table, rules 12 and 13 suppose that the open year's quantities and advice are the same with the term as without.
 - They don't show that a call returns. Overflow and indexes are checked at run time. Tests try odd terms, dates and prices, and a script runs the longest contract with the most prepaid gas, and with the most surplus, each with and without prices at the top of their range.
 
 **Only tested**
 - Reading the files and options, choosing the report's day when `--on` is left out, and printing the report as text or JSON, which includes when the paragraph on requests is shown. Tests print a report and its amounts with no two figures alike, and one runs random contracts through the command.
 - Which rows the last table has. It's proved only that an open year has at least one.
+- That `refund_undelivered` changes none of the open year's quantities or advice. A test compares whole reports on random contracts, with the term and without.
 - Which days get the odd units of a minimum that doesn't divide evenly, and which reason a refusal gives.
 
 Random contracts are also compared with a model that follows and prices each unit, and each pace, each row of the last table, the largest requests and the "take at most" for later years' room are played out in that model.

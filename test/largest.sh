@@ -21,6 +21,12 @@ sed 's/"start"/"top_up": true, "refund_percent": 100, "start"/' terms.json > ref
 "$PROGRAM" refunded.json days.csv --prices prices.csv > out
 grep -q '^meet the minimum  *-3,648,905,000,000,000,000,000,000.00  *0.00  *0.00$' out
 
+# The last year has no minimum, and the seller fails to deliver a whole day's gas.
+sed 's/"start"/"refund_undelivered": true, "start"/; s/365000000000000]/0]/' terms.json > failed.json
+printf 'date,requested,delivered\n9998-01-01,1000000000000,0\n' > days.csv
+"$PROGRAM" failed.json days.csv --prices prices.csv > out
+grep -q '^take nothing more  *-1,000,000,000,000,000,000.00  *3,649,269,000,000,000,000,000,000.00 ' out
+
 # The other extreme: no minimums, and the most gas on every day, all of it carried as a surplus.
 sed 's/365000000000000/0/g' terms.json > free.json
 awk 'BEGIN {
