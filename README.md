@@ -83,7 +83,7 @@ In your own Stet project, run `stet add DIR trader/gas_ahead`, where DIR is this
 Make a `Contract.new(terms)`, give it deliveries with `record` and outages with `add_outage`, and ask for `Report.of(contract, today)`. [example/demo.stet](example/demo.stet) does that in a few lines. If you also give the contract prices with `set_prices`, the report has `money`. An `Amount` prints with its two decimals, and `i128(amount)` is its cents. Only src/main.stet reads or prints anything.
 
 ## What's proved, and what's tested
-The proofs run from `Contract.new`, `record`, `add_outage` and `set_prices` to the value that `Report.of` returns. They cover every call that returns.
+The proofs run from `Contract.new`, `record`, `add_outage` and `set_prices` to the value that `Report.of` returns. They cover every call that returns. Below, "just if" and "just when" mean both ways: then, and only then. A "row" is a row of the last table under Bills.
 
 **The contract**
 - Its years run from anniversary to anniversary, and each minimum is split evenly among its days. Terms, deliveries and outages are refused just when NOTES.md says, or when a day is recorded twice or an outage ends before it starts. Each delivery and outage goes on its own dates, and changes no other day.
@@ -91,7 +91,7 @@ The proofs run from `Contract.new`, `record`, `add_outage` and `set_prices` to t
 - The report closes the years that ended before its day, and counts the earlier days that have no record.
 
 **The thirteen rules of NOTES.md**
-1. A closed year's shortfall is never more than the part of its minimum that the buyer didn't validly request. Nor is it more than the gas that the seller had, and that the buyer neither asked for nor got. A year, closed or open, excuses its unfilled requests and the shares that the seller's outages blocked, each unit once and up to its minimum. It excuses nothing else, and never gas that was delivered.
+1. A closed year's shortfall is never more than the part of its minimum that the buyer didn't validly request. Nor is it more than the gas that the seller had, and that the buyer neither asked for nor got. A year, closed or open, excuses its unfilled requests and the shares that the seller's outages blocked, each unit once and up to its minimum. It excuses nothing else. Each day is judged by itself, so gas that comes on another day doesn't cancel a failure.
 2. A year, closed or open, recovers just what it took above its lowered minimum, while it has prepaid gas. A surplus lowers the minimum no further than its cap. Outages still to come lower the obligation, but recover nothing.
 3. In a closed year, each unit taken and each unit of the minimum counts toward exactly one purpose. In the open year, the obligation and the three things that lower it add up to the minimum. `refund_undelivered` refunds no more units than the seller failed to deliver beyond the minimum.
 4. Every unit that was prepaid or carried is used, expired or still held, and the rights that are listed add up to what's held.
@@ -105,16 +105,18 @@ The proofs run from `Contract.new`, `record`, `add_outage` and `set_prices` to t
    - The part that can't be used is lost whatever is taken. If the buyer stays within "take at most", and later years use all they can, no more is lost.
    - Each unit beyond "take at most" loses one more, until the usable part is gone. Keeping to any goal's "each day" stays within it.
    - If the report warns of no surplus at all, and later years use all they can, none is lost.
-9. In each closed year and each row of the last table, the recovered units are the first above the final obligation. Each costs nothing, or with `top_up` the rise from the price paid for the oldest prepaid unit that's left. Every other unit is bought once, at its day's price. The price paid, the shortfall, the prepaid gas's worth, the refund and the bill are as NOTES.md says, with its rounding.
-10. The cents paid for shortfalls add up to those recovered, refunded, lost and left, in the closed years and under each row. None of those is negative, and nothing is left once the contract has ended. A closed year shows cents as recovered, as refunded or lost, or as left only if some gas was recovered, expired or was left.
+9. In each closed year and each row, the recovered units are the first ones taken above the year's final obligation, and they use up the oldest prepaid gas first. Each costs nothing, or with `top_up` any rise in price since it was prepaid. Every other unit is bought once, at its day's price. The price paid, the shortfall, the prepaid gas's worth, the refund and the bill are as NOTES.md says, with its rounding.
+10. The cents paid for shortfalls add up to those recovered, refunded, lost and left, in the closed years and under each row. None of those is negative, and nothing is left once the contract has ended. A closed year shows money as recovered only if gas was recovered, as refunded or lost only if gas expired, and as left only if gas is left.
 11. Each row can be kept to. If it is, a later report closes the year with just that row's account.
-12. If the seller delivered all that it owed in a closed year, that year's account is the same with `refund_undelivered` as without. So is a row's, if the seller has failed in nothing so far, and no announced outage blocks a day's share.
+12. If the seller delivered all that it owed on each day of a closed year, `refund_undelivered` doesn't change that year's account. Nor does it change a row, if the seller has failed on no day so far, and no announced outage blocks a day's share of the minimum. A failure that's made good on a later day can still earn a refund.
 13. In each closed year and each row, turning `refund_undelivered` on never raises the bill. The bill and what's lost fall by just what the refund rises, and the rest of the account stays the same. So do the closed years' quantities.
 
 **Where the proofs stop**
-- Rules 6 to 8 and 11 suppose that past records don't change, and that no new outage comes. Rule 11 supposes that no price changes. Rules 6, 8 and 11 also suppose that the buyer asks only for what can flow, and gets it. Requests that the seller can't fill lower the minimum, so they can still meet a goal that's "out of reach", but can also waste a surplus, which "take at most" ignores. For prepaid gas that expires after the open year, rule 6 also supposes that each later year takes all that can flow.
-- For the rows of the last table, rules 12 and 13 suppose that the open year's quantities and advice are the same with the term as without.
-- They don't show that a call returns. Overflow and indexes are checked at run time. Tests try odd terms, dates and prices, and a script runs the longest contract with the most prepaid gas, and with the most surplus, each with and without prices at the top of their range.
+- Rules 6 to 8 and 11 suppose that past records don't change, and that no new outage comes. Rule 11 also supposes that no price changes. For prepaid gas that expires after the open year, rule 6 supposes that each later year takes all that can flow.
+- Rules 6, 8 and 11 suppose that the buyer asks only for what can flow, and gets it. A request that the seller doesn't fill changes the outcome: it can meet a goal that's "out of reach", waste a surplus within "take at most", or earn a refund that no row shows.
+- Rules 3, 9, 12 and 13 don't promise a refund of all the expiring gas that you requested and didn't get. Only failure beyond the year's whole minimum is refunded, even if a surplus has lowered your obligation. So with a surplus, you can request all that the report says and still lose prepaid gas ([REVIEWS.md](REVIEWS.md)).
+- For the rows, rules 12 and 13 suppose that the open year's quantities and advice are the same with the term as without.
+- The proofs don't show that a call returns. Overflow and indexes are checked at run time. Tests try odd terms, dates and prices, and a script runs the longest contract with the most prepaid gas, and with the most surplus, each with and without prices at the top of their range.
 
 **Only tested**
 - Reading the files and options, choosing the report's day when `--on` is left out, and printing the report as text or JSON, which includes when the paragraph on requests is shown. Tests print a report and its amounts with no two figures alike, and one runs random contracts through the command.
