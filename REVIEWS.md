@@ -47,3 +47,24 @@ Each of these follows README.md or NOTES.md, but could cost a user money. Unless
 - Files given twice, swapped or reached through a link, the report fed back in as terms, a full disk, negative bills, and reports for 0000-01-01 and 9999-12-31.
 - The library from another project, with records out of order, and prices replaced and then refused.
 - Long contracts with all their gas prepaid. One of 1,000 years takes 0.1 s, and one of 9,999 years takes 9 s from its middle.
+
+## 2027-01-09, second review, at 9d92c74
+No new bug was found, and the program wasn't changed. The bug above is still there: its input still gives no refund, and 45,000.00 lost.
+
+### For the owner to decide
+These are in addition to the seven above. Each follows README.md or NOTES.md, but could cost a user money. Cases 9 to 12 have a start of 2025-01-01, a daily maximum of 150, `prepaid_years` of 2 and a price of 30.
+
+8. **A delivery far above the daily maximum is counted with no warning.** In example/deliveries.csv, mistype December 1, 2026's delivery of 1,270 as 12,700. That's ten times the request, and the daily maximum is 1,700. The pace that saves the expiring gas falls from 1,635 to 1,490, and its row shows nothing lost. Keeping to it really loses 397,937.74. Should the report warn of such a day?
+9. **"Prepaid left" includes gas that's certain to be lost.** With minimums of 36,500, 36,500 and 54,750, take 80 a day in year 1. Year 2's "meet the minimum" row shows 0.00 lost and 219,000.00 left, at the same bill as the row that saves it. Year 3 has no room, so all of it is then lost. Only the other row's label hints at that.
+10. **Nothing says that prepaid gas depends on a later year running at its limit.** With three minimums of 36,500, take 50 a day in year 1. Year 2's only goal is "meet the minimum", at 100 a day, though the 18,250 prepaid units are then saved only by taking the daily maximum on every day of year 3. Ten days' outage at the buyer's end in that year loses 45,000.00. Should the report say how much it leaves to later years?
+11. **A deliveries file that stops early gives an old report that looks sound.** With a minimum of 36,500, and 100 a day recorded up to June 30, the report is for July 1 whenever it's run. It says "184 days left" and 100 a day, with no warning but the date in its heading. With `--on 2025-10-01`, it warns of 92 missing days, and the minimum is out of reach by 4,600.
+12. **An outage that the deliveries contradict still excuses gas.** With a minimum of 36,500, request and get 90 on every day, and list the seller as out for July with a capacity of 0. Though gas flowed on all 31 days, 310 units are excused with no warning, and the bill is 9,300.00 lower than without the outage. So an outage that was called off, and left in the file, understates the bill. Adding a corrected row doesn't help either, since the lowest capacity holds.
+13. **A price in scientific notation is refused unless its exponent is negative.** `3.125E-01` and `300e-1` are read rightly, but `3.125E+01` is refused as not "a number with at most 4 decimal places", though NOTES.md says that a price is judged by its value. This one costs no money, since the file is refused.
+
+### What else was tried, with no bug found
+The first review compared the closed years and the money with a model, so this one looked at the advice, the options and saved reports.
+- The advice as it's printed, on 2,000 random contracts. Each "each day", "take at most", "even at full intake" and paragraph on requests was read from the text, carried out as new deliveries, and checked against the command's report at the contract's end. So were one unit less than each goal, and one more than each "take at most". A report from midway through each plan agreed with it, and the last table always had just the rows that README.md says.
+- Single cells and terms: `1.000`, `1e3`, `0x10`, blanks, full-width digits, dates with times or in other orders, unknown parties, and `null` or text for a term. Each was read rightly or refused.
+- Options that are empty, repeated, shortened or given first, `-` for a file, slow and named pipes, a folder, and a closed output.
+- The library from another project. 2,880 reports came back unchanged from JSON, including bills between -1.00 and 0 and amounts at the largest quantity and price. Changing a copy of a contract left the original alone.
+- A contract of 50 years with a price for each day and 36,524 outages, half of them open-ended, takes 0.2 s.
