@@ -652,11 +652,12 @@ fn report_with_refunds(
   days: Str,
   options: Str,
   prices: Str = "2025-01-01,30\n",
+  surplus_years: Int = 1,
 ) -> Text {
   write_file(
     "terms",
     """
-      \{"start": "2025-01-01", "daily_maximum": 40000, "surplus_years": 1, {terms},
+      \{"start": "2025-01-01", "daily_maximum": 40000, "surplus_years": {surplus_years}, {terms},
        "refund_undelivered": true}
       """,
   )
@@ -821,6 +822,84 @@ test "a failed unit that lowered the minimum doesn't earn a refund too" with sce
     output = json.parse(report_with_refunds(terms, days, "--on 2027-01-01 --json"))
     year = output.at("money").at("closed_years").item(1)
     expect year.at("refund").text() == refund and year.at("lost").text() == lost
+  })
+}
+
+const three_small_years = `"minimums": [10000, 10000, 10000], "prepaid_years": 1`
+
+test "failure that an expiring surplus would have covered earns a refund" with scenarios {
+  with_tool(() => {
+    terms = three_small_years + `, "surplus_cap": 5000`
+    days = "2025-06-01,20000,20000\n2026-06-01,3000,3000\n2027-06-01,7000,500\n"
+    expect report_with_refunds(terms, days, "--on 2028-01-01", surplus_years: 2) == """
+      Position on the morning of 2028-01-01
+
+      Warning: 1,092 earlier days have no record, so no request or delivery is counted.
+
+      Year              Minimum  Excused  Surplus used   Taken  Shortfall
+      1, to 2025-12-31   10,000        0             0  20,000          0
+      2, to 2026-12-31   10,000        0         5,000   3,000      2,000
+      3, to 2027-12-31   10,000    6,500         3,500     500          0
+
+      Year  Prepaid  recovered  expired   left  Surplus   used  expired    left
+      1           0          0        0      0   10,000      0        0  10,000
+      2       2,000          0        0  2,000        0  5,000        0   5,000
+      3           0        500    1,500      0        0  3,500    1,500       0
+
+      The contract has ended, and no rights are left.
+
+      Year  Gas bought  Top-up  Shortfall     Refund        Bill
+      1     600,000.00    0.00       0.00       0.00  600,000.00
+      2      90,000.00    0.00  60,000.00       0.00  150,000.00
+      3           0.00    0.00       0.00  45,000.00  -45,000.00
+
+      Year  Price paid    Prepaid  recovered   refunded  lost       left
+      1        30.0000       0.00       0.00       0.00  0.00       0.00
+      2        30.0000  60,000.00       0.00       0.00  0.00  60,000.00
+      3        30.0000       0.00  15,000.00  45,000.00  0.00       0.00
+
+      """
+  })
+}
+
+test "each plan counts an expiring surplus toward the refund, up to the cap" with scenarios {
+  with_tool(() => {
+    terms = three_small_years + `, "surplus_cap": 4000`
+    days = "2025-06-01,20000,20000\n2026-06-01,4000,4000\n2027-06-01,7000,0\n"
+    expect report_with_refunds(terms, days, "--on 2027-07-01", surplus_years: 2).ends_with("""
+      If you                                       Bill  Prepaid lost  Prepaid left
+      take nothing more                      -30,000.00     30,000.00          0.00
+      meet the minimum                       -30,000.00     30,000.00          0.00
+      and save the 2,000 expiring this year        0.00          0.00          0.00
+
+      """)
+  })
+}
+
+test "failure that spares a longer-lived surplus earns no refund" with scenarios {
+  with_tool(() => {
+    terms =
+      `"minimums": [10000, 10000, 10000, 10000, 10000], "prepaid_years": 1, "surplus_cap": 5000`
+    days =
+      "2025-06-01,17000,17000\n2026-06-01,13000,13000\n2027-06-01,3000,3000\n2028-06-01,9000,0\n"
+    expect report_with_refunds(terms, days, "--on 2029-01-01", surplus_years: 3).ends_with("""
+      Year  Gas bought  Top-up  Shortfall     Refund        Bill
+      1     510,000.00    0.00       0.00       0.00  510,000.00
+      2     390,000.00    0.00       0.00       0.00  390,000.00
+      3      90,000.00    0.00  60,000.00       0.00  150,000.00
+      4           0.00    0.00       0.00  30,000.00  -30,000.00
+
+      Year  Price paid    Prepaid  recovered   refunded       lost       left
+      1        30.0000       0.00       0.00       0.00       0.00       0.00
+      2        30.0000       0.00       0.00       0.00       0.00       0.00
+      3        30.0000  60,000.00       0.00       0.00       0.00  60,000.00
+      4        30.0000       0.00       0.00  30,000.00  30,000.00       0.00
+
+      If you                   Bill  Prepaid lost  Prepaid left
+      take nothing more  210,000.00    210,000.00          0.00
+      meet the minimum   210,000.00          0.00          0.00
+
+      """)
   })
 }
 
