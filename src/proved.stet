@@ -1,5 +1,5 @@
 // Rules 6 to 8 and 11 of NOTES.md, which compare two reports: today's, and one that's made once the
-// buyer has acted on it. Also rules 9, 10, 12 and 13, from the buyer's side.
+// buyer has acted on it. Also rules 9, 10 and 12 to 14, from the buyer's side.
 import time { Date }
 import ./account { Account }
 import ./billing {
@@ -16,6 +16,7 @@ import ./outlook { Outlook }
 import ./plan { Target, are_as_planned, flow, keeps_to, takes_all }
 import ./prices { Price }
 import ./report { Report }
+import ./settlement { Totals }
 import ./stock { Intake, Stock, keeps_step, more_loses_no_more }
 import ./surplus_stock { SurplusStock, each_unit_used_is_saved, surplus_keeps_step }
 import ./terms { Terms }
@@ -157,8 +158,7 @@ pub spec fn are_filled(planned: [Day], actual: [Day]) -> Bool {
 // Whether the outlook was right about requests, given those of the days that were left, and how
 // the year then closed.
 pub spec fn fell_as_said(outlook: Outlook, days: [Day], year: Statement) -> Bool {
-  obligation = max(year.totals.minimum - year.settled.excused - year.rights.surplus, 0)
-  fall = outlook.obligation.net - obligation
+  fall = outlook.obligation.net - obligation_of(year)
   fall <= outlook.lowered_by_requests
     and if days.all(day => day.requested >= day.buyer_limit) { fall == outlook.lowered_by_requests }
 }
@@ -515,6 +515,54 @@ pub proof fn the_refund_harms_no_row(off: Contract, on: Contract, today: Date) {
           a_row_is_unharmed(off, on, closed, outlook, today, other, row)
         }
       }
+    }
+  }
+}
+
+// Both are the year after the `closed` ones, with the same gas taken, but nothing failed in
+// `sound`.
+pub spec fn is_without_failure(
+  carry: Carry,
+  closed: [Statement],
+  year: Statement,
+  sound: Statement,
+) -> Bool {
+  sound.totals == Totals { ..year.totals, undelivered: 0 } and carry.follows(closed, sound)
+}
+
+pub spec fn obligation_of(year: Statement) -> Int {
+  max(year.totals.minimum - year.settled.excused - year.rights.surplus, 0)
+}
+
+// Besides a refund, a failed unit can gain the buyer one unit less of shortfall, one more of
+// recovered gas, or one more of surplus to carry on.
+pub spec fn each_failure_gains_once(billing: Billing, sound: Statement) -> Bool {
+  year = billing.year
+  refunded = billing.refunded_units()
+  unrefunded = year.totals.undelivered - refunded
+  gained = (sound.settled.shortfall - year.settled.shortfall)
+    + (year.settled.recovered - sound.settled.recovered)
+    + (year.surplus_left - sound.surplus_left)
+  loses_earlier_gas =
+    refunded < min(year.prepaid_expired, year.rights.prepaid - year.settled.recovered)
+  gained <= unrefunded
+    and obligation_of(sound) - obligation_of(year) <= unrefunded
+    and if billing.terms.refund_undelivered and loses_earlier_gas { gained == unrefunded }
+}
+
+// Rule 14, which takes no word from the refund's own rule. By rule 11, it holds of each row too.
+pub proof fn a_failed_unit_gains_one_thing(contract: Contract, today: Date, sound: Statement) {
+  claim if Report.of(contract, today) returns report
+      and report.money is some(money)
+      and contract.prices is some(prices) {
+    years = report.statements()
+    every y, account in money.closed_years {
+      earlier = shortfalls_of(years[..y], prices)
+      billing = Billing.of(contract.terms, earlier, contract.years[y].days, prices[y], years[y])
+      billing.is_stated_by(account)
+        and if is_without_failure(contract.terms.carry(), years[..y], years[y], sound) {
+          each_failure_gains_once(billing, sound)
+        }
     }
   }
 }
