@@ -1,12 +1,12 @@
 # Notes
 
 ## Open questions about the spec
-- Should a unit that the seller failed to deliver both lower the minimum and earn a refund under `refund_undelivered`? Read alone, the ticket's "unit for unit" says so, and none of its cases decides. But that counts one unit twice, against SPEC.md and rule 3, so only the failure beyond the year's minimum earns a refund. Say the minimum is 10,000, and 2,000 prepaid units expire. If I request 10,000 and get 9,000, then 1,000 are excused and none is refunded, where the other reading also refunds 1,000 that I never asked for. If I request 12,000 and get 500, both readings refund 1,500.
+None.
 
 ## Rules that must always hold
 1. Gas that the seller failed to deliver is never my shortfall.
 2. I recover prepaid gas only after this year's minimum is met.
-3. Each unit counts once. A unit that I took meets the minimum, recovers prepaid gas or earns a surplus, and a unit of the minimum is excused, covered by a surplus, taken or short. A unit that the seller failed to deliver lowers the minimum or earns a refund, never both.
+3. Each unit counts once. A unit that I took meets the minimum, recovers prepaid gas or earns a surplus, and a unit of the minimum is excused, covered by a surplus, taken or short. A unit that the seller failed to deliver never gains me both a lower obligation and a refund.
 4. No right vanishes or appears. All that I prepaid or carried is used, expired or still mine.
 5. A right lasts exactly as long as the contract says, and the oldest is used first.
 6. If I take the daily intake that the report gives, I save what it says I'll save. If that can't be done, it tells me.
@@ -17,6 +17,7 @@
 11. If I keep to a row of the last table, and no price, outage or past record changes, the year closes with just that row's figures.
 12. `refund_undelivered` never refunds gas in a year when the seller delivered all that it owed.
 13. Turning `refund_undelivered` on never raises a bill, and changes no figure but the refund, the bill and what's lost.
+14. A failed unit gains me one thing at most. With `refund_undelivered`, no earlier prepaid gas is lost in a year when one gained me nothing.
 
 ## Other rules
 - The seller's outage excuses, without a request, the part of that day's even share of the minimum that it couldn't have supplied. An outage at the buyer's end excuses nothing. Enter force majeure as the seller's outage.
@@ -46,7 +47,7 @@
 - Recovered gas is free. With `top_up`, each unit costs its day's price less the price paid for it, or 0 if that's negative. All other gas is bought at its day's price.
 - The price paid for a shortfall is the average over all of its year's days, rounded to four decimals.
 - Each year's prepaid gas is worth its remaining quantity at that price, rounded to the cent. Recovery and expiry each count as the fall in that worth, and recovery comes first. A surplus is given no worth.
-- With `refund_undelivered`, each unit that the seller failed to deliver in a year, beyond those excused from its minimum, refunds one unit of the earlier years' gas that expires as that year closes. Recovery comes first, and then the oldest gas is refunded first. The refund is the whole fall in that gas's worth. Failure that's left over earns nothing, then or later.
+- With `refund_undelivered`, each unit that the seller failed to deliver in a year, beyond its minimum less the surplus that expires as it closes, refunds one unit of the earlier years' gas that expires then. That surplus is what was carried in and can't be used in a later year, spent or not, and it counts only up to the cap and up to the minimum. So a unit that's shown as excused may be refunded, but only where surplus that expired unused would have covered it. Recovery comes first, and then the oldest gas is refunded first. The refund is the whole fall in that gas's worth. Failure that's left over earns nothing, then or later.
 - The seller's failure is counted day by day, so extra gas on another day doesn't cancel it.
 - When the contract ends, `refund_percent` of the worth of earlier years' gas that remains after that refund is refunded, even if its own term ends then too. The two refunds show as one sum, and refunded gas still shows as expired. A year's own shortfall earns neither in that year. All else that expires is lost.
 - The bill is gas bought, plus top-up, plus shortfall, less refund. It may be negative.

@@ -51,7 +51,7 @@ Quantities are whole numbers of any one unit, such as MWh, up to 10^12 a day.
 | `surplus_cap` | Optional: the most that a surplus may take off one year's minimum |
 | `top_up` | Whether recovered gas costs its day's price less the price paid for it, if that's more than 0. By default it's free |
 | `refund_percent` | How much of the worth of earlier years' prepaid gas is refunded when the contract ends, from 0 (the default) to 100. It applies to what remains after `refund_undelivered` |
-| `refund_undelivered` | Whether gas that the seller failed to deliver in a year earns a full refund, unit for unit, of earlier years' prepaid gas that expires as that year closes. A unit counts once, so the failure lowers the year's minimum first, and only the rest earns a refund. It's `false` by default, and does nothing without prices |
+| `refund_undelivered` | Whether gas that the seller failed to deliver in a year earns a full refund, unit for unit, of earlier years' prepaid gas that expires as that year closes. Only the failure beyond the year's minimum, less the surplus that expires as that year closes, earns a refund. That surplus counts up to the cap, and up to the minimum. Failure that spares a longer-lived surplus earns no refund. It's `false` by default, and does nothing without prices |
 
 Deliveries are CSV with the columns `date,requested,delivered`, at most one row a day, in any order. Outages are CSV with `first_day,last_day,party,capacity`, where the party is `seller` or `buyer`, and the capacity is what it can still handle in a day. They may be in the future. If they're in several files, give `--outages` for each.
 
@@ -90,10 +90,10 @@ The proofs run from `Contract.new`, `record`, `add_outage` and `set_prices` to t
 - Prices are refused just when two are for one day, or none is in force at the start. Each day gets the latest price that has begun.
 - The report closes the years that ended before its day, and counts the earlier days that have no record.
 
-**The thirteen rules of NOTES.md**
+**The fourteen rules of NOTES.md**
 1. A closed year's shortfall is never more than the part of its minimum that the buyer didn't validly request. Nor is it more than the gas that the seller had, and that the buyer neither asked for nor got. A year, closed or open, excuses its unfilled requests and the shares that the seller's outages blocked, each unit once and up to its minimum. It excuses nothing else. Each day is judged by itself, so gas that comes on another day doesn't cancel a failure.
 2. A year, closed or open, recovers just what it took above its lowered minimum, while it has prepaid gas. A surplus lowers the minimum no further than its cap. Outages still to come lower the obligation, but recover nothing.
-3. In a closed year, each unit taken and each unit of the minimum counts toward exactly one purpose. In the open year, the obligation and the three things that lower it add up to the minimum. `refund_undelivered` refunds no more units than the seller failed to deliver beyond the minimum.
+3. In a closed year, each unit taken and each unit of the minimum counts toward exactly one purpose. In the open year, the obligation and the three things that lower it add up to the minimum. No failed unit both lowers the obligation and earns a refund.
 4. Every unit that was prepaid or carried is used, expired or still held, and the rights that are listed add up to what's held.
 5. The oldest right is used first. Each expires when the terms say for its kind, or with the contract, and is listed with that last day.
 6. A later report bears out today's advice ([src/proved.stet](src/proved.stet)):
@@ -110,11 +110,12 @@ The proofs run from `Contract.new`, `record`, `add_outage` and `set_prices` to t
 11. Each row can be kept to. If it is, a later report closes the year with just that row's account.
 12. If the seller delivered all that it owed on each day of a closed year, `refund_undelivered` doesn't change that year's account. Nor does it change a row, if the seller has failed on no day so far, and no announced outage blocks a day's share of the minimum. A failure that's made good on a later day can still earn a refund.
 13. In each closed year and each row, turning `refund_undelivered` on never raises the bill. The bill and what's lost fall by just what the refund rises, and the rest of the account stays the same. So do the closed years' quantities.
+14. Set a closed year beside the same year with the same gas taken, and no failure. Each failed unit gains at most one unit of one thing: less shortfall, more recovered gas, more surplus carried on, or a refund. With `refund_undelivered`, if any of the earlier years' gas expires unrefunded, then every failed unit gained one of those. By rule 11, that goes for each row too.
 
 **Where the proofs stop**
 - Rules 6 to 8 and 11 suppose that past records don't change, and that no new outage comes. Rule 11 also supposes that no price changes. For prepaid gas that expires after the open year, rule 6 supposes that each later year takes all that can flow.
 - Rules 6, 8 and 11 suppose that the buyer asks only for what can flow, and gets it. A request that the seller doesn't fill changes the outcome: it can meet a goal that's "out of reach", waste a surplus within "take at most", or earn a refund that no row shows.
-- Rules 3, 9, 12 and 13 don't promise a refund of all the expiring gas that you requested and didn't get. Only failure beyond the year's whole minimum is refunded, even if a surplus has lowered your obligation. So with a surplus, you can request all that the report says and still lose prepaid gas ([REVIEWS.md](REVIEWS.md)).
+- Rule 14 counts a surplus that's carried on as a gain, even if a later year lets it expire. So with a longer-lived surplus, you can request all that the report says and still lose prepaid gas.
 - For the rows, rules 12 and 13 suppose that the open year's quantities and advice are the same with the term as without.
 - The proofs don't show that a call returns. Overflow and indexes are checked at run time. Tests try odd terms, dates and prices, and a script runs the longest contract with the most prepaid gas, and with the most surplus, each with and without prices at the top of their range.
 

@@ -8,7 +8,7 @@ import ./prices { Price }
 import ./settlement { is_fair }
 import ./terms { Terms }
 import ./unit_prices { quantity_of }
-import ./units { Quantity }
+import ./units { Quantity, excess }
 
 pub data Account {
   gas_bought: Amount,
@@ -75,8 +75,11 @@ internal fn Account.of(
 }
 
 // How much of the earlier years' gas that expires with this year the seller failed to deliver. A
-// failed unit that was excused from the minimum has counted once already (rule 3 of NOTES.md).
+// failed unit that was excused from the minimum has counted once already (rule 14 of NOTES.md),
+// unless surplus that expired unused would have covered it.
 fn undelivered_prepaid(year: Statement) -> Quantity {
   expired = min(year.prepaid_expired, year.rights.prepaid - year.settled.recovered)
-  min(year.totals.undelivered - year.settled.excused, expired)
+  spare_surplus = min(year.surplus_expired, year.rights.surplus - year.settled.surplus_used)
+  counted = excess(year.settled.excused, spare_surplus)
+  min(year.totals.undelivered - counted, expired)
 }

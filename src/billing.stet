@@ -69,12 +69,26 @@ pub spec fn Billing.charges_each_unit_once(self, account: Account) -> Bool {
     and i128(account.top_up) == if @terms.top_up { nearest(top_up, 100) } else { 0 }
 }
 
-// The seller's failure lowers the minimum first. Each unit beyond that refunds one of the earlier
-// years' units that expire.
+// Each failed unit beyond the minimum, less the expiring surplus, refunds one of the earlier years'
+// units that expire. The oldest surplus is used first, so the expiring one was used or has expired.
 pub spec fn Billing.refunded_units(self) -> Int {
   if not @terms.refund_undelivered { return 0 }
-  beyond_minimum = max(@year.totals.undelivered - @year.totals.minimum, 0)
-  min(beyond_minimum, min(@year.prepaid_expired, @year.rights.prepaid - @year.settled.recovered))
+  surplus = min(@year.settled.surplus_used + @year.surplus_expired, @year.rights.surplus)
+  beyond = max(@year.totals.undelivered - max(@year.totals.minimum - surplus, 0), 0)
+  min(beyond, min(@year.prepaid_expired, @year.rights.prepaid - @year.settled.recovered))
+}
+
+// That's the rule as NOTES.md has it, with the surplus that the earlier years say is expiring.
+pub proof fn refunds_beyond_the_threshold(billing: Billing, closed: [Statement]) {
+  spec carry = billing.terms.carry()
+  spec year = billing.year
+
+  require billing.terms.refund_undelivered and carry.follows(closed, year)
+
+  claim billing.refunded_units() == min(
+    max(year.totals.undelivered - carry.refund_threshold(closed, year.totals.minimum), 0),
+    max(carry.expiring(:prepaid, closed) - year.settled.recovered, 0),
+  )
 }
 
 pub spec fn Billing.values_the_prepaid_gas(self, account: Account) -> Bool {

@@ -76,6 +76,12 @@ pub spec fn Carry.expiring(self, kind: Kind, earlier: [Statement]) -> Int {
   max(kind.held(earlier) - kind.earned_since(earlier, earlier.size + 1 - @lifetime(kind)), 0)
 }
 
+// In the year after these, only failure beyond this earns a refund. It's the minimum less the
+// expiring surplus, which counts up to the cap and up to the minimum.
+pub spec fn Carry.refund_threshold(self, earlier: [Statement], minimum: Int) -> Int {
+  minimum - min(@expiring(:surplus, earlier), min(@surplus_cap else minimum, minimum))
+}
+
 // No right vanishes or appears in this year, and just those expire whose time is up.
 pub spec fn Carry.carries(self, kind: Kind, earlier: [Statement], year: Statement) -> Bool {
   has_no_later_year = @lifetime(kind) == 0 or earlier.size + 1 >= @contract_years

@@ -109,6 +109,26 @@ pub fn History.random_with_failures(edit rng: random.Rng) -> History {
   history
 }
 
+// The first year earns a surplus, and the cap makes it last while the second falls short. In the
+// later years, the seller's failure is near the minimum.
+pub fn History.random_with_surplus(edit rng: random.Rng) -> History {
+  var history = History.random_with_failures(edit rng)
+  history.terms.minimums[0] = 0
+  history.terms.prepaid_years = 1
+  history.terms.surplus_cap = rng.below(200)
+  history.terms.surplus_years = 2 + rng.below(2)
+  for date in history.dates_of(0).filter(_ => rng.below(4) == 0) {
+    history.deliveries[date] = Delivery { date, requested: 4, delivered: 4 }
+  }
+
+  for year in 2..history.terms.minimums.size {
+    (_, failed) = history.count_units(year)
+    history.terms.minimums[year] = (failed + rng.below(150) - 50).clamp(0, 1460)
+  }
+
+  history
+}
+
 pub fn History.contract(self) -> Contract {
   var contract = Contract.new(@terms)
   for outage in @outages { contract.add_outage(outage) }
@@ -270,7 +290,10 @@ fn worth(prepaid: [Int], paid: [Int]) -> Int {
 }
 
 pub fn History.accounts(self) -> List<ModelAccount> {
-  var accounts = List<ModelAccount>(), paid = List<Int>(), prepaid = List<Int>()
+  var accounts = List<ModelAccount>()
+  var paid = List<Int>()
+  var prepaid = List<Int>()
+  var surplus = List<Int>()
   for index, year in @settle() {
     dates = @dates_of(index)
     paid.push(rounded(dates.sum(date => @price_on(date)), dates.size))
@@ -291,8 +314,11 @@ pub fn History.accounts(self) -> List<ModelAccount> {
     }
 
     recovered = carried_in - worth(prepaid, paid)
+    minimum = @terms.minimums[index]
+    expiring = surplus.count(from => dates.last() == @last_day(from, @terms.surplus_years))
+    threshold = minimum - min(min(expiring, @terms.surplus_cap else expiring), minimum)
     for unit in 1..=year.failed {
-      if not @terms.refund_undelivered or unit <= @terms.minimums[index] { continue }
+      if not @terms.refund_undelivered or unit <= threshold { continue }
       oldest = prepaid.first() else break
       if dates.last() == @last_day(oldest, @terms.prepaid_years) { _ = prepaid.remove(0) }
     }
@@ -305,6 +331,7 @@ pub fn History.accounts(self) -> List<ModelAccount> {
 
     shortfall = rounded(year.shortfall * paid[index], 100)
     prepaid = copy year.prepaid
+    surplus = copy year.surplus
     accounts.push(ModelAccount {
       gas_bought: rounded(bought, 100),
       top_up: rounded(top_up, 100),

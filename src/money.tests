@@ -29,17 +29,19 @@ fn as_model(account: Account) -> ModelAccount {
   }
 }
 
-fn random_history(edit rng: random.Rng, has_failures: Bool) -> History {
-  if has_failures {
-    History.random_with_failures(edit rng)
-  } else {
-    History.random_with_prices(edit rng)
+type Flavor = ordinary | failures | failures_and_surplus
+
+fn random_history(edit rng: random.Rng, flavor: Flavor) -> History {
+  match flavor {
+    :ordinary => History.random_with_prices(edit rng)
+    :failures => History.random_with_failures(edit rng)
+    :failures_and_surplus => History.random_with_surplus(edit rng)
   }
 }
 
 test "closed years' accounts match a model that prices each unit" (seed: u64) {
   var rng = random.new(seed)
-  history = random_history(edit rng, has_failures: each(false, true))
+  history = random_history(edit rng, each(Flavor.all))
   expected = history.accounts()
   expect money_on(history, after_the_end).closed_years.map(as_model) == expected
 
@@ -63,7 +65,7 @@ fn rate_of(plan: Plan, outlook: Outlook, day: Date) -> Int {
 
 test "a year that keeps to a plan closes with its figures, here and in the model" (seed: u64) {
   var rng = random.new(seed)
-  history = random_history(edit rng, has_failures: each(false, true))
+  history = random_history(edit rng, each(Flavor.all))
   today = history.dates()[rng.below(history.dates().size)]
   outlook = Report.of(history.contract(), today).outlook else panic("the contract is running")
   open = outlook.year - 1
@@ -140,7 +142,7 @@ fn undo_refund(edit account: Account, without: Account) {
 
 test "refund_undelivered only moves money from what's lost to the refund" (seed: u64) {
   var rng = random.new(seed)
-  history = History.random_with_failures(edit rng)
+  history = random_history(edit rng, each(Flavor.failures, Flavor.failures_and_surplus))
   for today in [history.dates()[rng.below(history.dates().size)], after_the_end] {
     without = money_on(without_the_refund(history), today)
     var report = Report.of(history.contract(), today)
@@ -164,4 +166,20 @@ test "the random failures reach the rare refunds" {
   expect refunds.any(((year, _)) => year.recovered > 0 and year.lost > 0 and year.left > 0)
   expect refunds.any(((year, _)) => year.lost == 0 and year.left > 0)
   expect refunds.any(((year, without)) => year.lost > 0 and without.refund > 0)
+}
+
+test "the random surpluses reach a refund of excused units, and one that a surplus spares" {
+  var rng = random.new(1), refunded = 0, spared = 0
+  for _ in 0..300 {
+    history = History.random_with_surplus(edit rng)
+    with_term = money_on(history, after_the_end).closed_years
+    without = money_on(without_the_refund(history), after_the_end).closed_years
+    for y, year in history.settle() {
+      if not (0 < year.failed == year.excused) or year.obligation > 0 { continue }
+      if with_term[y].refund > without[y].refund { refunded += 1 }
+      if with_term[y].lost > 0 and not year.surplus.is_empty() { spared += 1 }
+    }
+  }
+
+  expect refunded > 0 and spared > 0
 }

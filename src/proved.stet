@@ -434,12 +434,11 @@ pub spec fn only_refunds_more(off: Account, on: Account) -> Bool {
     and on == Account { ..off, refund: on.refund, bill: on.bill, lost: on.lost }
 }
 
-// Rules 13 and 12, for a year with these days. Also rule 3: failures that the minimum has room for
-// are excused from it, and so refund nothing.
-pub spec fn is_harmless(off: Account, on: Account, days: [Day], minimum: Int) -> Bool {
+// Rules 13 and 12, for a year with these days. Also, failure up to the threshold refunds nothing.
+pub spec fn is_harmless(off: Account, on: Account, days: [Day], threshold: Int) -> Bool {
   only_refunds_more(off, on)
     and (on == off or not delivers_all_it_owes(days))
-    and (on == off or days.sum(day => day.seller_failure()) > minimum)
+    and (on == off or days.sum(day => day.seller_failure()) > threshold)
 }
 
 pub proof fn the_refund_harms_no_year(off: Contract, on: Contract, today: Date) {
@@ -449,7 +448,9 @@ pub proof fn the_refund_harms_no_year(off: Contract, on: Contract, today: Date) 
     after.statements() == before.statements()
       and if before.money is some(without) {
         after.money is some(money) and every y, account in money.closed_years {
-          is_harmless(without.closed_years[y], account, on.years[y].days, on.terms.minimums[y])
+          threshold =
+            on.terms.carry().refund_threshold(after.statements()[..y], on.terms.minimums[y])
+          is_harmless(without.closed_years[y], account, on.years[y].days, threshold)
         }
       }
   }
@@ -460,7 +461,8 @@ pub proof fn the_refund_harms_no_year(off: Contract, on: Contract, today: Date) 
     prove after.statements() == years
     if before.money is some(without) and after.money is some(money) {
       prove every y, account in money.closed_years {
-        is_harmless(without.closed_years[y], account, on.years[y].days, on.terms.minimums[y])
+        threshold = on.terms.carry().refund_threshold(years[..y], on.terms.minimums[y])
+        is_harmless(without.closed_years[y], account, on.years[y].days, threshold)
       } by {
         a_year_is_unharmed(
           off,
@@ -476,10 +478,11 @@ pub proof fn the_refund_harms_no_year(off: Contract, on: Contract, today: Date) 
   }
 }
 
-// If the seller's failures so far, and those that its outages announce, are none or are all
-// excused, a row doesn't change at all.
+// If the seller's failures so far, and those that its outages announce, are within the refund's
+// threshold, a row doesn't change at all.
 pub spec fn is_harmless_to_row(off: PricedPlan, on: PricedPlan, year: OpenYear) -> Bool {
-  only_refunds_more(off.account, on.account) and (on == off or year.will_fail() > year.minimum)
+  threshold = year.terms.carry().refund_threshold(year.closed, year.minimum)
+  only_refunds_more(off.account, on.account) and (on == off or year.will_fail() > threshold)
 }
 
 // The same rules in the last table. That the two outlooks are equal is only tested.

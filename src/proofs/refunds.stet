@@ -16,7 +16,12 @@ proof fn a_year_is_unharmed(
   require on.terms.carry().follows(closed, year)
   require year.totals.undelivered == days.sum(day => day.seller_failure())
 
-  claim is_harmless(without, account, days, year.totals.minimum)
+  claim is_harmless(
+    without,
+    account,
+    days,
+    on.terms.carry().refund_threshold(closed, year.totals.minimum),
+  )
 
   prove if delivers_all_it_owes(days) { days.sum(day => day.seller_failure()) == 0 }
 
