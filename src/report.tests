@@ -240,6 +240,36 @@ test "the open year's figures match the model" (seed: u64) {
     == outlook.surplus.filter(right => right.last_day == outlook.last_day).sum(r => r.quantity)
 }
 
+test "the report warns just when a counted delivery is more than could flow" (seed: u64) {
+  var rng = random.new(seed)
+  history = History.random(edit rng)
+  dates = history.dates()
+  excesses = dates.map(date => {
+    can_flow = min(history.limit(:seller, date), history.limit(:buyer, date))
+    (history.deliveries.get(date)?.delivered else 0) - can_flow
+  })
+
+  // The report's day may be that of the first excess, the next, any other, or the one after the
+  // end.
+  first = excesses.find_where(excess => excess > 0) else 0
+  for gone in [first, first + 1, rng.below(dates.size), dates.size] {
+    today = dates[0].plus_days(gone) else panic("it's within the calendar")
+    text = render(Report.of(history.contract(), today))
+    count = excesses[..gone].count(excess => excess > 0)
+    if count == 0 {
+      expect not text.contains("a delivery above")
+      continue
+    }
+
+    largest = excesses[..gone].max() else panic("there's one")
+    date = dates[excesses.find(largest) else panic("it's one of them")]
+    days = count.with_noun("day has", "days have")
+    expect text.contains(
+      "\nWarning: {days} a delivery above the daily maximum or an outage's capacity, by up to {largest} on {date}.\n"
+    )
+  }
+}
+
 fn units_of(rights: [Right]) -> List<Int> {
   rights.flat_map(right => List.filled(right.quantity, right.from_year - 1))
 }
