@@ -18,6 +18,7 @@ None.
 12. `refund_undelivered` never refunds gas in a year when the seller delivered all that it owed.
 13. Turning `refund_undelivered` on never raises a bill, and changes no figure but the refund, the bill and what's lost.
 14. A failed unit gains me one thing at most. With `refund_undelivered`, no earlier prepaid gas is lost in a year when one gained me nothing.
+15. I'm warned just when a counted delivery is more than could flow.
 
 ## Other rules
 - The seller's outage excuses, without a request, the part of that day's even share of the minimum that it couldn't have supplied. An outage at the buyer's end excuses nothing. Enter force majeure as the seller's outage.
@@ -25,7 +26,7 @@ None.
 - Gas above a minimum that the seller's failures lowered is a surplus, once all prepaid gas is recovered.
 - Rights expire when the contract ends, with no refund but those that `refund_undelivered` and `refund_percent` give, and the seller's failure doesn't extend one. To give a recovery period, add years whose minimum is 0.
 - The seller fails to deliver whatever part of a valid request it leaves unfilled. A request is valid up to the daily maximum, or the buyer's own capacity during its outage, and counts in full even during the seller's announced outage. Each such unit takes one off that year's minimum, down to 0, and none carries into the next year.
-- All delivered gas counts as taken, even above the request, the daily maximum or an outage's capacity.
+- All delivered gas counts as taken, even above the request, the daily maximum or an outage's capacity. The report warns of the last two, in closed years too.
 - Every row is a day that has happened. A request for a coming day, entered with 0 delivered, counts as the seller's failure, unless `--on` leaves it out.
 - A day with no row has no request and no delivery, and the report warns of how many there are.
 - Where outages overlap, the lowest capacity holds. The seller's outage excuses its share even if the buyer is down too.

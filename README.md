@@ -36,6 +36,14 @@ and save the 35,000 expiring this year        130,700  1,635 (1,634 on the last 
 
 The report is for the morning after the latest delivery, or for the one that `--on 2026-10-01` names. `--json` prints it for programs. "Each day" means that much, or all that can flow on a day when an outage allows less. It drops by one unit on the year's last days (`slower_days` in the JSON), so that it adds up to "still to take". The report also says when later years have no room to recover prepaid gas, and when taking more would waste an expiring surplus.
 
+If a day before the report's has a delivery above the daily maximum, or above either party's capacity in an outage, a warning follows the heading and any warning of missing days:
+
+```text
+Warning: 31 days have a delivery above the daily maximum or an outage's capacity, by up to 90 on 2025-07-01.
+```
+
+A day's excess is its delivery less the lowest of those limits, and the date is the earliest with the largest excess. Look there for a typing mistake, or an outage that was called off. Overruns do happen, so the gas still counts, and the exit code is still 0. A mistake within the limits isn't noticed. The library's report and the JSON have this as `excess_deliveries`, with `days`, `largest` and `date`, and the JSON leaves it out if there's no such day.
+
 When a goal is out of reach, the report says how far the obligation would fall if you made the largest valid request on each day that's left, since what the seller can't fill is excused. It leaves that out if it's 0. The JSON always has it, as `lowered_by_requests`.
 
 The report ends with the surplus that later years have no room for (`surplus_without_room`), if that's more than expires this year. It's what would expire, this year or later, if this year used none and each later year used all it could: up to the cap, and up to its minimum less the seller's announced outages. With it come the part that this year can still use, and the most that you can take and still use that part.
@@ -90,7 +98,7 @@ The proofs run from `Contract.new`, `record`, `add_outage` and `set_prices` to t
 - Prices are refused just when two are for one day, or none is in force at the start. Each day gets the latest price that has begun.
 - The report closes the years that ended before its day, and counts the earlier days that have no record.
 
-**The fourteen rules of NOTES.md**
+**The fifteen rules of NOTES.md**
 1. A closed year's shortfall is never more than the part of its minimum that the buyer didn't validly request. Nor is it more than the gas that the seller had, and that the buyer neither asked for nor got. A year, closed or open, excuses its unfilled requests and the shares that the seller's outages blocked, each unit once and up to its minimum. It excuses nothing else. Each day is judged by itself, so gas that comes on another day doesn't cancel a failure.
 2. A year, closed or open, recovers just what it took above its lowered minimum, while it has prepaid gas. A surplus lowers the minimum no further than its cap. Outages still to come lower the obligation, but recover nothing.
 3. In a closed year, each unit taken and each unit of the minimum counts toward exactly one purpose. In the open year, the obligation and the three things that lower it add up to the minimum. No failed unit both lowers the obligation and earns a refund.
@@ -111,6 +119,7 @@ The proofs run from `Contract.new`, `record`, `add_outage` and `set_prices` to t
 12. If the seller delivered all that it owed on each day of a closed year, `refund_undelivered` doesn't change that year's account. Nor does it change a row, if the seller has failed on no day so far, and no announced outage blocks a day's share of the minimum. A failure that's made good on a later day can still earn a refund.
 13. In each closed year and each row, turning `refund_undelivered` on never raises the bill. The bill and what's lost fall by just what the refund rises, and the rest of the account stays the same. So do the closed years' quantities.
 14. Set a closed year beside the same year with the same gas taken, and no failure. Each failed unit gains at most one unit of one thing: less shortfall, more recovered gas, more surplus carried on, or a refund. With `refund_undelivered`, if any of the earlier years' gas expires unrefunded, then every failed unit gained one of those. By rule 11, that goes for each row too.
+15. The report has `excess_deliveries` just if a day before its own has a delivery above the lowest of that day's limits. It counts those days, and gives the largest excess with its earliest date.
 
 **Where the proofs stop**
 - Rules 6 to 8 and 11 suppose that past records don't change, and that no new outage comes. Rule 11 also supposes that no price changes. For prepaid gas that expires after the open year, rule 6 supposes that each later year takes all that can flow.

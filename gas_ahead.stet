@@ -6,6 +6,7 @@ pub module
 import ./src/account
 import ./src/amount
 import ./src/contract
+import ./src/excess_deliveries
 import ./src/ledger
 import ./src/money
 import ./src/outlook
@@ -36,6 +37,7 @@ pub type InvalidPrices = prices.InvalidPrices
 // What comes out.
 pub type Report = report.Report
 pub type ClosedYear = report.ClosedYear
+pub type ExcessDeliveries = excess_deliveries.ExcessDeliveries
 pub type Statement = ledger.Statement
 pub type Totals = settlement.Totals
 pub type Rights = settlement.Rights

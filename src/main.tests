@@ -226,6 +226,8 @@ test "a goal that's out of reach is followed by what requests would do" with sce
 
       Warning: 354 earlier days have no record, so no request or delivery is counted.
 
+      Warning: 1 day has a delivery above the daily maximum or an outage's capacity, by up to 34,995 on 2025-12-21.
+
       Year 1 ends on 2025-12-31, with 10 days left.
 
       Contract minimum          36,500
@@ -344,7 +346,12 @@ test "the JSON's outlook ends with both losses" with scenarios {
             "take_at_most": 1500
           }
         },
-        "unrecorded_days": 1072
+        "unrecorded_days": 1072,
+        "excess_deliveries": \{
+          "days": 3,
+          "largest": 39350,
+          "date": "2026-12-31"
+        }
       }
 
       """)

@@ -14,6 +14,13 @@ pub fn render(report: Report) -> Text {
     sections.push("Warning: {days} no record, so no request or delivery is counted.\n")
   }
 
+  if report.excess_deliveries is some(excess) {
+    days = excess.days.with_noun("day has", "days have")
+    limits = "the daily maximum or an outage's capacity"
+    largest = "{excess.largest.with_commas()} on {excess.date}"
+    sections.push("Warning: {days} a delivery above {limits}, by up to {largest}.\n")
+  }
+
   if not report.closed_years.is_empty() {
     sections.push(minimums_table(report.closed_years))
     sections.push(balances_table(report.closed_years))

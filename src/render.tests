@@ -1,5 +1,6 @@
 // The reports here are made up, so that no two figures are alike and none can stand in for another.
 import ./amount { PricePaid }
+import ./excess_deliveries { ExcessDeliveries }
 import ./helpers { date }
 import ./ledger { Statement }
 import ./outlook { Obligation }
@@ -69,12 +70,15 @@ test "each figure is printed under its own label" {
     closed_years: [closed_year()],
     outlook: open_year(),
     unrecorded_days: 12,
+    excess_deliveries: ExcessDeliveries { days: 3001, largest: 3002, date: date("2026-12-01") },
   }
 
   expect render(report) == """
     Position on the morning of 2027-01-08
 
     Warning: 12 earlier days have no record, so no request or delivery is counted.
+
+    Warning: 3,001 days have a delivery above the daily maximum or an outage's capacity, by up to 3,002 on 2026-12-01.
 
     Year              Minimum  Excused  Surplus used  Taken  Shortfall
     7, to 2026-03-31    1,001    1,006         1,007  1,003      1,008

@@ -3,6 +3,7 @@ import json { Json }
 import time { Date }
 import ./billing { are_accounts_of, is_row_of }
 import ./contract { Contract, RecordedYear }
+import ./excess_deliveries { ExcessDeliveries, tells_of_every_excess }
 import ./ledger { Statement }
 import ./money { Money }
 import ./open_year { OpenYear }
@@ -14,7 +15,8 @@ pub data Report {
   closed_years: List<ClosedYear>,
   outlook: Outlook?,  // None once the contract has ended.
   unrecorded_days: Quantity,
-  money: Money? = none,  // None if the contract has no prices.
+  excess_deliveries: ExcessDeliveries? = none,  // None if no delivery is more than could flow.
+  money: Money? = none,                         // None if the contract has no prices.
 }
 
 pub Report is Json
@@ -79,6 +81,9 @@ pub fn Report.of(contract: Contract, today: Date) -> Report {
   claim result.unrecorded_days
     == contract.years.sum(recorded => recorded.days_gone(today).count(day => not day.is_recorded))
 
+  // Rule 15.
+  claim tells_of_every_excess(contract, today, result.excess_deliveries)
+
   ledger = contract.replay(today)
   var closed_years = List<ClosedYear>()
   for index, statement in ledger.statements {
@@ -99,7 +104,14 @@ pub fn Report.of(contract: Contract, today: Date) -> Report {
   prove closed_years.map(closed => closed.statement) == ledger.statements
   outlook = Outlook.of(contract, ledger, today)
   money = Money.of(contract, ledger, outlook, today)
-  Report { today, closed_years, outlook, unrecorded_days: unrecorded_days(contract, today), money }
+  Report {
+    today,
+    closed_years,
+    outlook,
+    unrecorded_days: unrecorded_days(contract, today),
+    excess_deliveries: ExcessDeliveries.of(contract, today),
+    money,
+  }
 }
 
 // These count as days with no request and no delivery, so a gap in the data can make a shortfall.

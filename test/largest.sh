@@ -51,3 +51,8 @@ grep -qF 'Later years have no room for 1,826,213,000,000,000,000 of the surplus,
 { echo first_day,price; sed '1d; s/,.*/,999999.9999/' days.csv | sort -r; } > prices.csv
 "$PROGRAM" free.json days.csv --prices prices.csv > out
 grep -q '^9997  *365,999,999,963,400,000,000.00 ' out
+
+# With a daily maximum of 0, each of those days is an overrun.
+sed 's/"daily_maximum": [0-9]*/"daily_maximum": 0/' free.json > closed.json
+"$PROGRAM" closed.json days.csv > out
+grep -q '^Warning: 3,651,695 days have a delivery .* up to 1,000,000,000,000 on 0000-01-01.$' out

@@ -9,7 +9,9 @@ stet add "$library" trader/gas_ahead
 
 cat > src/main.stet <<'END'
 import time { Date }
-import trader/gas_ahead { Contract, Delivery, InvalidRecord, Outage, PriceChange, Report, Terms }
+import trader/gas_ahead {
+  Contract, Delivery, ExcessDeliveries, InvalidRecord, Outage, PriceChange, Report, Terms,
+}
 
 fn main() {
   start = Date { year: 2025, month: 1, day: 1 }
@@ -26,6 +28,11 @@ fn main() {
   Console.print("{outlook.obligation.excused} {outlook.meet_minimum.pace}")
   Console.print("{outlook.lowered_by_requests} {outlook.surplus_without_room is none}")
 
+  var overrun = copy contract
+  overrun.record(Delivery { date: contract.next_day(), requested: 100, delivered: 170 })
+  excess: ExcessDeliveries = Report.of(overrun, overrun.next_day()).excess_deliveries else return
+  Console.print("{excess.days} {excess.largest} {excess.date}")
+
   contract.set_prices([PriceChange { first_day: start, price: 2.5 }])
   money = Report.of(contract, contract.next_day()).money else return
   for row in money.plans {
@@ -39,6 +46,7 @@ diff - out <<'END'
 2025-01-01 is already recorded
 40 daily(100)
 0 true
+1 20 2025-01-02
 nothing_more 2.5000 91150.00 91000.00
 meet_minimum 2.5000 91150.00 0.00
 END
