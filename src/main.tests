@@ -522,10 +522,11 @@ test "a goal that's out of reach gives way to taking all that can flow" with sce
       Year  Price paid    Prepaid  recovered  refunded  lost       left
       1        30.0000  60,000.00       0.00      0.00  0.00  60,000.00
 
-      If you                          Bill  Prepaid lost  Prepaid left
-      take nothing more       1,080,756.75     60,000.00     75,756.75
-      meet the minimum        1,087,800.00     60,000.00          0.00
-      take all that can flow  1,091,700.00     22,500.00          0.00
+      If you                                Bill  Prepaid lost  Prepaid left
+      take nothing more             1,080,756.75     60,000.00     75,756.75
+      meet the minimum              1,087,800.00     60,000.00          0.00
+      take all that can flow        1,091,700.00     22,500.00          0.00
+      and request all that you may  1,084,200.00     15,000.00          0.00
 
       """
   })
@@ -989,5 +990,62 @@ test "the JSON has the earliest of the largest excesses before the report's day"
         "money": \{
       """)
     expect not report_on(one_year, overruns, both_down, "--on 2025-01-02 --json").contains("excess")
+  })
+}
+
+test "a loss that requests would avoid is followed by their row" with scenarios {
+  with_tool(() => {
+    write_file("outages", outage_header + "2026-01-01,2026-12-31,seller,0\n")
+    terms = `"minimums": [10000, 0], "prepaid_years": 1`
+    options = "--outages outages --on 2026-01-01"
+    expect report_with_refunds(terms, "2025-06-01,8000,8000\n", options).ends_with("""
+      If you                              Bill  Prepaid lost  Prepaid left
+      take nothing more                   0.00     60,000.00          0.00
+      meet the minimum                    0.00     60,000.00          0.00
+      take all that can flow              0.00     60,000.00          0.00
+      and request all that you may  -60,000.00          0.00          0.00
+
+      """)
+  })
+}
+
+test "the JSON has the row for requests, even without refund_undelivered" with scenarios {
+  with_tool(() => {
+    write_file("prices", price_header + "2025-01-01,30\n")
+    output = report_on(one_year, overruns, both_down, "--prices prices --on 2025-01-06 --json")
+    expect output.ends_with("""
+            \{
+              "plan": "full_intake",
+              "account": \{
+                "gas_bought": "39930.00",
+                "top_up": "0.00",
+                "shortfall": "515070.00",
+                "refund": "0.00",
+                "bill": "555000.00",
+                "price_paid": "30.0000",
+                "recovered": "0.00",
+                "lost": "515070.00",
+                "left": "0.00"
+              }
+            },
+            \{
+              "plan": "full_requests",
+              "account": \{
+                "gas_bought": "39930.00",
+                "top_up": "0.00",
+                "shortfall": "494070.00",
+                "refund": "0.00",
+                "bill": "534000.00",
+                "price_paid": "30.0000",
+                "recovered": "0.00",
+                "lost": "494070.00",
+                "left": "0.00"
+              }
+            }
+          ]
+        }
+      }
+
+      """)
   })
 }
