@@ -160,6 +160,19 @@ pub fn following(history: History, today: Date, year_end: Date, rate: fn(Date) -
   future
 }
 
+// The same past, and a future in which the buyer makes each day's `request`, and gets all of it
+// that can flow.
+pub fn requesting(history: History, today: Date, request: fn(Date) -> Int) -> History {
+  var future = copy history
+  for date in history.dates().filter(date => date >= today) {
+    requested = request(date)
+    delivered = min(requested, min(history.limit(:seller, date), history.limit(:buyer, date)))
+    future.deliveries[date] = Delivery { date, requested, delivered }
+  }
+
+  future
+}
+
 // The last day on which a right from the year `from` can be used.
 pub fn History.last_day(self, from: Int, lifetime: Int) -> Date {
   Date { year: 2024 + min(from + lifetime, @terms.minimums.size - 1), month: 9, day: 30 }

@@ -3,7 +3,7 @@ import random
 import time { Date }
 import ./amount { Amount }
 import ./helpers { rate_on }
-import ./model { History, ModelAccount, following }
+import ./model { History, ModelAccount, following, requesting }
 import ./report { Report }
 import ./terms { Terms }
 
@@ -73,6 +73,20 @@ test "a year that keeps to a plan closes with its figures, here and in the model
     future = following(history, today, outlook.last_day, day => rate_of(row.plan, outlook, day))
     expect money_on(future, after_the_end).closed_years[open] == row.account
     expect future.accounts()[open] == as_model(row.account)
+  }
+}
+
+test "no requests lose less prepaid gas than the last row shows" (seed: u64) {
+  var rng = random.new(seed)
+  history = random_history(edit rng, each(Flavor.all))
+  open = rng.below(history.terms.minimums.size)
+  today = history.dates_of(open)[rng.below(365)]
+  last_row = money_on(history, today).plans.last() else panic("an open year has a row")
+  for future in [
+    requesting(history, today, _ => rng.below(6)),
+    requesting(history, today, _ => 5),
+  ] {
+    expect future.accounts()[open].lost >= cents(last_row.account.lost)
   }
 }
 

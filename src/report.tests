@@ -1,7 +1,7 @@
 import random
 import ./contract { Delivery, Outage, Party }
 import ./helpers { rate_on }
-import ./model { History, ModelYear, following }
+import ./model { History, ModelYear, following, requesting }
 import ./outlook { Obligation, Outlook, Right }
 import ./plan { Target }
 import ./prices { Price, PriceChange }
@@ -100,19 +100,6 @@ test "keeping to a pace buys just what's needed, and wastes no usable surplus" (
       expect year.surplus_expired.count(from => from < open) == expiring.quantity - expiring.usable
     }
   }
-}
-
-// The same past, and a future in which the buyer makes each day's `request`, and gets all of it
-// that can flow.
-fn requesting(history: History, today: Date, request: fn(Date) -> Int) -> History {
-  var future = copy history
-  for date in history.dates().filter(date => date >= today) {
-    requested = request(date)
-    delivered = min(requested, min(history.limit(:seller, date), history.limit(:buyer, date)))
-    future.deliveries[date] = Delivery { date, requested, delivered }
-  }
-
-  future
 }
 
 test "nothing is called out of reach without the most that requests can do" (seed: u64) {
