@@ -37,7 +37,7 @@ None.
 - A report dated before the contract starts gives the first day's figures, so its "days left" are the first year's.
 - Announced outages lower the obligation and the targets at once. Prepaid gas shows as recovered only on the strength of days that have passed.
 - "Take at most" ignores requests that the seller can't fill. Those lower the minimum, which leaves less room for a surplus, so making them can lose surplus even within "take at most".
-- Targets, "take at most" and the rows of the last table suppose that the buyer requests only what can flow, and gets it. The prepaid gas that "later years have no room for" supposes that those years take all that can flow. The surplus that they have no room for supposes that they take little enough to use all they can.
+- Targets, "take at most" and the rows of the last table, but for "and request all that you may", suppose that the buyer requests only what can flow, and gets it. The prepaid gas that "later years have no room for" supposes that those years take all that can flow. The surplus that they have no room for supposes that they take little enough to use all they can.
 - The prepaid gas that "will expire even at full intake" is only what's held now. A shortfall still to come isn't in it, even in the last year, when that expires at once.
 - The open year's surplus is shown as it was carried in, since how much is spent or earned is settled when the year closes.
 
@@ -53,5 +53,5 @@ None.
 - When the contract ends, `refund_percent` of the worth of earlier years' gas that remains after that refund is refunded, even if its own term ends then too. The two refunds show as one sum, and refunded gas still shows as expired. A year's own shortfall earns neither in that year. All else that expires is lost.
 - The bill is gas bought, plus top-up, plus shortfall, less refund. It may be negative.
 - Gas bought, top-up and refund are each rounded to the cent once a year. Halves round up.
-- The last table has a row for taking nothing more, and one for each goal that the report shows. Goals that are out of reach give way to one last row, for taking all that can flow. A row stays even if its figures repeat another's.
+- The last table has a row for taking nothing more, and one for each goal that the report shows. Goals that are out of reach give way to a row for taking all that can flow. That's followed by one for also making the largest valid request each day, just if the seller can supply less than that request on some day that's left. A row stays even if its figures repeat another's.
 - A row is the open year's account alone, so its "prepaid left" includes gas that later years have no room for.

@@ -81,9 +81,11 @@ meet the minimum                        13,784,509.50  1,218,532.00          0.0
 and save the 35,000 expiring this year  13,784,509.50          0.00          0.00
 ```
 
-The first two tables are for the closed years. The refund is the sum of both kinds, and refunded gas still shows as expired among the quantities. The last table gives the open year's whole account if you take nothing more, and if you keep to each goal's "each day". Goals that are out of reach give way to one last row, "take all that can flow". Every row supposes that you ask only for what can flow, and get it. [NOTES.md](NOTES.md) says how each figure is worked out and rounded.
+The first two tables are for the closed years. The refund is the sum of both kinds, and refunded gas still shows as expired among the quantities. The last table gives the open year's whole account if you take nothing more, and if you keep to each goal's "each day". Goals that are out of reach give way to the row "take all that can flow". Those rows suppose that you ask only for what can flow, and get it. [NOTES.md](NOTES.md) says how each figure is worked out and rounded.
 
-The JSON then ends with `money`, which has an account for each of the `closed_years` and for each of the `plans`: `nothing_more`, `meet_minimum`, `save_expiring`, `save_all` and `full_intake`, as the table has them. Amounts and the price paid are strings, such as `"1218532.00"`, so that no reader rounds them.
+"Take all that can flow" is followed by "and request all that you may" if, on some day that's left, the seller can supply less than your largest valid request. It's the year's account if you make that request on each day that's left, and get all that can flow. It's shown with `refund_undelivered` or without.
+
+The JSON then ends with `money`, which has an account for each of the `closed_years` and for each of the `plans`: `nothing_more`, `meet_minimum`, `save_expiring`, `save_all`, `full_intake` and `full_requests`, as the table has them. Amounts and the price paid are strings, such as `"1218532.00"`, so that no reader rounds them.
 
 ## The library
 In your own Stet project, run `stet add DIR trader/gas_ahead`, where DIR is this folder and `trader` is any scope, and write `import trader/gas_ahead`. [gas_ahead.stet](gas_ahead.stet) lists its types.
@@ -115,22 +117,22 @@ The proofs run from `Contract.new`, `record`, `add_outage` and `set_prices` to t
    - If the report warns of no surplus at all, and later years use all they can, none is lost.
 9. In each closed year and each row, the recovered units are the first ones taken above the year's final obligation, and they use up the oldest prepaid gas first. Each costs nothing, or with `top_up` any rise in price since it was prepaid. Every other unit is bought once, at its day's price. The price paid, the shortfall, the prepaid gas's worth, the refund and the bill are as NOTES.md says, with its rounding.
 10. The cents paid for shortfalls add up to those recovered, refunded, lost and left, in the closed years and under each row. None of those is negative, and nothing is left once the contract has ended. A closed year shows money as recovered only if gas was recovered, as refunded or lost only if gas expired, and as left only if gas is left.
-11. Each row can be kept to. If it is, a later report closes the year with just that row's account.
-12. If the seller delivered all that it owed on each day of a closed year, `refund_undelivered` doesn't change that year's account. Nor does it change a row, if the seller has failed on no day so far, and no announced outage blocks a day's share of the minimum. A failure that's made good on a later day can still earn a refund.
+11. Each row can be kept to, in its requests and its deliveries. If it is, a later report closes the year with just that row's account.
+12. If the seller delivered all that it owed on each day of a closed year, `refund_undelivered` doesn't change that year's account. Nor does it change a row, if the seller has failed on no day so far, and no announced outage blocks a day's share of the minimum or a request that the row makes. A failure that's made good on a later day can still earn a refund.
 13. In each closed year and each row, turning `refund_undelivered` on never raises the bill. The bill and what's lost fall by just what the refund rises, and the rest of the account stays the same. So do the closed years' quantities.
 14. Set a closed year beside the same year with the same gas taken, and no failure. Each failed unit gains at most one unit of one thing: less shortfall, more recovered gas, more surplus carried on, or a refund. With `refund_undelivered`, if any of the earlier years' gas expires unrefunded, then every failed unit gained one of those. By rule 11, that goes for each row too.
 15. The report has `excess_deliveries` just if a day before its own has a delivery above the lowest of that day's limits. It counts those days, and gives the largest excess with its earliest date.
 
 **Where the proofs stop**
 - Rules 6 to 8 and 11 suppose that past records don't change, and that no new outage comes. Rule 11 also supposes that no price changes. For prepaid gas that expires after the open year, rule 6 supposes that each later year takes all that can flow.
-- Rules 6, 8 and 11 suppose that the buyer asks only for what can flow, and gets it. A request that the seller doesn't fill changes the outcome: it can meet a goal that's "out of reach", waste a surplus within "take at most", or earn a refund that no row shows.
+- Rules 6 and 8 suppose that the buyer asks only for what can flow, and gets it, and so does each row but "and request all that you may". A request that the seller doesn't fill changes the outcome: it can meet a goal that's "out of reach", waste a surplus within "take at most", or earn a refund that those rows don't show.
 - Rule 14 counts a surplus that's carried on as a gain, even if a later year lets it expire. So with a longer-lived surplus, you can request all that the report says and still lose prepaid gas.
 - For the rows, rules 12 and 13 suppose that the open year's quantities and advice are the same with the term as without.
 - The proofs don't show that a call returns. Overflow and indexes are checked at run time. Tests try odd terms, dates and prices, and a script runs the longest contract with the most prepaid gas, and with the most surplus, each with and without prices at the top of their range.
 
 **Only tested**
 - Reading the files and options, choosing the report's day when `--on` is left out, and printing the report as text or JSON, which includes when the paragraph on requests is shown. Tests print a report and its amounts with no two figures alike, and one runs random contracts through the command.
-- Which rows the last table has. It's proved only that an open year has at least one.
+- Which rows the last table has. It's proved only that an open year has at least one. A test on random contracts checks that no requests lose less prepaid gas than the last row shows.
 - That `refund_undelivered` changes none of the open year's quantities or advice. A test compares whole reports on random contracts, with the term and without.
 - Which days get the odd units of a minimum that doesn't divide evenly, and which reason a refusal gives.
 

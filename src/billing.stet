@@ -8,7 +8,7 @@ import ./ledger { Statement }
 import ./lots { Lot }
 import ./money { PricedPlan }
 import ./outlook { Outlook }
-import ./plan { Plan, are_as_planned, keeps_to, takes_all }
+import ./plan { Plan, are_filled, keeps_to, takes_all }
 import ./prices { FourPlaces, Price }
 import ./terms { Terms }
 import ./unit_prices { nearest, quantity_of, units_cost, units_top_up, units_worth }
@@ -136,14 +136,22 @@ pub spec fn are_accounts_of(contract: Contract, years: [Statement], accounts: [A
   }
 }
 
-// On each of the open year's last days, the buyer took just what the plan said.
+// On each of the open year's last days, the buyer requested and took just what the plan said.
 pub spec fn keeps_to_plan(plan: Plan, outlook: Outlook, days: [Day]) -> Bool {
-  match plan {
+  requests_as_planned = every day in days {
+    if plan is :full_requests {
+      day.requested >= day.buyer_limit
+    } else {
+      day.requested == day.delivered
+    }
+  }
+
+  requests_as_planned and match plan {
     :nothing_more => every day in days { day.delivered == 0 }
     :meet_minimum => keeps_to(outlook.meet_minimum, days)
     :save_expiring => keeps_to(outlook.save_expiring, days)
     :save_all => keeps_to(outlook.save_all, days)
-    :full_intake => takes_all(days)
+    :full_intake | :full_requests => takes_all(days)
   }
 }
 
@@ -159,7 +167,7 @@ pub spec fn closes_with(
 ) -> Bool {
   open = contract.years.get(closed.size) else return false
   gone = open.days_gone(today)
-  are_as_planned(open.days[gone.size..], rest)
+  are_filled(open.days[gone.size..], rest)
     and year.totals.minimum == open.year.minimum
     and year.totals.taken == (gone + rest).sum(day => day.delivered)
     and year.totals.undelivered == (gone + rest).sum(day => day.seller_failure())

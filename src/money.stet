@@ -60,7 +60,7 @@ internal fn Money.of(contract: Contract, ledger: Ledger, outlook: Outlook?, toda
   index = ledger.statements.size
   open = contract.years[index]
   gone = open.days_before(today)
-  plans = schedules(advice).map(schedule => {
+  plans = schedules(advice, open.days[gone..]).map(schedule => {
     days = open.days[..gone] + schedule.applied_to(open.days[gone..])
     var closing = copy ledger
     statement = closing.close_year(add_up(open.year.minimum, days))
@@ -79,7 +79,7 @@ spec fn Schedule.is_from(self, outlook: Outlook) -> Bool {
     :meet_minimum => @has_pace_of(outlook.meet_minimum)
     :save_expiring => @has_pace_of(outlook.save_expiring)
     :save_all => @has_pace_of(outlook.save_all)
-    :full_intake => @rate == max_daily_quantity and @slower_days == 0
+    :full_intake | :full_requests => @rate == max_daily_quantity and @slower_days == 0
   }
 }
 
@@ -87,7 +87,7 @@ spec fn Schedule.has_pace_of(self, target: Target) -> Bool {
   target.pace == :daily(@rate) and target.slower_days == @slower_days
 }
 
-fn schedules(outlook: Outlook) -> List<Schedule> {
+fn schedules(outlook: Outlook, days_left: [Day]) -> List<Schedule> {
   claim result.size > 0 and every schedule in result { schedule.is_from(outlook) }
 
   var all: List<Schedule> = [Schedule { plan: :nothing_more, rate: 0 }]
@@ -95,6 +95,10 @@ fn schedules(outlook: Outlook) -> List<Schedule> {
     // Each goal includes the ones before it, so the rest are out of reach too.
     :daily(rate) = target.pace else {
       all.push(Schedule { plan: :full_intake, rate: max_daily_quantity })
+      if days_left.any(day => day.seller_limit < day.buyer_limit) {
+        all.push(Schedule { plan: :full_requests, rate: max_daily_quantity })
+      }
+
       break
     }
 
@@ -105,6 +109,7 @@ fn schedules(outlook: Outlook) -> List<Schedule> {
 }
 
 fn Schedule.applied_to(self, days_left: [Day]) -> List<Day> {
+  if @plan is :full_requests { return days_left.map(day => day.requesting_all()) }
   List.filled_by(days_left.size, d => {
     days_left[d].taking(if d < days_left.size - @slower_days { @rate } else { @rate - 1 })
   })

@@ -57,7 +57,7 @@ fn rate_of(plan: Plan, outlook: Outlook, day: Date) -> Int {
     :meet_minimum => outlook.meet_minimum
     :save_expiring => outlook.save_expiring
     :save_all => outlook.save_all
-    :full_intake => return max_daily_quantity
+    :full_intake | :full_requests => return max_daily_quantity
   }
 
   rate_on(target, day, outlook.last_day) else panic("a plan is within reach")
@@ -70,7 +70,12 @@ test "a year that keeps to a plan closes with its figures, here and in the model
   outlook = Report.of(history.contract(), today).outlook else panic("the contract is running")
   open = outlook.year - 1
   for row in money_on(history, today).plans {
-    future = following(history, today, outlook.last_day, day => rate_of(row.plan, outlook, day))
+    future = if row.plan is :full_requests {
+      requesting(history, today, day => history.limit(:buyer, day))
+    } else {
+      following(history, today, outlook.last_day, day => rate_of(row.plan, outlook, day))
+    }
+
     expect money_on(future, after_the_end).closed_years[open] == row.account
     expect future.accounts()[open] == as_model(row.account)
   }
@@ -90,7 +95,7 @@ test "no requests lose less prepaid gas than the last row shows" (seed: u64) {
   }
 }
 
-test "each goal that's shown has a plan, and those out of reach share the last" (seed: u64) {
+test "each goal that's shown has a plan, and those out of reach give way to the last" (seed: u64) {
   var rng = random.new(seed)
   history = History.random_with_prices(edit rng)
   expect money_on(history, after_the_end).plans.is_empty()
@@ -102,7 +107,14 @@ test "each goal that's shown has a plan, and those out of reach share the last" 
       if target.pace is :daily(_) { expected.push(plan) }
     }
 
-    if outlook.save_all.pace is :out_of_reach_by(_) { expected.push(:full_intake) }
+    if outlook.save_all.pace is :out_of_reach_by(_) {
+      expected.push(:full_intake)
+      days_left = today.through(outlook.last_day)
+      if days_left.any(day => history.limit(:seller, day) < history.limit(:buyer, day)) {
+        expected.push(:full_requests)
+      }
+    }
+
     expect money_on(history, today).plans.map(row => row.plan) == expected
   }
 }

@@ -3,8 +3,8 @@ import ./day { Day }
 import ./settlement { Rights, Totals, settle }
 import ./units { DailyQuantity, Quantity, excess, max_daily_quantity }
 
-// A way to finish the open year. The middle three keep to the Outlook's targets of those names.
-pub type Plan = nothing_more | meet_minimum | save_expiring | save_all | full_intake
+// A way to finish the open year. Three of them keep to the Outlook's targets of the same names.
+pub type Plan = nothing_more | meet_minimum | save_expiring | save_all | full_intake | full_requests
 
 pub type Pace =
   | daily(DailyQuantity)       // Take this every day, or all that can flow if that's less.
@@ -70,6 +70,16 @@ pub spec fn are_as_planned(planned: [Day], actual: [Day]) -> Bool {
       and day.seller_limit == planned[d].seller_limit
       and day.buyer_limit == planned[d].buyer_limit
       and day.requested == day.delivered <= min(day.seller_limit, day.buyer_limit)
+  }
+}
+
+// No new outage came, and whatever the buyer requested, it got all of that which could flow.
+pub spec fn are_filled(planned: [Day], actual: [Day]) -> Bool {
+  actual.size == planned.size and every d, day in actual {
+    day.share == planned[d].share
+      and day.seller_limit == planned[d].seller_limit
+      and day.buyer_limit == planned[d].buyer_limit
+      and day.delivered == min(day.requested, min(day.seller_limit, day.buyer_limit))
   }
 }
 

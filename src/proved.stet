@@ -13,7 +13,7 @@ import ./lots { Lot }
 import ./money { PricedPlan }
 import ./open_year { OpenYear }
 import ./outlook { Outlook }
-import ./plan { Target, are_as_planned, flow, keeps_to, takes_all }
+import ./plan { Plan, Target, are_as_planned, are_filled, flow, keeps_to, takes_all }
 import ./prices { Price }
 import ./report { Report }
 import ./settlement { Totals }
@@ -142,16 +142,6 @@ pub proof fn the_advice_comes_true(now: Contract, today: Date, later: Contract, 
         the_contract_ends_as_foreseen(year, outlook, days, outcome.statements())
       }
     }
-  }
-}
-
-// No new outage came, and whatever the buyer requested, it got all of that which could flow.
-pub spec fn are_filled(planned: [Day], actual: [Day]) -> Bool {
-  actual.size == planned.size and every d, day in actual {
-    day.share == planned[d].share
-      and day.seller_limit == planned[d].seller_limit
-      and day.buyer_limit == planned[d].buyer_limit
-      and day.delivered == min(day.requested, min(day.seller_limit, day.buyer_limit))
   }
 }
 
@@ -367,6 +357,14 @@ pub proof fn no_cent_vanishes(contract: Contract, today: Date) {
   }
 }
 
+// `later` is the contract `now`, with the same past. In the rest of the year `open`, no new outage
+// came, and the buyer got all that could flow of whatever it requested.
+pub spec fn is_filled_from(now: Contract, later: Contract, open: Int, today: Date) -> Bool {
+  if not has_same_past(now, later, open, today) { return false }
+  gone = now.years[open].days_gone(today).size
+  are_filled(now.years[open].days[gone..], later.years[open].days[gone..])
+}
+
 // Rule 11.
 pub proof fn a_row_comes_true(now: Contract, today: Date, later: Contract, then: Date) {
   claim if Report.of(now, today) returns advice and Report.of(later, then) returns outcome {
@@ -374,7 +372,7 @@ pub proof fn a_row_comes_true(now: Contract, today: Date, later: Contract, then:
     if advice.outlook is some(outlook)
         and advice.money is some(money)
         and open < outcome.closed_years.size
-        and goes_as_planned(now, later, open, today)
+        and is_filled_from(now, later, open, today)
         and later.prices == now.prices {
       days = later.years[open].days[now.years[open].days_gone(today).size..]
       outcome.money is some(billed) and every row in money.plans {
@@ -389,7 +387,7 @@ pub proof fn a_row_comes_true(now: Contract, today: Date, later: Contract, then:
         and advice.money is some(money)
         and outcome.money is some(billed)
         and open < outcome.closed_years.size
-        and goes_as_planned(now, later, open, today)
+        and is_filled_from(now, later, open, today)
         and later.prices == now.prices {
       gone = now.years[open].days_gone(today)
       days = later.years[open].days[gone.size..]
@@ -478,11 +476,17 @@ pub proof fn the_refund_harms_no_year(off: Contract, on: Contract, today: Date) 
   }
 }
 
-// If the seller's failures so far, and those that its outages announce, are within the refund's
-// threshold, a row doesn't change at all.
+// The seller's failures so far, and those that its outages announce if the buyer keeps to the plan.
+pub spec fn failure_under(plan: Plan, year: OpenYear) -> Int {
+  if plan is not :full_requests { return year.will_fail() }
+  year.failed() + year.days_left.sum(day => day.most_blocked())
+}
+
+// If those are within the refund's threshold, a row doesn't change at all.
 pub spec fn is_harmless_to_row(off: PricedPlan, on: PricedPlan, year: OpenYear) -> Bool {
   threshold = year.terms.carry().refund_threshold(year.closed, year.minimum)
-  only_refunds_more(off.account, on.account) and (on == off or year.will_fail() > threshold)
+  only_refunds_more(off.account, on.account)
+    and (on == off or failure_under(on.plan, year) > threshold)
 }
 
 // The same rules in the last table. That the two outlooks are equal is only tested.

@@ -104,6 +104,7 @@ fn label_of(plan: Plan, outlook: Outlook) -> Text {
     :save_expiring => "and save the {outlook.expiring_prepaid.with_commas()} expiring this year"
     :save_all => "and save what later years have no room for"
     :full_intake => "take all that can flow"
+    :full_requests => "and request all that you may"
   }
 }
 

@@ -181,6 +181,7 @@ test "each amount is printed under its own label" {
     and save the 2,011 expiring this year       -2.05          2.07          2.08
     and save what later years have no room for  -3.05          3.07          3.08
     take all that can flow                      -4.05          4.07          4.08
+    and request all that you may                -5.05          5.07          5.08
 
     """
 }

@@ -27,6 +27,11 @@ printf 'date,requested,delivered\n9998-01-01,1000000000000,0\n' > days.csv
 "$PROGRAM" failed.json days.csv --prices prices.csv > out
 grep -q '^take nothing more  *-1,000,000,000,000,000,000.00  *3,649,269,000,000,000,000,000,000.00 ' out
 
+# It's out for the rest of that year too, and the largest request is made on each day.
+printf 'first_day,last_day,party,capacity\n9998-01-02,9998-12-31,seller,0\n' > outages.csv
+"$PROGRAM" failed.json days.csv --prices prices.csv --outages outages.csv > out
+grep -q '^and request all that you may  *-365,000,000,000,000,000,000.00  *3,648,905,000,000,' out
+
 # The other extreme: no minimums, and the most gas on every day, all of it carried as a surplus.
 sed 's/365000000000000/0/g' terms.json > free.json
 awk 'BEGIN {

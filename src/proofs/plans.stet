@@ -45,7 +45,10 @@ proof fn the_same_gas_closes_alike(
 ) {
   require closes_with(contract, closed, today, days, year, account)
   require closes_with(contract, closed, today, other_days, other_year, other_account)
-  require every d, day in days { day.delivered == other_days[d].delivered }
+  require every d, day in days {
+    day.delivered == other_days[d].delivered
+      and day.seller_failure() == other_days[d].seller_failure()
+  }
 
   claim account == other_account
 

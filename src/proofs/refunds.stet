@@ -32,6 +32,14 @@ proof fn a_year_is_unharmed(
   }
 }
 
+proof fn fails_as_planned(plan: Plan, outlook: Outlook, year: OpenYear, rest: [Day]) {
+  require are_filled(year.days_left, rest) and keeps_to_plan(plan, outlook, rest)
+
+  claim year.failed() + rest.sum(day => day.seller_failure()) == failure_under(plan, year)
+
+  if plan is not :full_requests { nothing_else_fails(year.days_left, rest) }
+}
+
 proof fn a_row_is_unharmed(
   off: Contract,
   on: Contract,
@@ -62,8 +70,8 @@ proof fn a_row_is_unharmed(
         and closes_with(off, closed, today, other_rest, other_year, other.account) {
       prove every d, day in rest { day.delivered == other_rest[d].delivered }
       prove rest.sum(day => day.delivered) == other_rest.sum(day => day.delivered)
-      nothing_else_fails(open.days_left, rest)
-      nothing_else_fails(open.days_left, other_rest)
+      fails_as_planned(row.plan, outlook, open, rest)
+      fails_as_planned(row.plan, outlook, open, other_rest)
       prove year == other_year
       a_year_is_unharmed(off, on, closed, open.days_gone + rest, year, other.account, row.account)
     }
