@@ -645,6 +645,34 @@ test "a price's columns may come in either order, and it's judged by its value" 
   })
 }
 
+test "a price may have an exponent of either sign" with scenarios {
+  with_tool(() => {
+    terms = """
+      "start": "2025-01-01", "minimums": [36500], "daily_maximum": 40000,
+      "prepaid_years": 2, "surplus_years": 1
+      """
+    days = "2025-03-01,1000,1000\n2025-08-01,2000,2000\n2025-12-31,33500,33500\n"
+    prices = "2025-01-01,3.125E+01\n2025-07-01,1e2\n2025-12-01,1.23456e1\n"
+    expect added_by_prices(terms, days, prices) == """
+
+      Year  Gas bought  Top-up  Shortfall  Refund        Bill
+      1     644,827.60    0.00       0.00    0.00  644,827.60
+
+      Year  Price paid  Prepaid  recovered  refunded  lost  left
+      1        58.4629     0.00       0.00      0.00  0.00  0.00
+
+      """
+  })
+}
+
+test "a price that's too large is refused as out of range, however it's written" with scenarios {
+  price = each("1e7", "-1e2", "1e15", "1e9999", "99999999999999999999")
+  with_tool(() => {
+    expect refusal("terms days --prices bad", price_header + "2025-01-01,{price}\n")
+      == "price: must be 0 to 1000000, on line 2"
+  })
+}
+
 test "a refund is a whole percentage" with scenarios {
   with_tool(() => {
     for percent in ["-1", "101", "2.5"] {
