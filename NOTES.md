@@ -43,7 +43,7 @@ None.
 
 ## Rules about money
 - A price holds from its first day until the next price. Every row counts, whatever the report's date, and may lie outside the contract. Two for one day are refused even if they agree, and so are prices with none in force when the contract starts.
-- A price is judged by its value, so `30.00000` is 30, and `30.00001` is refused.
+- A price is judged by its value, so `30.00000` and `3e1` are 30, and `30.00001` is refused. So is `1e7`, as out of range. A price with both faults is refused for its decimals.
 - Recovered gas is the first gas taken, in date order, above the year's final obligation, which counts all usable surplus, spent or not. It draws on the oldest prepaid gas first.
 - Recovered gas is free. With `top_up`, each unit costs its day's price less the price paid for it, or 0 if that's negative. All other gas is bought at its day's price.
 - The price paid for a shortfall is the average over all of its year's days, rounded to four decimals.

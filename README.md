@@ -66,7 +66,7 @@ Deliveries are CSV with the columns `date,requested,delivered`, at most one row 
 The exit code is 1 for invalid data, 2 for a wrong option or an unreadable file, and 3 for lost output. [NOTES.md](NOTES.md) has the choices made where contracts differ, so compare them with yours.
 
 ## Bills
-`--prices example/prices.csv` reads CSV with the columns `first_day,price`, in any order. A price is for one unit, from 0 to 1,000,000 with at most four decimals, and holds until the next. One has to be in force when the contract starts. The report then ends with:
+`--prices example/prices.csv` reads CSV with the columns `first_day,price`, in any order. A price is for one unit, from 0 to 1,000,000 with at most four decimals, and holds until the next. It's judged by its value, so `3.125E+01` is 31.25. One has to be in force when the contract starts. The report then ends with:
 
 ```text
 Year     Gas bought  Top-up     Shortfall  Refund           Bill
@@ -131,7 +131,7 @@ The proofs run from `Contract.new`, `record`, `add_outage` and `set_prices` to t
 - The proofs don't show that a call returns. Overflow and indexes are checked at run time. Tests try odd terms, dates and prices, and a script runs the longest contract with the most prepaid gas, and with the most surplus, each with and without prices at the top of their range.
 
 **Only tested**
-- Reading the files and options, choosing the report's day when `--on` is left out, and printing the report as text or JSON, which includes when the paragraph on requests is shown. Tests print a report and its amounts with no two figures alike, and one runs random contracts through the command.
+- Reading the files and options, choosing the report's day when `--on` is left out, and printing the report as text or JSON, which includes when the paragraph on requests is shown. Tests print a report and its amounts with no two figures alike, one runs random contracts through the command, and one reads random spellings of a price.
 - Which rows the last table has. It's proved only that an open year has at least one. A test on random contracts checks that no requests lose less prepaid gas than the last row shows.
 - That `refund_undelivered` changes none of the open year's quantities or advice. A test compares whole reports on random contracts, with the term and without.
 - Which days get the odd units of a minimum that doesn't divide evenly, and which reason a refusal gives.

@@ -1,3 +1,4 @@
+import json { Json }
 import random
 
 // Returns the price that a CSV cell is read as, or else why it's refused.
@@ -46,4 +47,19 @@ test "a price may have blanks around it, and other text isn't one" {
   expect read_cell("") == "is empty, but must be a number with at most 4 decimal places"
   expect read_cell(each(" ", "e2", "1e", "1e2.5", "3 0", "inf", "0x10", `"1,000"`))
     == "must be a number with at most 4 decimal places"
+}
+
+data Saved is Json { rows: List<PriceChange> }
+
+test "a price is written as a plain number, and reads back" {
+  rows: List<PriceChange> = [
+    PriceChange { first_day: Date { year: 2025, month: 1, day: 1 }, price: 31.25 },
+  ]
+  var writer = csv.Writer.for_programs(',', line_ending: :lf)
+  writer.write_header<PriceChange>()
+  writer.write_record(rows[0])
+  expect writer.take_text() == "first_day,price\n2025-01-01,31.2500\n"
+
+  saved = `{"rows":[{"first_day":"2025-01-01","price":31.2500}]}`
+  expect json.encode(Saved { rows }) == saved and json.decode<Saved>(saved).rows == rows
 }

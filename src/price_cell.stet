@@ -1,0 +1,48 @@
+// Reads a price from a CSV cell by its value. csv's own reader for a Decimal refuses 1e2, and gives
+// the wrong reason for a price that's far too large.
+import csv
+import decimal
+import format
+import ./prices { FourPlaces, Price }
+
+pub data PriceCell { price: Price }
+
+pub PriceCell is csv.Csv {
+  fn put_to(self, edit out: csv.Out, _: format.Levels) { out.put_units(@price.units, 4) }
+
+  fn get_from<I: format.Reader of csv.In>(edit input: I, _: format.Levels) -> PriceCell? {
+    text = try input.text_to_read()
+    price = read_price(text) catch e { return input.read_or_unfit(none, e.message) }
+    PriceCell { price }
+  }
+}
+
+// Any other format has the price itself.
+pub PriceCell is StandIn {
+  fn stand_in(self) -> Price { @price }
+  fn from_stand_in(take price: Price) -> PriceCell? { PriceCell { price } }
+}
+
+table NotAPrice   | message: Str {
+  empty           | "is empty, but must be a number with at most 4 decimal places"
+  not_four_places | "must be a number with at most 4 decimal places"
+  out_of_range    | "must be 0 to 1000000"
+}
+
+const blanks = ascii_set(" \t")
+
+fn read_price(text: Str) -> Price {
+  if text.is_empty() { fail NotAPrice.empty }
+  written = decimal.split(text.trim_chars(blanks)) else fail NotAPrice.not_four_places
+  (digits, power) = written.significant()
+  if digits.is_empty() { return 0 }
+  if power < -4 { fail NotAPrice.not_four_places }
+  if written.is_negative { fail NotAPrice.out_of_range }
+  price_of(digits, power) else fail NotAPrice.out_of_range
+}
+
+// Returns none if `digits` times 10^`power` is too large.
+fn price_of(digits: Str, power: Int) -> Price? {
+  units = try decimal.from_digits(try digits.to_int(), power, 4)
+  Price.of(FourPlaces.units(units))
+}
