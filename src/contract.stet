@@ -293,7 +293,7 @@ pub fn RecordedYear.days_before(self, date: Date) -> Size {
   time.days_between(@year.first_day, date).clamp(0, @days.size)
 }
 
-internal proof fn years_are_in_order(contract: Contract) {
+proof fn years_are_in_order(contract: Contract) {
   claim every a in 0..contract.years.size {
     every b in a + 1..contract.years.size {
       epoch_day(contract.years[a].year.last_day) < epoch_day(contract.years[b].year.first_day)

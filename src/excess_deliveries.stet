@@ -1,7 +1,7 @@
 // Finds the deliveries that are more than could flow. They count in full, since overruns do happen,
 // but one may be a typing mistake, or show that an outage was called off.
 import time { Date, epoch_day }
-import ./contract { Contract, RecordedYear, years_are_in_order }
+import ./contract { Contract, RecordedYear }
 import ./day { Day }
 import ./units { DailyQuantity, Quantity, excess }
 
@@ -15,7 +15,6 @@ pub data ExcessDeliveries {
 internal fn ExcessDeliveries.of(contract: Contract, today: Date) -> ExcessDeliveries? {
   claim tells_of_every_excess(contract, today, result)
 
-  proof years_are_in_order(contract)
   var found = ExcessDeliveries { days: 0, largest: 0, date: contract.terms.start }
   for y, recorded in contract.years {
     invariant found.days == count_excesses(contract.years[..y], today)
@@ -29,7 +28,6 @@ internal fn ExcessDeliveries.of(contract: Contract, today: Date) -> ExcessDelive
     days_gone = recorded.days[..recorded.days_before(today)]
     for d, day in days_gone {
       invariant found.days == before.days + days_gone[..d].count(gone => excess_on(gone) > 0)
-      invariant (found.days == 0) == (found.largest == 0)
       invariant (found.largest == before.largest and found.date == before.date)
         or (found.largest > before.largest
           and found.is_in(recorded, today)

@@ -52,6 +52,7 @@ proof fn the_same_gas_closes_alike(
 
   claim account == other_account
 
+  // The two years have the same totals, so they have the same statement.
   prove days.sum(day => day.delivered) == other_days.sum(day => day.delivered)
   prove days.sum(day => day.seller_failure()) == other_days.sum(day => day.seller_failure())
   prove year == other_year

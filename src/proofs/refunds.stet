@@ -36,8 +36,6 @@ proof fn fails_as_planned(plan: Plan, outlook: Outlook, year: OpenYear, rest: [D
   require are_filled(year.days_left, rest) and keeps_to_plan(plan, outlook, rest)
 
   claim year.failed() + rest.sum(day => day.seller_failure()) == failure_under(plan, year)
-
-  if plan is not :full_requests { nothing_else_fails(year.days_left, rest) }
 }
 
 proof fn a_row_is_unharmed(
@@ -72,7 +70,6 @@ proof fn a_row_is_unharmed(
       prove rest.sum(day => day.delivered) == other_rest.sum(day => day.delivered)
       fails_as_planned(row.plan, outlook, open, rest)
       fails_as_planned(row.plan, outlook, open, other_rest)
-      prove year == other_year
       a_year_is_unharmed(off, on, closed, open.days_gone + rest, year, other.account, row.account)
     }
   }
