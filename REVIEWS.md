@@ -1,4 +1,5 @@
 # Reviews
+Each review tells of the program as it was then. The first one's bug, and cases 1, 5, 8, 12 and 13, have since been settled, as README.md and NOTES.md say. The owner has left the other cases as they are.
 
 ## 2027-01-09, at 5a5383d
 One bug was found. The program wasn't changed.
