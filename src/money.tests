@@ -4,6 +4,7 @@ import time { Date }
 import ./amount { Amount }
 import ./helpers { rate_on }
 import ./model { History, ModelAccount, following, requesting }
+import ./morning { Morning, random_morning, random_morning_in }
 import ./report { Report }
 import ./terms { Terms }
 
@@ -12,6 +13,8 @@ const after_the_end = Date { year: 2040, month: 1, day: 1 }
 fn money_on(history: History, today: Date) -> Money {
   Report.of(history.contract(), today).money else panic("it has prices")
 }
+
+fn Morning.money(self) -> Money { @report.money else panic("it has prices") }
 
 fn cents(amount: Amount) -> Int { Int(i128(amount)) }
 
@@ -46,8 +49,8 @@ test "closed years' accounts match a model that prices each unit" (seed: u64) {
   expect money_on(history, after_the_end).closed_years.map(as_model) == expected
 
   open = rng.below(expected.size)
-  today = history.dates_of(open)[rng.below(365)]
-  expect money_on(history, today).closed_years.map(as_model) == expected[..open]
+  expect random_morning_in(history, open, edit rng).money().closed_years.map(as_model)
+    == expected[..open]
 }
 
 // What the plan says to take on `day`.
@@ -66,10 +69,9 @@ fn rate_of(plan: Plan, outlook: Outlook, day: Date) -> Int {
 test "a year that keeps to a plan closes with its figures, here and in the model" (seed: u64) {
   var rng = random.new(seed)
   history = random_history(edit rng, each(Flavor.all))
-  today = history.dates()[rng.below(history.dates().size)]
-  outlook = Report.of(history.contract(), today).outlook else panic("the contract is running")
-  open = outlook.year - 1
-  for row in money_on(history, today).plans {
+  morning = random_morning(history, edit rng)
+  Morning { today, outlook, open, .. } = morning
+  for row in morning.money().plans {
     future = if row.plan is :full_requests {
       requesting(history, today, day => history.limit(:buyer, day))
     } else {
@@ -85,11 +87,11 @@ test "no requests lose less prepaid gas than the last row shows" (seed: u64) {
   var rng = random.new(seed)
   history = random_history(edit rng, each(Flavor.all))
   open = rng.below(history.terms.minimums.size)
-  today = history.dates_of(open)[rng.below(365)]
-  last_row = money_on(history, today).plans.last() else panic("an open year has a row")
+  morning = random_morning_in(history, open, edit rng)
+  last_row = morning.money().plans.last() else panic("an open year has a row")
   for future in [
-    requesting(history, today, _ => rng.below(6)),
-    requesting(history, today, _ => 5),
+    requesting(history, morning.today, _ => rng.below(6)),
+    requesting(history, morning.today, _ => 5),
   ] {
     expect future.accounts()[open].lost >= cents(last_row.account.lost)
   }
@@ -100,8 +102,8 @@ test "each goal that's shown has a plan, and those out of reach give way to the 
   history = History.random_with_prices(edit rng)
   expect money_on(history, after_the_end).plans.is_empty()
   for year in 0..history.terms.minimums.size {
-    today = history.dates_of(year)[rng.below(365)]
-    outlook = Report.of(history.contract(), today).outlook else panic("the contract is running")
+    morning = random_morning_in(history, year, edit rng)
+    outlook = morning.outlook
     var expected: List<Plan> = [:nothing_more]
     for (plan, target) in outlook.goals() {
       if target.pace is :daily(_) { expected.push(plan) }
@@ -109,13 +111,13 @@ test "each goal that's shown has a plan, and those out of reach give way to the 
 
     if outlook.save_all.pace is :out_of_reach_by(_) {
       expected.push(:full_intake)
-      days_left = today.through(outlook.last_day)
+      days_left = morning.today.through(outlook.last_day)
       if days_left.any(day => history.limit(:seller, day) < history.limit(:buyer, day)) {
         expected.push(:full_requests)
       }
     }
 
-    expect money_on(history, today).plans.map(row => row.plan) == expected
+    expect morning.money().plans.map(row => row.plan) == expected
   }
 }
 
@@ -123,8 +125,7 @@ test "the random contracts reach every plan" {
   var rng = random.new(1), plans = Set<Plan>()
   for _ in 0..500 {
     history = History.random_with_prices(edit rng)
-    today = history.dates()[rng.below(history.dates().size)]
-    plans.extend(money_on(history, today).plans.map(row => row.plan))
+    plans.extend(random_morning(history, edit rng).money().plans.map(row => row.plan))
   }
 
   expect plans == Set.of(Plan.all)
@@ -133,8 +134,7 @@ test "the random contracts reach every plan" {
 test "prices change nothing else in the report, and it reads back from JSON" (seed: u64) {
   var rng = random.new(seed)
   history = History.random_with_prices(edit rng)
-  today = history.dates()[rng.below(history.dates().size)]
-  report = Report.of(history.contract(), today)
+  Morning { today, report, .. } = random_morning(history, edit rng)
   expect Report.of(History { ..history, prices: [] }.contract(), today)
     == Report { ..report, money: none }
   expect json.decode<Report>(json.encode(report)) == report
@@ -169,7 +169,7 @@ fn undo_refund(edit account: Account, without: Account) {
 test "refund_undelivered only moves money from what's lost to the refund" (seed: u64) {
   var rng = random.new(seed)
   history = random_history(edit rng, each(Flavor.failures, Flavor.failures_and_surplus))
-  for today in [history.dates()[rng.below(history.dates().size)], after_the_end] {
+  for today in [random_morning(history, edit rng).today, after_the_end] {
     without = money_on(without_the_refund(history), today)
     var report = Report.of(history.contract(), today)
     edit money = report.money else panic("it has prices")

@@ -2,6 +2,7 @@ import random
 import ./contract { Delivery, Outage, Party }
 import ./helpers { rate_on }
 import ./model { History, ModelYear, following, requesting }
+import ./morning { Morning, random_morning, random_morning_in }
 import ./outlook { Obligation, Outlook, Right }
 import ./plan { Target }
 import ./prices { Price, PriceChange }
@@ -53,10 +54,7 @@ fn expect_slowest(target: Target, outcomes: [List<ModelYear>], is_met: fn([Model
 test "each pace is the slowest that saves what it says, when the model plays it out" (seed: u64) {
   var rng = random.new(seed)
   history = History.random(edit rng)
-  dates = history.dates()
-  today = dates[rng.below(dates.size)]
-  outlook = Report.of(history.contract(), today).outlook else panic("the contract is running")
-  open = outlook.year - 1
+  Morning { today, outlook, open, .. } = random_morning(history, edit rng)
   outcomes =
     List.filled_by(5, rate => following(history, today, outlook.last_day, _ => rate).settle())
 
@@ -85,9 +83,7 @@ test "each pace is the slowest that saves what it says, when the model plays it 
 test "keeping to a pace buys just what's needed, and wastes no usable surplus" (seed: u64) {
   var rng = random.new(seed)
   history = History.random(edit rng)
-  today = history.dates()[rng.below(history.dates().size)]
-  outlook = Report.of(history.contract(), today).outlook else panic("the contract is running")
-  open = outlook.year - 1
+  Morning { today, outlook, open, .. } = random_morning(history, edit rng)
   for target in [outlook.meet_minimum, outlook.save_expiring, outlook.save_all] {
     if target.pace is :out_of_reach_by(_) { continue }
     future = following(history, today, outlook.last_day, date => {
@@ -105,10 +101,7 @@ test "keeping to a pace buys just what's needed, and wastes no usable surplus" (
 test "nothing is called out of reach without the most that requests can do" (seed: u64) {
   var rng = random.new(seed)
   history = History.random(edit rng)
-  today = history.dates()[rng.below(history.dates().size)]
-  report = Report.of(history.contract(), today)
-  outlook = report.outlook else panic("the contract is running")
-  open = outlook.year - 1
+  Morning { today, report, outlook, open } = random_morning(history, edit rng)
   lowest = requesting(history, today, date => history.limit(:buyer, date)).settle()[open].obligation
   expect requesting(history, today, _ => rng.below(6)).settle()[open].obligation >= lowest
 
@@ -132,9 +125,7 @@ test "no surplus is lost in a later year without a warning in this one" (seed: u
   var rng = random.new(seed)
   history = History.random(edit rng)
   for open in 0..history.terms.minimums.size {
-    today = history.dates_of(open)[rng.below(365)]
-    report = Report.of(history.contract(), today)
-    outlook = report.outlook else panic("the contract is running")
+    Morning { today, report, outlook, .. } = random_morning_in(history, open, edit rng)
     text = render(report)
 
     // A year that takes nothing uses all the surplus that it can.
@@ -172,8 +163,7 @@ test "staying within \"take at most\" loses the least surplus, and one more unit
   var rng = random.new(seed)
   history = History.random(edit rng)
   for open in 0..history.terms.minimums.size {
-    today = history.dates_of(open)[rng.below(365)]
-    outlook = Report.of(history.contract(), today).outlook else panic("the contract is running")
+    Morning { today, outlook, .. } = random_morning_in(history, open, edit rng)
     at_risk = outlook.surplus_without_room else continue
     most = at_risk.take_at_most else continue
     expect [outlook.meet_minimum, outlook.save_expiring, outlook.save_all].all(
@@ -190,14 +180,11 @@ test "staying within \"take at most\" loses the least surplus, and one more unit
 test "the open year's figures match the model" (seed: u64) {
   var rng = random.new(seed)
   history = History.random(edit rng)
-  dates = history.dates()
-  today = dates[rng.below(dates.size)]
-  report = Report.of(history.contract(), today)
-  outlook = report.outlook else panic("the contract is running")
-  open = report.closed_years.size
+  Morning { today, report, outlook, open } = random_morning(history, edit rng)
   past = history.before(today)
-  expect report.today == today and outlook.year == open + 1
-  expect report.unrecorded_days == dates.count(date => date < today) - past.deliveries.size
+  expect report.today == today and outlook.year == report.closed_years.size + 1
+  expect report.unrecorded_days
+    == history.dates().count(date => date < today) - past.deliveries.size
   expect today.through(outlook.last_day) == history.dates_of(open).last_items(outlook.days_left)
 
   so_far = past.settle()[open]
@@ -265,10 +252,7 @@ test "the random contracts reach the rare cases" {
   var rng = random.new(1), outlooks = List<Outlook>()
   for _ in 0..500 {
     history = History.random(edit rng)
-    today = history.dates()[rng.below(history.dates().size)]
-    outlooks.push(
-      Report.of(history.contract(), today).outlook else panic("the contract is running")
-    )
+    outlooks.push(random_morning(history, edit rng).outlook)
   }
 
   expect outlooks.any(
