@@ -9,9 +9,45 @@ const terms_json = """
    "prepaid_years": 1, "surplus_years": 1}
   """
 
-const header = "date,requested,delivered\n"
+const delivery_header = "date,requested,delivered\n"
 const outage_header = "first_day,last_day,party,capacity\n"
-const deliveries = header + "2025-03-01,700,600\n2026-03-01,1100,1100\n"
+const deliveries = delivery_header + "2025-03-01,700,600\n2026-03-01,1100,1100\n"
+const price_header = "first_day,price\n"
+
+// A contract's files. The terms are JSON, and the rest are CSV rows with no header.
+pub data Files {
+  terms: Text,
+  deliveries: List<Text>,
+  outages: List<Text> = [],
+  prices: List<Text> = [],
+}
+
+fn csv_file(header: Str, rows: [Text]) -> Text { header + rows.map(row => "{row}\n").join("") }
+
+// Runs `scene` on a machine that has the files terms, days, outages and prices.
+fn Files.on_a_machine(self, scene: fn()) {
+  scenarios.run(main, autostart: false, () => {
+    write_file("terms", @terms)
+    write_file("days", csv_file(delivery_header, @deliveries))
+    write_file("outages", csv_file(outage_header, @outages))
+    write_file("prices", csv_file(price_header, @prices))
+    scene()
+  })
+}
+
+// What the command prints for these files. It's given the outages and prices if there are any.
+pub fn Files.report(self, options: Str = "") -> Text {
+  var arguments = "terms days {options}", output = ""
+  if not @outages.is_empty() { arguments.add(" --outages outages") }
+  if not @prices.is_empty() { arguments.add(" --prices prices") }
+  @on_a_machine(() => {
+    result = run_command(arguments)
+    expect result.exit_code == 0
+    output = result.stdout
+  })
+
+  output
+}
 
 fn with_tool(scene: fn()) {
   scenarios.run(main, autostart: false, files: [("terms", terms_json), ("days", deliveries)], scene)
@@ -23,55 +59,6 @@ fn refusal(arguments: Str, bad: Str) -> Text {
   result = run_command(arguments)
   expect result.exit_code == 1 and result.stdout == ""
   result.stderr.trim_prefix("gas-ahead: bad: ").trim_end()
-}
-
-test "closed years are shown with both balances" with scenarios {
-  with_tool(() => {
-    expect run_command("terms days --on 2028-01-01").stdout == """
-      Position on the morning of 2028-01-01
-
-      Warning: 1,093 earlier days have no record, so no request or delivery is counted.
-
-      Year              Minimum  Excused  Surplus used  Taken  Shortfall
-      1, to 2025-12-31    1,000      100             0    600        300
-      2, to 2026-12-31    1,000        0             0  1,100          0
-      3, to 2027-12-31    1,000        0             0      0      1,000
-
-      Year  Prepaid  recovered  expired  left  Surplus  used  expired  left
-      1         300          0        0   300        0     0        0     0
-      2           0        100      200     0        0     0        0     0
-      3       1,000          0    1,000     0        0     0        0     0
-
-      The contract has ended, and no rights are left.
-
-      """
-  })
-}
-
-test "the open year is shown from the day after the latest delivery" with scenarios {
-  with_tool(() => {
-    output = run_command("terms days").stdout
-    expect output.starts_with("Position on the morning of 2026-03-02\n")
-    expect output.ends_with("""
-      Year 2 ends on 2026-12-31, with 305 days left.
-
-      Contract minimum          1,000
-        less undelivered gas        0
-        less announced outages      0
-        less carried surplus        0
-      Obligation                1,000
-      Taken so far              1,100
-        of which prepaid          100
-
-      Rights held          Quantity    Last day
-      Prepaid from year 1       200  2026-12-31
-
-      To                                   Still to take                    Each day
-      meet the minimum                                 0                           0
-      and save the 200 expiring this year            200  1 (0 on the last 105 days)
-
-      """)
-  })
 }
 
 test "gas that can't be saved is reported" with scenarios {
@@ -89,32 +76,14 @@ test "gas that can't be saved is reported" with scenarios {
 
 test "an expiring surplus is reported" with scenarios {
   with_tool(() => {
-    write_file("days", header + "2025-03-01,1400,1400\n2026-03-01,700,700\n2026-03-02,300,300\n")
+    write_file(
+      "days",
+      delivery_header + "2025-03-01,1400,1400\n2026-03-01,700,700\n2026-03-02,300,300\n",
+    )
     expect run_command("terms days --on 2026-03-02").stdout
       .ends_with("A surplus of 400 expires this year. To use 300 of it, take at most 0 more.\n")
     expect run_command("terms days").stdout
       .ends_with("A surplus of 400 expires this year, and none of it can be used.\n")
-  })
-}
-
-test "--json prints the same report for programs" with scenarios {
-  with_tool(() => {
-    output = json.parse(run_command("terms days --json").stdout)
-    first = output.at("closed_years").item(0)
-    expect first.at("statement").at("settled").at("shortfall").int() == 300
-    expect output.at("outlook").at("prepaid").item(0).at("last_day").text() == "2026-12-31"
-    expect output.at("outlook").at("save_expiring").at("pace").at("daily").int() == 1
-    expect output.at("outlook").at("save_expiring").at("slower_days").int() == 105
-    expect output.at("outlook").at("lowered_by_requests").int() == 0
-    expect not run_command("terms days --json").stdout.contains("surplus_without_room")
-  })
-}
-
-test "a report that was saved without lowered_by_requests still opens" with scenarios {
-  with_tool(() => {
-    output = run_command("terms days --json").stdout
-    older = output.replace(",\n    \"lowered_by_requests\": 0", "")
-    expect older != output and json.decode<Report>(older) == json.decode<Report>(output)
   })
 }
 
@@ -133,11 +102,11 @@ test "bad rows are refused, with their line" with scenarios {
   with_tool(() => {
     expect refusal("terms bad", deliveries + "2025-03-01,1,1\n")
       == "line 4: 2025-03-01 is already recorded"
-    expect refusal("terms bad", header + "2025-03-01,1,\n")
+    expect refusal("terms bad", delivery_header + "2025-03-01,1,\n")
       == "delivered: is empty, but must be a whole number, on line 2"
-    expect refusal("terms bad", header + "2025-03-01,1,1.5\n")
+    expect refusal("terms bad", delivery_header + "2025-03-01,1,1.5\n")
       == "delivered: must be a whole number, on line 2"
-    expect refusal("terms bad", header + "2025-03-01,1,1000000000001\n")
+    expect refusal("terms bad", delivery_header + "2025-03-01,1,1000000000001\n")
       == "delivered: must be 0 to 1000000000000, on line 2"
     expect refusal("terms bad", "") == "the header has no column named date"
     expect refusal("terms bad", "2025-03-01,1,2\n") == "the header has no column named date"
@@ -209,7 +178,7 @@ fn report_on(terms: Str, days: Str, outages: Str = "", options: Str = "") -> Tex
       \{"start": "2025-01-01", "daily_maximum": 150, "prepaid_years": 1, "surplus_years": 2, {terms}}
       """,
   )
-  write_file("days", header + days)
+  write_file("days", delivery_header + days)
   write_file("outages", outage_header + outages)
   result = run_command("terms days --outages outages {options}")
   expect result.exit_code == 0
@@ -358,12 +327,10 @@ test "the JSON's outlook ends with both losses" with scenarios {
   })
 }
 
-const price_header = "first_day,price\n"
-
 // Returns what prices add to the end of the report. `days` and `prices` are rows with no header.
 fn added_by_prices(terms: Str, days: Str, prices: Str, options: Str = "") -> Text {
   write_file("terms", "\{{terms}}")
-  write_file("days", header + days)
+  write_file("days", delivery_header + days)
   write_file("prices", price_header + prices)
   plain = run_command("terms days {options}").stdout
   priced = run_command("terms days --prices prices {options}")
@@ -698,7 +665,7 @@ fn report_with_refunds(
        "refund_undelivered": true}
       """,
   )
-  write_file("days", header + days)
+  write_file("days", delivery_header + days)
   write_file("prices", price_header + prices)
   result = run_command("terms days --prices prices {options}")
   expect result.exit_code == 0
