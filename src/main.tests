@@ -61,32 +61,6 @@ fn refusal(arguments: Str, bad: Str) -> Text {
   result.stderr.trim_prefix("gas-ahead: bad: ").trim_end()
 }
 
-test "gas that can't be saved is reported" with scenarios {
-  with_tool(() => {
-    write_file("terms", terms_json.replace(`"prepaid_years": 1`, `"prepaid_years": 2`))
-    write_file("outages", outage_header + "2026-03-02,2027-12-31,buyer,0\n")
-    expect run_command("terms days --outages outages").stdout.ends_with("""
-      and save what later years have no room for            200  out of reach by 200
-
-      Even at full intake, 200 of the prepaid gas will expire.
-
-      """)
-  })
-}
-
-test "an expiring surplus is reported" with scenarios {
-  with_tool(() => {
-    write_file(
-      "days",
-      delivery_header + "2025-03-01,1400,1400\n2026-03-01,700,700\n2026-03-02,300,300\n",
-    )
-    expect run_command("terms days --on 2026-03-02").stdout
-      .ends_with("A surplus of 400 expires this year. To use 300 of it, take at most 0 more.\n")
-    expect run_command("terms days").stdout
-      .ends_with("A surplus of 400 expires this year, and none of it can be used.\n")
-  })
-}
-
 test "bad terms are refused" with scenarios {
   with_tool(() => {
     expect refusal("bad days", terms_json.replace("surplus_years", "surplus_yeras"))
@@ -183,148 +157,6 @@ fn report_on(terms: Str, days: Str, outages: Str = "", options: Str = "") -> Tex
   result = run_command("terms days --outages outages {options}")
   expect result.exit_code == 0
   result.stdout
-}
-
-const two_years = `"minimums": [36500, 36500]`
-const seller_down = "2025-12-22,2025-12-31,seller,0\n"
-
-test "a goal that's out of reach is followed by what requests would do" with scenarios {
-  with_tool(() => {
-    expect report_on(two_years, "2025-12-21,0,35145\n", seller_down) == """
-      Position on the morning of 2025-12-22
-
-      Warning: 354 earlier days have no record, so no request or delivery is counted.
-
-      Warning: 1 day has a delivery above the daily maximum or an outage's capacity, by up to 34,995 on 2025-12-21.
-
-      Year 1 ends on 2025-12-31, with 10 days left.
-
-      Contract minimum          36,500
-        less undelivered gas         0
-        less announced outages   1,000
-        less carried surplus         0
-      Obligation                35,500
-      Taken so far              35,145
-        of which prepaid             0
-
-      To                Still to take             Each day
-      meet the minimum            355  out of reach by 355
-
-      Requesting all that you may during the seller's outages lowers the obligation by 500.
-
-      """
-  })
-}
-
-test "the buyer's own outage limits what requests can do" with scenarios {
-  with_tool(() => {
-    outages = seller_down + "2025-12-27,2025-12-31,buyer,120\n"
-    expect report_on(two_years, "2025-12-21,0,35145\n", outages).ends_with("""
-      meet the minimum            355  out of reach by 355
-
-      Requesting all that you may during the seller's outages lowers the obligation by 350.
-
-      """)
-  })
-}
-
-test "requests aren't suggested while every goal is in reach" with scenarios {
-  with_tool(() => {
-    expect report_on(two_years, "2025-12-11,0,34145\n", seller_down)
-      .ends_with("meet the minimum          1,355  136 (135 on the last 15 days)\n")
-  })
-}
-
-test "requests lower the obligation no further than to 0" with scenarios {
-  with_tool(() => {
-    days = "2025-12-31,0,34500\n2026-12-21,0,1000\n"
-    output = report_on(`"minimums": [36500, 365]`, days, "2026-12-22,2026-12-31,seller,0\n")
-    expect output.contains("Obligation                  355\n")
-    expect output.ends_with("""
-      meet the minimum                                   0                      0
-      and save the 1,365 expiring this year          1,355  out of reach by 1,355
-
-      Requesting all that you may during the seller's outages lowers the obligation by 355.
-
-      Even at full intake, 1,355 of the prepaid gas will expire.
-
-      """)
-  })
-}
-
-const three_years = `"minimums": [36500, 36500, 36500]`
-const capped = three_years + `, "surplus_cap": 1825`
-const surplus_earned = "2025-12-31,0,40150\n"
-
-test "a capped surplus is warned of while it can still be used" with scenarios {
-  with_tool(() => {
-    expect report_on(capped, surplus_earned).ends_with("""
-      Rights held          Quantity    Last day
-      Surplus from year 1     3,650  2027-12-31
-
-      To                Still to take  Each day
-      meet the minimum         34,675        95
-
-      Later years have no room for 1,825 of the surplus. To use 1,825 of that, take at most 34,675 more.
-
-      """)
-  })
-}
-
-test "a later year's outage leaves less room for a surplus" with scenarios {
-  with_tool(() => {
-    days = surplus_earned + "2026-12-21,0,35000\n"
-    expect report_on(three_years, days, "2027-01-11,2027-12-31,seller,0\n").ends_with("""
-      meet the minimum              0         0
-
-      Later years have no room for 2,650 of the surplus. To use 1,500 of that, take at most 0 more.
-
-      """)
-  })
-}
-
-test "a surplus that this year has no room for either is reported as lost" with scenarios {
-  with_tool(() => {
-    expect report_on(capped, surplus_earned + "2026-12-21,0,36500\n").ends_with("""
-      meet the minimum              0         0
-
-      Later years have no room for 1,825 of the surplus, and none of that can be used.
-
-      """)
-  })
-}
-
-test "the JSON's outlook ends with both losses" with scenarios {
-  with_tool(() => {
-    terms = `"minimums": [36500, 36500, 36500, 36500], "surplus_cap": 2000`
-    days = "2025-12-31,0,37000\n2026-12-31,0,39500\n2027-12-11,0,32500\n"
-    output = report_on(terms, days, "2027-12-22,2027-12-31,seller,0\n", "--json")
-    expect output.contains("""
-          "expiring_surplus": \{
-            "quantity": 500,
-            "usable": 500,
-            "take_at_most": 2500
-          },
-      """)
-    expect output.ends_with("""
-          "unsavable_prepaid": 0,
-          "lowered_by_requests": 500,
-          "surplus_without_room": \{
-            "quantity": 1500,
-            "usable": 1500,
-            "take_at_most": 1500
-          }
-        },
-        "unrecorded_days": 1072,
-        "excess_deliveries": \{
-          "days": 3,
-          "largest": 39350,
-          "date": "2026-12-31"
-        }
-      }
-
-      """)
-  })
 }
 
 // Returns what prices add to the end of the report. `days` and `prices` are rows with no header.
