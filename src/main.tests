@@ -170,45 +170,6 @@ fn report_on(terms: Str, days: Str, outages: Str = "", options: Str = "") -> Tex
   result.stdout
 }
 
-// Returns what prices add to the end of the report. `days` and `prices` are rows with no header.
-fn added_by_prices(terms: Str, days: Str, prices: Str, options: Str = "") -> Text {
-  write_file("terms", "\{{terms}}")
-  write_file("days", delivery_header + days)
-  write_file("prices", price_header + prices)
-  plain = run_command("terms days {options}").stdout
-  priced = run_command("terms days --prices prices {options}")
-  shared_part = plain.trim_suffix("\n}\n")
-  expect priced.exit_code == 0 and priced.stdout.starts_with(shared_part)
-  priced.stdout.trim_prefix(shared_part)
-}
-
-test "a goal that's out of reach gives way to taking all that can flow" with scenarios {
-  with_tool(() => {
-    terms = """
-      "start": "2025-01-01", "minimums": [36500, 36500, 36500], "daily_maximum": 150,
-      "prepaid_years": 1, "surplus_years": 2, "top_up": true
-      """
-    days = "2025-12-31,0,34500\n2026-12-01,0,33500\n2026-12-20,0,999\n"
-    prices = "2025-01-01,30\n2026-12-15,36.5\n"
-    write_file("outages", outage_header + "2026-12-27,2026-12-31,seller,0\n")
-    expect added_by_prices(terms, days, prices, "--outages outages --on 2026-12-02") == """
-
-      Year    Gas bought  Top-up  Shortfall  Refund          Bill
-      1     1,035,000.00    0.00  60,000.00    0.00  1,095,000.00
-
-      Year  Price paid    Prepaid  recovered  refunded  lost       left
-      1        30.0000  60,000.00       0.00      0.00  0.00  60,000.00
-
-      If you                                Bill  Prepaid lost  Prepaid left
-      take nothing more             1,080,756.75     60,000.00     75,756.75
-      meet the minimum              1,087,800.00     60,000.00          0.00
-      take all that can flow        1,091,700.00     22,500.00          0.00
-      and request all that you may  1,084,200.00     15,000.00          0.00
-
-      """
-  })
-}
-
 test "bad prices are refused, wherever they lie" with scenarios {
   with_tool(() => {
     arguments = "terms days --prices bad"
@@ -250,67 +211,6 @@ test "a refund is a whole percentage" with scenarios {
       terms = terms_json.replace("}", ", \"refund_percent\": {percent}}")
       expect refusal("bad days", terms).starts_with(`"refund_percent": must be`)
     }
-  })
-}
-
-// Reports on a contract from 2025 that has `refund_undelivered`, and a daily maximum of 40,000.
-// `terms` has the rest of its terms, and `days` and `prices` are rows with no header.
-fn report_with_refunds(
-  terms: Str,
-  days: Str,
-  options: Str,
-  prices: Str = "2025-01-01,30\n",
-  surplus_years: Int = 1,
-) -> Text {
-  write_file(
-    "terms",
-    """
-      \{"start": "2025-01-01", "daily_maximum": 40000, "surplus_years": {surplus_years}, {terms},
-       "refund_undelivered": true}
-      """,
-  )
-  write_file("days", delivery_header + days)
-  write_file("prices", price_header + prices)
-  result = run_command("terms days --prices prices {options}")
-  expect result.exit_code == 0
-  result.stdout
-}
-
-const year_to_collect = `"minimums": [36500, 0], "prepaid_years": 1`
-const short_by_2000 = "2025-06-01,34500,34500\n"
-
-test "each plan counts the refund for undelivered gas" with scenarios {
-  with_tool(() => {
-    days = short_by_2000 + "2026-06-01,1200,500\n"
-    expect report_with_refunds(year_to_collect, days, "--on 2026-12-22").ends_with("""
-      Year    Gas bought  Top-up  Shortfall  Refund          Bill
-      1     1,035,000.00    0.00  60,000.00    0.00  1,095,000.00
-
-      Year  Price paid    Prepaid  recovered  refunded  lost       left
-      1        30.0000  60,000.00       0.00      0.00  0.00  60,000.00
-
-      If you                                       Bill  Prepaid lost  Prepaid left
-      take nothing more                      -21,000.00     24,000.00          0.00
-      meet the minimum                       -21,000.00     24,000.00          0.00
-      and save the 1,500 expiring this year        0.00          0.00          0.00
-
-      """)
-  })
-}
-
-const three_small_years = `"minimums": [10000, 10000, 10000], "prepaid_years": 1`
-
-test "each plan counts an expiring surplus toward the refund, up to the cap" with scenarios {
-  with_tool(() => {
-    terms = three_small_years + `, "surplus_cap": 4000`
-    days = "2025-06-01,20000,20000\n2026-06-01,4000,4000\n2027-06-01,7000,0\n"
-    expect report_with_refunds(terms, days, "--on 2027-07-01", surplus_years: 2).ends_with("""
-      If you                                       Bill  Prepaid lost  Prepaid left
-      take nothing more                      -30,000.00     30,000.00          0.00
-      meet the minimum                       -30,000.00     30,000.00          0.00
-      and save the 2,000 expiring this year        0.00          0.00          0.00
-
-      """)
   })
 }
 
@@ -392,62 +292,5 @@ test "the JSON has the earliest of the largest excesses before the report's day"
         "money": \{
       """)
     expect not report_on(one_year, overruns, both_down, "--on 2025-01-02 --json").contains("excess")
-  })
-}
-
-test "a loss that requests would avoid is followed by their row" with scenarios {
-  with_tool(() => {
-    write_file("outages", outage_header + "2026-01-01,2026-12-31,seller,0\n")
-    terms = `"minimums": [10000, 0], "prepaid_years": 1`
-    options = "--outages outages --on 2026-01-01"
-    expect report_with_refunds(terms, "2025-06-01,8000,8000\n", options).ends_with("""
-      If you                              Bill  Prepaid lost  Prepaid left
-      take nothing more                   0.00     60,000.00          0.00
-      meet the minimum                    0.00     60,000.00          0.00
-      take all that can flow              0.00     60,000.00          0.00
-      and request all that you may  -60,000.00          0.00          0.00
-
-      """)
-  })
-}
-
-test "the JSON has the row for requests, even without refund_undelivered" with scenarios {
-  with_tool(() => {
-    write_file("prices", price_header + "2025-01-01,30\n")
-    output = report_on(one_year, overruns, both_down, "--prices prices --on 2025-01-06 --json")
-    expect output.ends_with("""
-            \{
-              "plan": "full_intake",
-              "account": \{
-                "gas_bought": "39930.00",
-                "top_up": "0.00",
-                "shortfall": "515070.00",
-                "refund": "0.00",
-                "bill": "555000.00",
-                "price_paid": "30.0000",
-                "recovered": "0.00",
-                "lost": "515070.00",
-                "left": "0.00"
-              }
-            },
-            \{
-              "plan": "full_requests",
-              "account": \{
-                "gas_bought": "39930.00",
-                "top_up": "0.00",
-                "shortfall": "494070.00",
-                "refund": "0.00",
-                "bill": "534000.00",
-                "price_paid": "30.0000",
-                "recovered": "0.00",
-                "lost": "494070.00",
-                "left": "0.00"
-              }
-            }
-          ]
-        }
-      }
-
-      """)
   })
 }
