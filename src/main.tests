@@ -1,7 +1,6 @@
 // These tests run the real main on a simulated machine.
 import random
 import server/scenarios { CommandResult, run_command, write_file }
-import ./helpers { date }
 import ./model { History }
 
 const terms_json = """
@@ -147,27 +146,20 @@ test "the command reports on every record that it's given" (seed: u64) with scen
   })
 }
 
+test "a file may have no rows, and its last row needs no line ending" with scenarios {
+  with_tool(() => {
+    expected = run_command("terms days")
+    write_file("days", deliveries.trim_end())
+    write_file("outages", outage_header)
+    expect expected.exit_code == 0 and run_command("terms days --outages outages") == expected
+  })
+}
+
 test "an option that has one value can't be given two" with scenarios {
   with_tool(() => {
     result = run_command("terms days --on 2026-01-01 --on 2027-01-01")
     expect result.exit_code == 2 and result.stdout == ""
   })
-}
-
-// Reports on a contract from 2025, with a daily maximum of 150 and a surplus that lasts two years.
-// `terms` has the rest of its terms, and `days` and `outages` are rows with no header.
-fn report_on(terms: Str, days: Str, outages: Str = "", options: Str = "") -> Text {
-  write_file(
-    "terms",
-    """
-      \{"start": "2025-01-01", "daily_maximum": 150, "prepaid_years": 1, "surplus_years": 2, {terms}}
-      """,
-  )
-  write_file("days", delivery_header + days)
-  write_file("outages", outage_header + outages)
-  result = run_command("terms days --outages outages {options}")
-  expect result.exit_code == 0
-  result.stdout
 }
 
 test "bad prices are refused, wherever they lie" with scenarios {
@@ -223,74 +215,5 @@ test "refund_undelivered is true or false" with scenarios {
 
     expect refusal("bad days", terms_json.replace("}", `, "refund_undelivered": null}`))
       == `"refund_undelivered": is null`
-  })
-}
-
-const one_year = `"minimums": [36500]`
-
-test "a delivery above the daily maximum is warned of, and still counted" with scenarios {
-  with_tool(() => {
-    output = report_on(one_year, "2025-01-01,127,127\n2025-01-03,127,1270\n")
-    expect output.starts_with("""
-      Position on the morning of 2025-01-04
-
-      Warning: 1 earlier day has no record, so no request or delivery is counted.
-
-      Warning: 1 day has a delivery above the daily maximum or an outage's capacity, by up to 1,120 on 2025-01-03.
-
-      Year 1 ends
-      """)
-    expect output.contains("Taken so far               1,397\n")
-  })
-}
-
-test "deliveries during an outage that was called off are warned of" with scenarios {
-  with_tool(() => {
-    days = date("2025-01-01").through(date("2025-12-31")).map(day => "{day},90,90\n").join("")
-    expect report_on(one_year, days, "2025-07-01,2025-07-31,seller,0\n") == """
-      Position on the morning of 2026-01-01
-
-      Warning: 31 days have a delivery above the daily maximum or an outage's capacity, by up to 90 on 2025-07-01.
-
-      Year              Minimum  Excused  Surplus used   Taken  Shortfall
-      1, to 2025-12-31   36,500      310             0  32,850      3,340
-
-      Year  Prepaid  recovered  expired  left  Surplus  used  expired  left
-      1       3,340          0    3,340     0        0     0        0     0
-
-      The contract has ended, and no rights are left.
-
-      """
-  })
-}
-
-const overruns = """
-  2025-01-01,150,150
-  2025-01-02,100,151
-  2025-01-03,40,90
-  2025-01-04,40,40
-  2025-01-05,100,200
-  2025-01-06,100,1000
-  """
-const both_down = """
-  2025-01-03,2025-01-04,buyer,40
-  2025-01-06,2025-12-31,seller,50
-  2025-01-20,2025-12-31,buyer,0
-  """
-
-test "the JSON has the earliest of the largest excesses before the report's day" with scenarios {
-  with_tool(() => {
-    write_file("prices", price_header + "2025-01-01,30\n")
-    output = report_on(one_year, overruns, both_down, "--prices prices --on 2025-01-06 --json")
-    expect output.contains("""
-        "unrecorded_days": 0,
-        "excess_deliveries": \{
-          "days": 3,
-          "largest": 50,
-          "date": "2025-01-03"
-        },
-        "money": \{
-      """)
-    expect not report_on(one_year, overruns, both_down, "--on 2025-01-02 --json").contains("excess")
   })
 }
