@@ -1,16 +1,14 @@
-// These tests run the real main on a simulated machine.
+// Runs the real main on a simulated machine. The tests here are about reading its files and
+// options. Those in command/ are about what it reports, and use the Files that's defined here.
 import random
 import server/scenarios { CommandResult, run_command, write_file }
 import ./model { History }
+import ./morning { Morning, random_morning }
 
-const terms_json = """
-  \{"start": "2025-01-01", "minimums": [1000, 1000, 1000], "daily_maximum": 2000,
-   "prepaid_years": 1, "surplus_years": 1}
-  """
+with scenarios
 
 const delivery_header = "date,requested,delivered\n"
 const outage_header = "first_day,last_day,party,capacity\n"
-const deliveries = delivery_header + "2025-03-01,700,600\n2026-03-01,1100,1100\n"
 const price_header = "first_day,price\n"
 
 // A contract's files. The terms are JSON, and the rest are CSV rows with no header.
@@ -23,11 +21,13 @@ pub data Files {
 
 fn csv_file(header: Str, rows: [Text]) -> Text { header + rows.map(row => "{row}\n").join("") }
 
+fn Files.days_file(self) -> Text { csv_file(delivery_header, @deliveries) }
+
 // Runs `scene` on a machine that has the files terms, days, outages and prices.
 fn Files.on_a_machine(self, scene: fn()) {
   scenarios.run(main, autostart: false, () => {
     write_file("terms", @terms)
-    write_file("days", csv_file(delivery_header, @deliveries))
+    write_file("days", @days_file())
     write_file("outages", csv_file(outage_header, @outages))
     write_file("prices", csv_file(price_header, @prices))
     scene()
@@ -59,8 +59,13 @@ pub fn Files.added_by_prices(self, options: Str = "") -> Text {
   priced.trim_prefix(shared_part)
 }
 
-fn with_tool(scene: fn()) {
-  scenarios.run(main, autostart: false, files: [("terms", terms_json), ("days", deliveries)], scene)
+// A sound contract, for a test to change or add one file.
+const sample = Files {
+  terms: `
+    {"start": "2025-01-01", "minimums": [1000, 1000, 1000], "daily_maximum": 2000,
+     "prepaid_years": 1, "surplus_years": 1}
+    `,
+  deliveries: ["2025-03-01,700,600", "2026-03-01,1100,1100"],
 }
 
 // Runs the command with one more file, named `bad`, which it has to refuse. Returns the message.
@@ -71,20 +76,41 @@ fn refusal(arguments: Str, bad: Str) -> Text {
   result.stderr.trim_prefix("gas-ahead: bad: ").trim_end()
 }
 
-test "bad terms are refused" with scenarios {
-  with_tool(() => {
-    expect refusal("bad days", terms_json.replace("surplus_years", "surplus_yeras"))
+test "bad terms are refused" {
+  sample.on_a_machine(() => {
+    expect refusal("bad days", sample.terms.replace("surplus_years", "surplus_yeras"))
       == "line 2: surplus_yeras isn't allowed here. Did you mean surplus_years?"
-    expect refusal("bad days", terms_json.replace("[1000", "[-1"))
+    expect refusal("bad days", sample.terms.replace("[1000", "[-1"))
       == `"minimums[0]": must be at least 0`
-    expect refusal("bad days", terms_json.replace("2000", "2"))
+    expect refusal("bad days", sample.terms.replace("2000", "2"))
       == "year 1's minimum is above 730, which is all that the daily maximum allows"
   })
 }
 
-test "bad rows are refused, with their line" with scenarios {
-  with_tool(() => {
-    expect refusal("terms bad", deliveries + "2025-03-01,1,1\n")
+test "a refund is a whole percentage" {
+  sample.on_a_machine(() => {
+    for percent in ["-1", "101", "2.5"] {
+      terms = sample.terms.replace("}", ", \"refund_percent\": {percent}}")
+      expect refusal("bad days", terms).starts_with(`"refund_percent": must be`)
+    }
+  })
+}
+
+test "refund_undelivered is true or false" {
+  sample.on_a_machine(() => {
+    for value in [`"yes"`, `"true"`, "1", "0", "[]"] {
+      terms = sample.terms.replace("}", ", \"refund_undelivered\": {value}}")
+      expect refusal("bad days", terms) == `"refund_undelivered": must be true or false`
+    }
+
+    expect refusal("bad days", sample.terms.replace("}", `, "refund_undelivered": null}`))
+      == `"refund_undelivered": is null`
+  })
+}
+
+test "bad rows are refused, with their line" {
+  sample.on_a_machine(() => {
+    expect refusal("terms bad", sample.days_file() + "2025-03-01,1,1\n")
       == "line 4: 2025-03-01 is already recorded"
     expect refusal("terms bad", delivery_header + "2025-03-01,1,\n")
       == "delivered: is empty, but must be a whole number, on line 2"
@@ -99,16 +125,17 @@ test "bad rows are refused, with their line" with scenarios {
   })
 }
 
-test "a missing file or a bad option exits with 2" with scenarios {
-  with_tool(() => {
-    expect run_command("terms x")
-      == CommandResult { exit_code: 2, stderr: "gas-ahead: x: no such file or folder\n" }
-    expect run_command("terms days --on 2025-02-30").exit_code == 2
+test "a file may have no rows, and its last row needs no line ending" {
+  sample.on_a_machine(() => {
+    expected = run_command("terms days")
+    write_file("days", sample.days_file().trim_end())
+    write_file("outages", outage_header)
+    expect expected.exit_code == 0 and run_command("terms days --outages outages") == expected
   })
 }
 
-test "the seller's and the buyer's outages may come in separate files" with scenarios {
-  with_tool(() => {
+test "the seller's and the buyer's outages may come in separate files" {
+  sample.on_a_machine(() => {
     write_file("seller", outage_header + "2027-01-01,2027-12-31,seller,0\n")
     write_file("buyer", outage_header + "2025-07-01,2025-07-02,buyer,0\n")
     expect run_command("terms days --outages seller --outages buyer --on 2028-01-01").stdout
@@ -116,54 +143,8 @@ test "the seller's and the buyer's outages may come in separate files" with scen
   })
 }
 
-fn csv_of<Row: csv.Csv>(rows: [Row]) -> Text {
-  var writer = csv.Writer.for_programs(',')
-  writer.write_header<Row>()
-  for row in rows { writer.write_record(row) }
-  writer.take_text()
-}
-
-test "the command reports on every record that it's given" (seed: u64) with scenarios {
-  var rng = random.new(seed)
-  history = History.random(edit rng)
-  today = history.dates()[rng.below(history.dates().size)]
-  var rows = history.deliveries.values()
-  rng.shuffle(edit rows)
-
-  var outage_files = List.filled(1 + rng.below(3), List<Outage>())
-  for outage in history.outages { outage_files[rng.below(outage_files.size)].push(outage) }
-
-  with_tool(() => {
-    write_file("terms", json.encode(history.terms))
-    write_file("days", csv_of(rows))
-    var arguments = "terms days --on {today}"
-    for index, outages in outage_files {
-      write_file("outages{index}", csv_of(outages))
-      arguments.add(" --outages outages{index}")
-    }
-
-    expect run_command(arguments).stdout == render(Report.of(history.contract(), today))
-  })
-}
-
-test "a file may have no rows, and its last row needs no line ending" with scenarios {
-  with_tool(() => {
-    expected = run_command("terms days")
-    write_file("days", deliveries.trim_end())
-    write_file("outages", outage_header)
-    expect expected.exit_code == 0 and run_command("terms days --outages outages") == expected
-  })
-}
-
-test "an option that has one value can't be given two" with scenarios {
-  with_tool(() => {
-    result = run_command("terms days --on 2026-01-01 --on 2027-01-01")
-    expect result.exit_code == 2 and result.stdout == ""
-  })
-}
-
-test "bad prices are refused, wherever they lie" with scenarios {
-  with_tool(() => {
+test "bad prices are refused, wherever they lie" {
+  sample.on_a_machine(() => {
     arguments = "terms days --prices bad"
     first = price_header + "2025-01-01,30\n"
     not_in_force = "no price is in force on 2025-01-01, when the contract starts"
@@ -182,38 +163,62 @@ test "bad prices are refused, wherever they lie" with scenarios {
   })
 }
 
-test "a price's columns may come in either order, and it's judged by its value" with scenarios {
-  with_tool(() => {
-    write_file("prices", "price,first_day\n30.00000,2025-01-01\n")
-    expect run_command("terms days --prices prices").stdout.contains("\n1        30.0000  ")
-  })
-}
-
-test "a price that's too large is refused as out of range, however it's written" with scenarios {
+test "a price that's too large is refused as out of range, however it's written" {
   price = each("1e7", "-1e2", "1e15", "1e9999", "99999999999999999999")
-  with_tool(() => {
+  sample.on_a_machine(() => {
     expect refusal("terms days --prices bad", price_header + "2025-01-01,{price}\n")
       == "price: must be 0 to 1000000, on line 2"
   })
 }
 
-test "a refund is a whole percentage" with scenarios {
-  with_tool(() => {
-    for percent in ["-1", "101", "2.5"] {
-      terms = terms_json.replace("}", ", \"refund_percent\": {percent}}")
-      expect refusal("bad days", terms).starts_with(`"refund_percent": must be`)
-    }
+test "a price's columns may come in either order, and it's judged by its value" {
+  sample.on_a_machine(() => {
+    write_file("prices", "price,first_day\n30.00000,2025-01-01\n")
+    expect run_command("terms days --prices prices").stdout.contains("\n1        30.0000  ")
   })
 }
 
-test "refund_undelivered is true or false" with scenarios {
-  with_tool(() => {
-    for value in [`"yes"`, `"true"`, "1", "0", "[]"] {
-      terms = terms_json.replace("}", ", \"refund_undelivered\": {value}}")
-      expect refusal("bad days", terms) == `"refund_undelivered": must be true or false`
+test "a missing file or a bad option exits with 2" {
+  sample.on_a_machine(() => {
+    expect run_command("terms x")
+      == CommandResult { exit_code: 2, stderr: "gas-ahead: x: no such file or folder\n" }
+    expect run_command("terms days --on 2025-02-30").exit_code == 2
+  })
+}
+
+test "an option that has one value can't be given two" {
+  sample.on_a_machine(() => {
+    result = run_command("terms days --on 2026-01-01 --on 2027-01-01")
+    expect result.exit_code == 2 and result.stdout == ""
+  })
+}
+
+fn csv_of<Row: csv.Csv>(rows: [Row]) -> Text {
+  var writer = csv.Writer.for_programs(',')
+  writer.write_header<Row>()
+  for row in rows { writer.write_record(row) }
+  writer.take_text()
+}
+
+test "the command reports on every record that it's given" (seed: u64) {
+  var rng = random.new(seed)
+  history = History.random(edit rng)
+  Morning { today, report, .. } = random_morning(history, edit rng)
+  var rows = history.deliveries.values()
+  rng.shuffle(edit rows)
+
+  var outage_files = List.filled(1 + rng.below(3), List<Outage>())
+  for outage in history.outages { outage_files[rng.below(outage_files.size)].push(outage) }
+
+  sample.on_a_machine(() => {
+    write_file("terms", json.encode(history.terms))
+    write_file("days", csv_of(rows))
+    var arguments = "terms days --on {today}"
+    for index, outages in outage_files {
+      write_file("outages{index}", csv_of(outages))
+      arguments.add(" --outages outages{index}")
     }
 
-    expect refusal("bad days", terms_json.replace("}", `, "refund_undelivered": null}`))
-      == `"refund_undelivered": is null`
+    expect run_command(arguments).stdout == render(report)
   })
 }
