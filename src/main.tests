@@ -143,6 +143,43 @@ test "the seller's and the buyer's outages may come in separate files" {
   })
 }
 
+test "outages from separate files may overlap" {
+  files = Files {
+    terms: `
+      {"start": "2025-01-01", "minimums": [36500, 36500], "daily_maximum": 150,
+       "prepaid_years": 2, "surplus_years": 1}
+      `,
+    deliveries: ["2025-01-05,0,0", "2025-01-02,150,60", "2025-01-01,100,100", "2025-01-03,150,20"],
+  }
+
+  files.on_a_machine(() => {
+    write_file("planned", outage_header + "2025-01-02,2025-01-10,seller,60\n")
+    write_file(
+      "sudden",
+      outage_header + "2025-01-03,2025-01-04,seller,20\n2025-01-03,2025-01-05,buyer,120\n",
+    )
+    expect run_command("terms days --outages planned --outages sudden").stdout == """
+      Position on the morning of 2025-01-06
+
+      Warning: 1 earlier day has no record, so no request or delivery is counted.
+
+      Year 1 ends on 2025-12-31, with 360 days left.
+
+      Contract minimum          36,500
+        less undelivered gas       310
+        less announced outages     200
+        less carried surplus         0
+      Obligation                35,990
+      Taken so far                 180
+        of which prepaid             0
+
+      To                Still to take                        Each day
+      meet the minimum         35,810  101 (100 on the last 345 days)
+
+      """
+  })
+}
+
 test "bad prices are refused, wherever they lie" {
   sample.on_a_machine(() => {
     arguments = "terms days --prices bad"
@@ -159,7 +196,8 @@ test "bad prices are refused, wherever they lie" {
     }
 
     expect refusal(arguments, "2025-01-01,30\n") == "the header has no column named first_day"
-    expect run_command("terms days --prices missing").exit_code == 2
+    expect run_command("terms days --prices missing")
+      == CommandResult { exit_code: 2, stderr: "gas-ahead: missing: no such file or folder\n" }
   })
 }
 

@@ -220,3 +220,33 @@ test "the JSON's outlook ends with both losses" {
 
     """)
 }
+
+test "a pace may slow down on just the last day" {
+  files = Files {
+    terms: `
+      {"start": "2025-01-01", "minimums": [1000], "daily_maximum": 2000,
+       "prepaid_years": 2, "surplus_years": 1}
+      `,
+    deliveries: ["2025-12-28,701,701"],
+  }
+
+  expect files.report() == """
+    Position on the morning of 2025-12-29
+
+    Warning: 361 earlier days have no record, so no request or delivery is counted.
+
+    Year 1 ends on 2025-12-31, with 3 days left.
+
+    Contract minimum          1,000
+      less undelivered gas        0
+      less announced outages      0
+      less carried surplus        0
+    Obligation                1,000
+    Taken so far                701
+      of which prepaid            0
+
+    To                Still to take                  Each day
+    meet the minimum            299  100 (99 on the last day)
+
+    """
+}

@@ -248,3 +248,59 @@ test "both of the JSON's lists of accounts are there when they're empty" {
   expect after.at("money").at("plans").json() == "[]"
   expect not files.without_prices().report("--json").contains("money")
 }
+
+test "prepaid gas that no later year can recover is lost at once" {
+  files = Files {
+    terms: `
+      {"start": "2025-01-01", "minimums": [1000, 1000, 1000, 1000], "daily_maximum": 2000,
+       "prepaid_years": 0, "surplus_years": 1}
+      `,
+    deliveries: ["2025-06-01,600,600", "2026-06-01,1400,1400", "2027-06-01,1000,1000"],
+    prices: ["2025-01-01,30"],
+  }
+
+  expect files.report() == """
+    Position on the morning of 2027-06-02
+
+    Warning: 879 earlier days have no record, so no request or delivery is counted.
+
+    Year              Minimum  Excused  Surplus used  Taken  Shortfall
+    1, to 2025-12-31    1,000        0             0    600        400
+    2, to 2026-12-31    1,000        0             0  1,400          0
+
+    Year  Prepaid  recovered  expired  left  Surplus  used  expired  left
+    1         400          0      400     0        0     0        0     0
+    2           0          0        0     0      400     0        0   400
+
+    Year 3 ends on 2027-12-31, with 213 days left.
+
+    Contract minimum          1,000
+      less undelivered gas        0
+      less announced outages      0
+      less carried surplus      400
+    Obligation                  600
+    Taken so far              1,000
+      of which prepaid            0
+
+    Rights held          Quantity    Last day
+    Surplus from year 2       400  2027-12-31
+
+    To                Still to take  Each day
+    meet the minimum              0         0
+
+    A surplus of 400 expires this year, and none of it can be used.
+
+    Year  Gas bought  Top-up  Shortfall  Refund       Bill
+    1      18,000.00    0.00  12,000.00    0.00  30,000.00
+    2      42,000.00    0.00       0.00    0.00  42,000.00
+
+    Year  Price paid    Prepaid  recovered  refunded       lost  left
+    1        30.0000  12,000.00       0.00      0.00  12,000.00  0.00
+    2        30.0000       0.00       0.00      0.00       0.00  0.00
+
+    If you                  Bill  Prepaid lost  Prepaid left
+    take nothing more  30,000.00          0.00          0.00
+    meet the minimum   30,000.00          0.00          0.00
+
+    """
+}

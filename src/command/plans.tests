@@ -155,3 +155,56 @@ test "each plan counts an expiring surplus toward the refund, up to the cap" {
 
     """)
 }
+
+test "saving what later years have no room for has its own row" {
+  files = Files {
+    terms: `
+      {"start": "2025-01-01", "minimums": [10000, 10000, 36500], "daily_maximum": 110,
+       "prepaid_years": 2, "surplus_years": 1, "top_up": true}
+      `,
+    deliveries: ["2025-06-01,110,110"],
+    outages: ["2027-03-01,2027-03-10,buyer,0"],
+    prices: ["2025-01-01,30", "2026-01-01,32", "2026-10-01,28"],
+  }
+
+  expect files.report("--on 2026-01-01") == """
+    Position on the morning of 2026-01-01
+
+    Warning: 364 earlier days have no record, so no request or delivery is counted.
+
+    Year              Minimum  Excused  Surplus used  Taken  Shortfall
+    1, to 2025-12-31   10,000        0             0    110      9,890
+
+    Year  Prepaid  recovered  expired   left  Surplus  used  expired  left
+    1       9,890          0        0  9,890        0     0        0     0
+
+    Year 2 ends on 2026-12-31, with 365 days left.
+
+    Contract minimum          10,000
+      less undelivered gas         0
+      less announced outages       0
+      less carried surplus         0
+    Obligation                10,000
+    Taken so far                   0
+      of which prepaid             0
+
+    Rights held          Quantity    Last day
+    Prepaid from year 1     9,890  2027-12-31
+
+    To                                          Still to take                      Each day
+    meet the minimum                                   10,000  28 (27 on the last 220 days)
+    and save what later years have no room for         17,340  48 (47 on the last 180 days)
+
+    Year  Gas bought  Top-up   Shortfall  Refund        Bill
+    1       3,300.00    0.00  296,700.00    0.00  300,000.00
+
+    Year  Price paid     Prepaid  recovered  refunded  lost        left
+    1        30.0000  296,700.00       0.00      0.00  0.00  296,700.00
+
+    If you                                            Bill  Prepaid lost  Prepaid left
+    take nothing more                           309,918.00          0.00    606,618.00
+    meet the minimum                            310,064.00          0.00    296,700.00
+    and save what later years have no room for  326,032.00          0.00     76,500.00
+
+    """
+}
