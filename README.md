@@ -138,4 +138,4 @@ The proofs run from `Contract.new`, `record`, `add_outage` and `set_prices` to t
 
 Random contracts are also compared with a model that follows and prices each unit, and each pace, each row of the last table, the largest requests and the "take at most" for later years' room are played out in that model.
 
-The claims are at the top of `Report.of` and of the functions that it calls. Their terms are defined in src/billing.stet, src/carry.stet, src/open_year.stet, src/stock.stet, src/surplus_stock.stet and src/unit_prices.stet, and in the `spec fn`s beside the code.
+The claims are at the top of `Report.of` and of the functions that it calls. Their terms are defined in src/spec/, and in the `spec fn`s beside the code.

@@ -1,13 +1,13 @@
 // One year in money: its bill, and what becomes of the prepaid gas's worth.
 import ./amount { Amount, PricePaid }
-import ./billing { Billing }
 import ./day { Day }
 import ./ledger { Statement }
 import ./lots { Lot, cost_of, top_up_on, worth_of }
 import ./prices { Price }
 import ./settlement { is_fair }
+import ./spec/account_spec { Billing }
+import ./spec/lots_spec { quantity_of }
 import ./terms { Terms }
-import ./unit_prices { quantity_of }
 import ./units { Quantity, excess }
 
 pub data Account {

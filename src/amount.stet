@@ -1,7 +1,7 @@
 // Amounts of money, and how they're rounded. JSON has them as text, so that no reader rounds them.
-import ./billing { average }
 import ./prices { FourPlaces, Price }
-import ./unit_prices { nearest }
+import ./spec/account_spec { average }
+import ./spec/lots_spec { nearest }
 
 // A count of cents. One year's gas can cost more of them than an Int holds.
 pub type Amount = distinct i128

@@ -5,8 +5,8 @@ import ./day { add_up }
 import ./ledger { Ledger }
 import ./plan { least_that }
 import ./settlement { Totals }
-import ./stock { Intake, Stock, keeps_step }
-import ./surplus_stock { SurplusStock, surplus_keeps_step }
+import ./spec/prepaid_stock { Intake, Stock, keeps_step }
+import ./spec/surplus_stock { SurplusStock, surplus_keeps_step }
 import ./units { Quantity, max_daily_quantity }
 
 // The ledger so far, and the best that each year after the open one could do.

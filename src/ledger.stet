@@ -1,7 +1,7 @@
 // Carries both balances from one contract year to the next.
 import ./balance { Balance }
-import ./carry { Carry, Kind }
 import ./settlement { Rights, Settlement, Totals, is_fair, settle }
+import ./spec/ledger_spec { Carry, Kind }
 import ./units { Quantity }
 
 // The account of a year that has closed.

@@ -2,7 +2,7 @@
 // are listed oldest first, and costs are in ten-thousandths, as a price's `units` are.
 import ./amount { Amount }
 import ./prices { Price }
-import ./unit_prices { price_of, quantity_of, units_cost, units_top_up, units_worth }
+import ./spec/lots_spec { price_of, quantity_of, units_cost, units_top_up, units_worth }
 import ./units { Quantity, excess }
 
 part proofs/lots

@@ -2,15 +2,15 @@
 // each plan.
 import time { Date }
 import ./account { Account }
-import ./billing { are_accounts_of, closes_with, is_row_of, keeps_to_plan, shortfalls_of }
-import ./carry { Kind }
 import ./contract { Contract }
 import ./day { Day, add_up }
 import ./ledger { Ledger }
 import ./lots { Lot }
 import ./outlook { Outlook }
 import ./plan { Plan, Target }
-import ./unit_prices { quantity_of }
+import ./spec/account_spec { are_accounts_of, closes_with, is_row_of, keeps_to_plan, shortfalls_of }
+import ./spec/ledger_spec { Kind }
+import ./spec/lots_spec { quantity_of }
 import ./units { DailyQuantity, max_daily_quantity }
 
 pub data Money {

@@ -1,15 +1,15 @@
 // The open year: what the buyer owes, which rights it holds, and what it takes to save them.
 import time { Date, epoch_day }
 import ./balance { Balance }
-import ./carry { Kind }
 import ./contract { Contract }
 import ./day { add_up }
 import ./forecast { Forecast, surplus_at_risk }
 import ./ledger { Ledger, expires_as_carried, holds_newest }
-import ./open_year { OpenYear }
 import ./plan { Plan, Target }
 import ./settlement { Rights, Totals, settle }
-import ./stock { Intake, ends_with_its_term, more_loses_no_more }
+import ./spec/ledger_spec { Kind }
+import ./spec/outlook_spec { OpenYear }
+import ./spec/prepaid_stock { Intake, ends_with_its_term, more_loses_no_more }
 import ./units { Quantity, excess }
 
 part proofs/outlook

@@ -2,25 +2,25 @@
 // buyer has acted on it. Also rules 9, 10 and 12 to 14, from the buyer's side.
 import time { Date }
 import ./account { Account }
-import ./billing {
-  Billing, are_accounts_of, closes_with, is_account_of, is_row_of, keeps_to_plan, shortfalls_of,
-}
-import ./carry { Carry, Kind }
 import ./contract { Contract, RecordedYear }
 import ./day { Day }
 import ./ledger { Statement }
 import ./lots { Lot }
 import ./money { PricedPlan }
-import ./open_year { OpenYear }
 import ./outlook { Outlook }
 import ./plan { Plan, Target, are_as_planned, are_filled, flow, keeps_to, takes_all }
 import ./prices { Price }
 import ./report { Report }
 import ./settlement { Totals }
-import ./stock { Intake, Stock, keeps_step, more_loses_no_more }
-import ./surplus_stock { SurplusStock, each_unit_used_is_saved, surplus_keeps_step }
+import ./spec/account_spec {
+  Billing, are_accounts_of, closes_with, is_account_of, is_row_of, keeps_to_plan, shortfalls_of,
+}
+import ./spec/ledger_spec { Carry, Kind }
+import ./spec/lots_spec { nearest, price_of, quantity_of, units_cost, units_top_up, units_worth }
+import ./spec/outlook_spec { OpenYear }
+import ./spec/prepaid_stock { Intake, Stock, keeps_step, more_loses_no_more }
+import ./spec/surplus_stock { SurplusStock, each_unit_used_is_saved, surplus_keeps_step }
 import ./terms { Terms }
-import ./unit_prices { nearest, price_of, quantity_of, units_cost, units_top_up, units_worth }
 
 part proofs/advice, proofs/cents, proofs/plans, proofs/refunds, proofs/surplus
 

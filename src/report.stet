@@ -1,13 +1,13 @@
 // Where a contract stands on the morning of one day. This is the library's main answer.
 import json { Json }
 import time { Date }
-import ./billing { are_accounts_of, is_row_of }
 import ./contract { Contract, RecordedYear }
 import ./excess_deliveries { ExcessDeliveries, tells_of_every_excess }
 import ./ledger { Statement }
 import ./money { Money }
-import ./open_year { OpenYear }
 import ./outlook { Outlook }
+import ./spec/account_spec { are_accounts_of, is_row_of }
+import ./spec/outlook_spec { OpenYear }
 import ./units { Quantity }
 
 pub data Report {

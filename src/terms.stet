@@ -1,7 +1,7 @@
 // What the two sides agreed, and the contract years that follow from it.
 import json { Json }
 import time { Date, epoch_day }
-import ./carry { Carry }
+import ./spec/ledger_spec { Carry }
 import ./units { DailyQuantity, Quantity }
 
 pub type Percent = Int where 0 <= it <= 100

@@ -1,4 +1,4 @@
-// The lemmas that take an outlook's parts up to what open_year.stet asks of the whole.
+// The lemmas that take an outlook's parts up to what spec/outlook_spec.stet asks of the whole.
 part of outlook
 
 proof fn lists_the_rights(

@@ -1,10 +1,10 @@
 // How much of the prepaid gas that's held now would expire in years to come. Only claims use this
 // module. It's simpler than a ledger, since while any of that gas is left, a year recovers all that
 // it can, spends all the surplus that it may, and earns none.
-import ./carry { Carry, Kind }
-import ./contract { RecordedYear }
-import ./ledger { Statement }
-import ./settlement { Totals }
+import ../contract { RecordedYear }
+import ../ledger { Statement }
+import ../settlement { Totals }
+import ./ledger_spec { Carry, Kind }
 
 // One year's minimum, less what the seller fails to deliver, and the gas that's taken in it.
 pub spec data Intake { net_minimum: Int, taken: Int }

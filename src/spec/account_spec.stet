@@ -1,17 +1,17 @@
 // What a year's account has to say, told from its days, its prices and the statements. Only claims
 // use this module, and it calls none of the code that they judge.
 import time { Date }
-import ./account { Account }
-import ./contract { Contract }
-import ./day { Day }
-import ./ledger { Statement }
-import ./lots { Lot }
-import ./money { PricedPlan }
-import ./outlook { Outlook }
-import ./plan { Plan, are_filled, keeps_to, takes_all }
-import ./prices { FourPlaces, Price }
-import ./terms { Terms }
-import ./unit_prices { nearest, quantity_of, units_cost, units_top_up, units_worth }
+import ../account { Account }
+import ../contract { Contract }
+import ../day { Day }
+import ../ledger { Statement }
+import ../lots { Lot }
+import ../money { PricedPlan }
+import ../outlook { Outlook }
+import ../plan { Plan, are_filled, keeps_to, takes_all }
+import ../prices { FourPlaces, Price }
+import ../terms { Terms }
+import ./lots_spec { nearest, quantity_of, units_cost, units_top_up, units_worth }
 
 pub spec data Billing {
   terms: Terms,

@@ -1,6 +1,6 @@
 // What gas costs, told one unit at a time. Only claims use this module, and it calls none of the
 // code that they judge. Prices and costs are in ten-thousandths.
-import ./lots { Lot }
+import ../lots { Lot }
 
 // The nearest whole number to the quotient. Halves round up.
 pub spec fn nearest(dividend: Int, divisor: Int) -> Int {

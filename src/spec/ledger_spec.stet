@@ -1,7 +1,7 @@
 // How rights pass from year to year, told from the closed years' statements alone. Only claims use
 // this module, and it calls none of the code that they judge.
-import ./ledger { Statement }
-import ./settlement { Rights, is_fair }
+import ../ledger { Statement }
+import ../settlement { Rights, is_fair }
 
 // The terms that say how rights are carried.
 pub spec data Carry {

@@ -1,8 +1,8 @@
 // How much of the surplus that's held now would expire in years to come. Only claims use this
 // module, and it calls none of the code that they judge.
-import ./carry { Carry, Kind }
-import ./ledger { Statement }
-import ./stock { Intake }
+import ../ledger { Statement }
+import ./ledger_spec { Carry, Kind }
+import ./prepaid_stock { Intake }
 
 // What's `left`, at the start of `year`, of the surplus that the `closed` years earned.
 pub spec data SurplusStock { carry: Carry, closed: List<Statement>, year: Int, left: Int }

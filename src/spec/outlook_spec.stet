@@ -1,15 +1,15 @@
 // What an outlook has to say, told from the contract and the closed years' statements. Only claims
 // use this module, and it calls none of the code that they judge.
 import time { Date, epoch_day }
-import ./carry { Kind }
-import ./contract { Contract }
-import ./day { Day }
-import ./ledger { Statement }
-import ./outlook { ExpiringSurplus, Obligation, Outlook, Right }
-import ./plan { Target }
-import ./stock { Intake, Stock }
+import ../contract { Contract }
+import ../day { Day }
+import ../ledger { Statement }
+import ../outlook { ExpiringSurplus, Obligation, Outlook, Right }
+import ../plan { Target }
+import ../terms { Terms }
+import ./ledger_spec { Kind }
+import ./prepaid_stock { Intake, Stock }
 import ./surplus_stock { SurplusStock }
-import ./terms { Terms }
 
 pub spec data OpenYear {
   terms: Terms,
