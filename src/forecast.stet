@@ -5,7 +5,8 @@ import ./day { add_up }
 import ./ledger { Ledger }
 import ./plan { least_that }
 import ./settlement { Totals }
-import ./spec/prepaid_stock { Intake, Stock, keeps_step }
+import ./spec/intake { Intake }
+import ./spec/prepaid_stock { PrepaidStock, prepaid_keeps_step }
 import ./spec/surplus_stock { SurplusStock, surplus_keeps_step }
 import ./units { Quantity, max_daily_quantity }
 
@@ -26,7 +27,7 @@ pub fn Forecast.new(ledger: Ledger, later_years: [RecordedYear]) -> Forecast {
 
 // What `loss` has to return.
 pub spec fn Forecast.true_loss(self, open_year: Intake) -> Int {
-  Stock.of(@ledger.carry(), @ledger.statements)
+  PrepaidStock.of(@ledger.carry(), @ledger.statements)
     .loss([open_year] + @later.map(totals => Intake.of(totals)))
 }
 
@@ -38,7 +39,7 @@ pub fn Forecast.loss(self, open_year: Totals) -> Quantity {
   var ledger = copy @ledger
   var held = ledger.prepaid.total(), lost: Quantity = 0
   spec intakes = [Intake.of(open_year)] + @later.map(totals => Intake.of(totals))
-  spec var stock = Stock.of(@ledger.carry(), @ledger.statements)
+  spec var stock = PrepaidStock.of(@ledger.carry(), @ledger.statements)
   for index, totals in [open_year] + @later {
     invariant stock.carry == ledger.carry()
       and stock.prepaid == held
@@ -51,7 +52,7 @@ pub fn Forecast.loss(self, open_year: Totals) -> Quantity {
     spec earlier = ledger.statements
     statement = ledger.close_year(totals)
     prove intakes[index] == Intake.of(totals) and intakes[index..][1..] == intakes[index + 1..]
-    proof keeps_step(stock, earlier, statement)
+    proof prepaid_keeps_step(stock, earlier, statement)
     spec stock = stock.after(Intake.of(totals))
     held -= min(held, statement.settled.recovered)
     expired = min(held, statement.prepaid_expired)

@@ -7,9 +7,10 @@ import ./forecast { Forecast, surplus_at_risk }
 import ./ledger { Ledger, expires_as_carried, holds_newest }
 import ./plan { Plan, Target }
 import ./settlement { Rights, Totals, settle }
+import ./spec/intake { Intake }
 import ./spec/ledger_spec { Kind }
 import ./spec/outlook_spec { OpenYear }
-import ./spec/prepaid_stock { Intake, ends_with_its_term, more_loses_no_more }
+import ./spec/prepaid_stock { ends_with_its_term, more_loses_no_more }
 import ./units { Quantity, excess }
 
 part proofs/outlook

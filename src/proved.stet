@@ -15,10 +15,11 @@ import ./settlement { Totals }
 import ./spec/account_spec {
   Billing, are_accounts_of, closes_with, is_account_of, is_row_of, keeps_to_plan, shortfalls_of,
 }
+import ./spec/intake { Intake }
 import ./spec/ledger_spec { Carry, Kind }
 import ./spec/lots_spec { nearest, price_of, quantity_of, units_cost, units_top_up, units_worth }
 import ./spec/outlook_spec { OpenYear }
-import ./spec/prepaid_stock { Intake, Stock, keeps_step, more_loses_no_more }
+import ./spec/prepaid_stock { PrepaidStock, more_loses_no_more, prepaid_keeps_step }
 import ./spec/surplus_stock { SurplusStock, each_unit_used_is_saved, surplus_keeps_step }
 import ./terms { Terms }
 

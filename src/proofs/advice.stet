@@ -77,7 +77,7 @@ proof fn is_at_its_best(planned: RecordedYear, actual: RecordedYear, year: State
   claim Intake.of(year.totals) == Intake.at_best(planned)
 }
 
-proof fn the_stock_tells_the_loss(stock: Stock, years: [Statement]) {
+proof fn the_stock_tells_the_prepaid_lost(stock: PrepaidStock, years: [Statement]) {
   require stock.carry.is_kept_by(years) and 0 <= stock.year <= years.size
   require stock.agrees_with(years[..stock.year])
   require stock.carry.prepaid_years >= 0 and stock.carry.surplus_years >= 0
@@ -88,8 +88,8 @@ proof fn the_stock_tells_the_loss(stock: Stock, years: [Statement]) {
   claim lost(:prepaid, stock.prepaid, rest) == stock.loss(rest.map(year => Intake.of(year.totals)))
 
   if rest.size > 0 and stock.prepaid > 0 {
-    keeps_step(stock, years[..stock.year], rest[0])
-    the_stock_tells_the_loss(stock.after(Intake.of(rest[0].totals)), years)
+    prepaid_keeps_step(stock, years[..stock.year], rest[0])
+    the_stock_tells_the_prepaid_lost(stock.after(Intake.of(rest[0].totals)), years)
   }
 }
 
@@ -110,14 +110,19 @@ proof fn the_contract_ends_as_foreseen(
 
   claim was_foreseen(outlook, days, years, open)
 
-  the_stock_tells_the_loss(year.stock(), years)
+  the_stock_tells_the_prepaid_lost(year.prepaid_stock(), years)
   prove years[open..].map(closed => Intake.of(closed.totals)) == [year.taking(more)] + year.later
 
   quantity = outlook.save_all.quantity
   if more >= quantity {
-    more_loses_no_more(year.stock(), year.taking(quantity), year.taking(more), year.later)
+    more_loses_no_more(year.prepaid_stock(), year.taking(quantity), year.taking(more), year.later)
   } else {
-    more_loses_no_more(year.stock(), year.taking(more), year.taking(quantity - 1), year.later)
+    more_loses_no_more(
+      year.prepaid_stock(),
+      year.taking(more),
+      year.taking(quantity - 1),
+      year.later,
+    )
   }
 
   // So all is saved just if the quantity is taken, which is what the pace was chosen for.
@@ -125,7 +130,7 @@ proof fn the_contract_ends_as_foreseen(
   the_pace_is_right(outlook.save_all, year.days_left, days)
 
   capacity = year.days_left.sum(day => min(day.seller_limit, day.buyer_limit))
-  more_loses_no_more(year.stock(), year.taking(more), year.taking(capacity), year.later)
+  more_loses_no_more(year.prepaid_stock(), year.taking(more), year.taking(capacity), year.later)
 }
 
 proof fn the_obligation_falls_as_said(

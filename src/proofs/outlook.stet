@@ -35,7 +35,7 @@ proof fn sees_far_enough(forecast: Forecast, year: OpenYear, more: Int) {
 
   all = [year.taking(more)] + year.later
   count = forecast.later.size + 1
-  if count < all.size { ends_with_its_term(year.stock(), all, count) }
+  if count < all.size { ends_with_its_term(year.prepaid_stock(), all, count) }
 }
 
 proof fn saves_all_with_the_least(
@@ -53,5 +53,5 @@ proof fn saves_all_with_the_least(
   claim year.saves_all(quantity) and (quantity == 0 or not year.saves_all(quantity - 1))
 
   sees_far_enough(forecast, year, enough)
-  more_loses_no_more(year.stock(), year.taking(enough), year.taking(quantity), year.later)
+  more_loses_no_more(year.prepaid_stock(), year.taking(enough), year.taking(quantity), year.later)
 }

@@ -69,11 +69,16 @@ pub spec fn Carry.grants(self, earlier: [Statement], rights: Rights) -> Bool {
     and rights.surplus == min(surplus, @surplus_cap else surplus)
 }
 
+// The most of what the `closed` years earned that can outlast `year`, which counts from 0.
+pub spec fn Carry.lasting(self, kind: Kind, closed: [Statement], year: Int) -> Int {
+  if year + 1 >= @contract_years { return 0 }
+  kind.earned_since(closed, year + 1 - @lifetime(kind))
+}
+
 // What can't be used past the year after these. The oldest is used first, so what's held is the
 // newest, and this is the part that the years with time left to run can't account for.
 pub spec fn Carry.expiring(self, kind: Kind, earlier: [Statement]) -> Int {
-  if earlier.size + 1 >= @contract_years { return kind.held(earlier) }
-  max(kind.held(earlier) - kind.earned_since(earlier, earlier.size + 1 - @lifetime(kind)), 0)
+  max(kind.held(earlier) - @lasting(kind, earlier, earlier.size), 0)
 }
 
 // In the year after these, only failure beyond this earns a refund. It's the minimum less the

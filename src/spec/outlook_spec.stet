@@ -7,8 +7,9 @@ import ../ledger { Statement }
 import ../outlook { ExpiringSurplus, Obligation, Outlook, Right }
 import ../plan { Target }
 import ../terms { Terms }
+import ./intake { Intake }
 import ./ledger_spec { Kind }
-import ./prepaid_stock { Intake, Stock }
+import ./prepaid_stock { PrepaidStock }
 import ./surplus_stock { SurplusStock }
 
 pub spec data OpenYear {
@@ -127,7 +128,9 @@ pub spec fn OpenYear.has_expiring_surplus(self, quantity: Int, expiring: Expirin
     }
 }
 
-pub spec fn OpenYear.stock(self) -> Stock { Stock.of(@terms.carry(), @closed) }
+pub spec fn OpenYear.prepaid_stock(self) -> PrepaidStock {
+  PrepaidStock.of(@terms.carry(), @closed)
+}
 
 // The year as it ends if this much more is taken.
 pub spec fn OpenYear.taking(self, more: Int) -> Intake {
@@ -135,7 +138,9 @@ pub spec fn OpenYear.taking(self, more: Int) -> Intake {
 }
 
 // How much of the prepaid gas that was carried in then expires, this year or later.
-pub spec fn OpenYear.loss(self, more: Int) -> Int { @stock().loss([@taking(more)] + @later) }
+pub spec fn OpenYear.loss(self, more: Int) -> Int {
+  @prepaid_stock().loss([@taking(more)] + @later)
+}
 
 pub spec fn OpenYear.saves_all(self, more: Int) -> Bool {
   @taken() + more >= @owed(@will_fail()) and @loss(more) == 0

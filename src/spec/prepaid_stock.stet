@@ -1,32 +1,21 @@
 // How much of the prepaid gas that's held now would expire in years to come. Only claims use this
 // module. It's simpler than a ledger, since while any of that gas is left, a year recovers all that
 // it can, spends all the surplus that it may, and earns none.
-import ../contract { RecordedYear }
 import ../ledger { Statement }
-import ../settlement { Totals }
+import ./intake { Intake }
 import ./ledger_spec { Carry, Kind }
 
-// One year's minimum, less what the seller fails to deliver, and the gas that's taken in it.
-pub spec data Intake { net_minimum: Int, taken: Int }
-
-pub spec fn Intake.of(totals: Totals) -> Intake {
-  Intake { net_minimum: max(totals.minimum - totals.undelivered, 0), taken: totals.taken }
-}
-
-// A year in which the buyer takes all that can flow.
-pub spec fn Intake.at_best(recorded: RecordedYear) -> Intake {
-  blocked = recorded.days.sum(day => max(day.share - day.seller_limit, 0))
-  Intake {
-    net_minimum: max(recorded.year.minimum - blocked, 0),
-    taken: recorded.days.sum(day => min(day.seller_limit, day.buyer_limit)),
-  }
-}
-
 // What's left, at the start of `year`, of the rights that the `closed` years earned.
-pub spec data Stock { carry: Carry, closed: List<Statement>, year: Int, prepaid: Int, surplus: Int }
+pub spec data PrepaidStock {
+  carry: Carry,
+  closed: List<Statement>,
+  year: Int,
+  prepaid: Int,
+  surplus: Int,
+}
 
-pub spec fn Stock.of(carry: Carry, closed: [Statement]) -> Stock {
-  Stock {
+pub spec fn PrepaidStock.of(carry: Carry, closed: [Statement]) -> PrepaidStock {
+  PrepaidStock {
     carry,
     closed,
     year: closed.size,
@@ -35,31 +24,25 @@ pub spec fn Stock.of(carry: Carry, closed: [Statement]) -> Stock {
   }
 }
 
-pub spec fn Stock.surplus_spent(self, intake: Intake) -> Int {
+pub spec fn PrepaidStock.surplus_spent(self, intake: Intake) -> Int {
   min(min(@surplus, @carry.surplus_cap else @surplus), intake.net_minimum)
 }
 
-pub spec fn Stock.unrecovered(self, intake: Intake) -> Int {
+pub spec fn PrepaidStock.unrecovered(self, intake: Intake) -> Int {
   max(@prepaid - max(intake.taken - (intake.net_minimum - @surplus_spent(intake)), 0), 0)
 }
 
-// The most that can outlast the year.
-pub spec fn Stock.lasting(self, kind: Kind) -> Int {
-  if @year + 1 >= @carry.contract_years { return 0 }
-  kind.earned_since(@closed, @year + 1 - @carry.lifetime(kind))
-}
-
-pub spec fn Stock.after(self, intake: Intake) -> Stock {
-  Stock {
+pub spec fn PrepaidStock.after(self, intake: Intake) -> PrepaidStock {
+  PrepaidStock {
     ..self,
     year: @year + 1,
-    prepaid: min(@unrecovered(intake), @lasting(:prepaid)),
-    surplus: min(@surplus - @surplus_spent(intake), @lasting(:surplus)),
+    prepaid: min(@unrecovered(intake), @carry.lasting(:prepaid, @closed, @year)),
+    surplus: min(@surplus - @surplus_spent(intake), @carry.lasting(:surplus, @closed, @year)),
   }
 }
 
 // How much of the prepaid gas expires if the years go like this.
-pub spec fn Stock.loss(self, years: [Intake]) -> Int {
+pub spec fn PrepaidStock.loss(self, years: [Intake]) -> Int {
   decreases years.size
 
   claim result >= 0
@@ -70,7 +53,7 @@ pub spec fn Stock.loss(self, years: [Intake]) -> Int {
 }
 
 // Whether this is what a ledger with these statements has left of the closed years' rights.
-pub spec fn Stock.agrees_with(self, years: [Statement]) -> Bool {
+pub spec fn PrepaidStock.agrees_with(self, years: [Statement]) -> Bool {
   @closed.size <= years.size == @year
     and years[..@closed.size] == @closed
     and @prepaid >= 0
@@ -82,7 +65,7 @@ pub spec fn Stock.agrees_with(self, years: [Statement]) -> Bool {
 }
 
 // The stock goes on agreeing with the ledger.
-pub proof fn keeps_step(stock: Stock, years: [Statement], year: Statement) {
+pub proof fn prepaid_keeps_step(stock: PrepaidStock, years: [Statement], year: Statement) {
   require stock.agrees_with(years) and stock.prepaid > 0 and stock.carry.follows(years, year)
   require stock.carry.prepaid_years >= 0 and stock.carry.surplus_years >= 0
 
@@ -111,7 +94,7 @@ proof fn earnings_split(kind: Kind, closed: [Statement], years: [Statement], fir
 }
 
 // Taking more in the first year never loses more.
-pub proof fn more_loses_no_more(stock: Stock, less: Intake, more: Intake, later: [Intake]) {
+pub proof fn more_loses_no_more(stock: PrepaidStock, less: Intake, more: Intake, later: [Intake]) {
   require less.net_minimum == more.net_minimum and less.taken <= more.taken
 
   claim stock.loss([more] + later) <= stock.loss([less] + later)
@@ -119,8 +102,8 @@ pub proof fn more_loses_no_more(stock: Stock, less: Intake, more: Intake, later:
   less_loses_no_more(stock.after(more), stock.after(less), later)
 }
 
-proof fn less_loses_no_more(less: Stock, more: Stock, years: [Intake]) {
-  require less == Stock { ..more, prepaid: less.prepaid } and less.prepaid <= more.prepaid
+proof fn less_loses_no_more(less: PrepaidStock, more: PrepaidStock, years: [Intake]) {
+  require less == PrepaidStock { ..more, prepaid: less.prepaid } and less.prepaid <= more.prepaid
   decreases years.size
 
   claim less.loss(years) <= more.loss(years)
@@ -131,7 +114,7 @@ proof fn less_loses_no_more(less: Stock, more: Stock, years: [Intake]) {
 }
 
 // The years after the gas's term don't matter.
-pub proof fn ends_with_its_term(stock: Stock, years: [Intake], count: Int) {
+pub proof fn ends_with_its_term(stock: PrepaidStock, years: [Intake], count: Int) {
   require 1 <= count <= years.size
   require stock.year + count >= stock.closed.size + stock.carry.prepaid_years
   decreases count

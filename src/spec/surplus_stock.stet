@@ -1,8 +1,8 @@
 // How much of the surplus that's held now would expire in years to come. Only claims use this
 // module, and it calls none of the code that they judge.
 import ../ledger { Statement }
+import ./intake { Intake }
 import ./ledger_spec { Carry, Kind }
-import ./prepaid_stock { Intake }
 
 // What's `left`, at the start of `year`, of the surplus that the `closed` years earned.
 pub spec data SurplusStock { carry: Carry, closed: List<Statement>, year: Int, left: Int }
@@ -20,12 +20,7 @@ pub spec fn SurplusStock.unused(self, used: Int) -> Int { max(@left - used, 0) }
 
 // The oldest is used first, so what's kept is the newest, as far as its term goes on.
 pub spec fn SurplusStock.after(self, used: Int) -> SurplusStock {
-  lasting = if @year + 1 >= @carry.contract_years {
-    0
-  } else {
-    Kind.surplus.earned_since(@closed, @year + 1 - @carry.surplus_years)
-  }
-
+  lasting = @carry.lasting(:surplus, @closed, @year)
   SurplusStock { ..self, year: @year + 1, left: min(@unused(used), lasting) }
 }
 
