@@ -8,9 +8,10 @@ import ./ledger { Ledger }
 import ./lots { Lot }
 import ./outlook { Outlook }
 import ./plan { Plan, Target }
-import ./spec/account_spec { are_accounts_of, closes_with, is_row_of, keeps_to_plan, shortfalls_of }
+import ./spec/account_spec { are_accounts_of, closes_with, is_row_of, shortfalls_of }
 import ./spec/ledger_spec { Kind }
 import ./spec/lots_spec { quantity_of }
+import ./spec/plan_spec { keeps_to_plan }
 import ./units { DailyQuantity, max_daily_quantity }
 
 pub data Money {

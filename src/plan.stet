@@ -63,38 +63,6 @@ pub spec fn flow(days: [Day], rate: Int) -> Int {
   days.sum(day => min(rate, min(day.seller_limit, day.buyer_limit)))
 }
 
-// No new outage came, and the buyer asked only for what could flow, and got it.
-pub spec fn are_as_planned(planned: [Day], actual: [Day]) -> Bool {
-  actual.size == planned.size and every d, day in actual {
-    day.share == planned[d].share
-      and day.seller_limit == planned[d].seller_limit
-      and day.buyer_limit == planned[d].buyer_limit
-      and day.requested == day.delivered <= min(day.seller_limit, day.buyer_limit)
-  }
-}
-
-// No new outage came, and whatever the buyer requested, it got all of that which could flow.
-pub spec fn are_filled(planned: [Day], actual: [Day]) -> Bool {
-  actual.size == planned.size and every d, day in actual {
-    day.share == planned[d].share
-      and day.seller_limit == planned[d].seller_limit
-      and day.buyer_limit == planned[d].buyer_limit
-      and day.delivered == min(day.requested, min(day.seller_limit, day.buyer_limit))
-  }
-}
-
-// On each day the buyer took just what the target said.
-pub spec fn keeps_to(target: Target, days: [Day]) -> Bool {
-  target.pace is :daily(rate) and every d, day in days {
-    that_day = if d < days.size - target.slower_days { rate } else { rate - 1 }
-    day.delivered == min(that_day, min(day.seller_limit, day.buyer_limit))
-  }
-}
-
-pub spec fn takes_all(days: [Day]) -> Bool {
-  every day in days { day.delivered == min(day.seller_limit, day.buyer_limit) }
-}
-
 spec fn is_slowest(pace: Pace, quantity: Int, days: [Day]) -> Bool {
   match pace {
     :daily(rate) => flow(days, rate) >= quantity and (rate == 0 or flow(days, rate - 1) < quantity)

@@ -8,17 +8,18 @@ import ./ledger { Statement }
 import ./lots { Lot }
 import ./money { PricedPlan }
 import ./outlook { Outlook }
-import ./plan { Plan, Target, are_as_planned, are_filled, flow, keeps_to, takes_all }
+import ./plan { Plan, Target, flow }
 import ./prices { Price }
 import ./report { Report }
 import ./settlement { Totals }
 import ./spec/account_spec {
-  Billing, are_accounts_of, closes_with, is_account_of, is_row_of, keeps_to_plan, shortfalls_of,
+  Billing, are_accounts_of, closes_with, is_account_of, is_row_of, shortfalls_of,
 }
 import ./spec/intake { Intake }
 import ./spec/ledger_spec { Carry, Kind }
 import ./spec/lots_spec { nearest, price_of, quantity_of, units_cost, units_top_up, units_worth }
 import ./spec/outlook_spec { OpenYear }
+import ./spec/plan_spec { are_as_planned, are_filled, keeps_to, keeps_to_plan, takes_all }
 import ./spec/prepaid_stock { PrepaidStock, more_loses_no_more, prepaid_keeps_step }
 import ./spec/surplus_stock { SurplusStock, each_unit_used_is_saved, surplus_keeps_step }
 import ./terms { Terms }

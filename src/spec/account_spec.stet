@@ -8,10 +8,10 @@ import ../ledger { Statement }
 import ../lots { Lot }
 import ../money { PricedPlan }
 import ../outlook { Outlook }
-import ../plan { Plan, are_filled, keeps_to, takes_all }
 import ../prices { FourPlaces, Price }
 import ../terms { Terms }
 import ./lots_spec { nearest, quantity_of, units_cost, units_top_up, units_worth }
+import ./plan_spec { are_filled, keeps_to_plan }
 
 pub spec data Billing {
   terms: Terms,
@@ -133,25 +133,6 @@ pub spec fn is_account_of(
 pub spec fn are_accounts_of(contract: Contract, years: [Statement], accounts: [Account]) -> Bool {
   accounts.size == years.size <= contract.years.size and every y, account in accounts {
     is_account_of(contract, years[..y], contract.years[y].days, years[y], account)
-  }
-}
-
-// On each of the open year's last days, the buyer requested and took just what the plan said.
-pub spec fn keeps_to_plan(plan: Plan, outlook: Outlook, days: [Day]) -> Bool {
-  requests_as_planned = every day in days {
-    if plan is :full_requests {
-      day.requested >= day.buyer_limit
-    } else {
-      day.requested == day.delivered
-    }
-  }
-
-  requests_as_planned and match plan {
-    :nothing_more => every day in days { day.delivered == 0 }
-    :meet_minimum => keeps_to(outlook.meet_minimum, days)
-    :save_expiring => keeps_to(outlook.save_expiring, days)
-    :save_all => keeps_to(outlook.save_all, days)
-    :full_intake | :full_requests => takes_all(days)
   }
 }
 
