@@ -11,35 +11,28 @@ import ./outlook { Outlook }
 import ./plan { Plan, Target, flow }
 import ./prices { Price }
 import ./report { Report }
+import ./rules/two_reports {
+  ends_as_planned, ends_at_best, goes_as_planned, is_filled_from, lost, the_past_is_reported_alike,
+}
 import ./settlement { Totals }
 import ./spec/account_spec {
   Billing, are_accounts_of, closes_with, is_account_of, is_row_of, shortfalls_of,
 }
 import ./spec/intake { Intake }
-import ./spec/ledger_spec { Carry, Kind }
-import ./spec/lots_spec { nearest, price_of, quantity_of, units_cost, units_top_up, units_worth }
+import ./spec/ledger_spec { Carry, Kind, obligation_of }
+import ./spec/lots_spec {
+  less_is_worth_no_more, nearest, price_of, quantity_of, units_cost, units_top_up, units_worth,
+}
 import ./spec/outlook_spec { OpenYear }
-import ./spec/plan_spec { are_as_planned, are_filled, keeps_to, keeps_to_plan, takes_all }
+import ./spec/plan_spec {
+  are_as_planned, are_filled, keeps_to, keeps_to_a_pace, keeps_to_plan, nothing_else_fails,
+  takes_all,
+}
 import ./spec/prepaid_stock { PrepaidStock, more_loses_no_more, prepaid_keeps_step }
 import ./spec/surplus_stock { SurplusStock, each_unit_used_is_saved, surplus_keeps_step }
 import ./terms { Terms }
 
 part proofs/advice, proofs/cents, proofs/plans, proofs/refunds, proofs/surplus
-
-// `later` is the contract `now`, with the same past. In the rest of the year `open`, no new outage
-// came, and the buyer asked only for what could flow, and got it.
-pub spec fn goes_as_planned(now: Contract, later: Contract, open: Int, today: Date) -> Bool {
-  if not has_same_past(now, later, open, today) { return false }
-  gone = now.years[open].days_gone(today).size
-  are_as_planned(now.years[open].days[gone..], later.years[open].days[gone..])
-}
-
-pub spec fn has_same_past(now: Contract, later: Contract, open: Int, today: Date) -> Bool {
-  if not (later.terms == now.terms and 0 <= open < now.years.size) { return false }
-  gone = now.years[open].days_gone(today).size
-  later.years[..open] == now.years[..open]
-    and later.years[open].days[..gone] == now.years[open].days[..gone]
-}
 
 // The target's goal is met just if its quantity is taken. Its pace does that and buys nothing more,
 // a slower one doesn't, and nothing does if it's out of reach.
@@ -57,30 +50,6 @@ pub spec fn keeps_up(days: [Day], rate: Int) -> Bool {
   every day in days {
     day.delivered >= min(rate, min(day.seller_limit, day.buyer_limit))
   }
-}
-
-pub spec fn keeps_to_a_pace(outlook: Outlook, days: [Day]) -> Bool {
-  keeps_to(outlook.meet_minimum, days)
-    or keeps_to(outlook.save_expiring, days)
-    or keeps_to(outlook.save_all, days)
-}
-
-// In the years after `open`, no new outage came, and the buyer took all that could flow.
-pub spec fn ends_at_best(now: Contract, later: Contract, open: Int) -> Bool {
-  later.years.size == now.years.size and every y, recorded in later.years {
-    y <= open or (are_as_planned(now.years[y].days, recorded.days) and takes_all(recorded.days))
-  }
-}
-
-// How much of the `held` rights expired in these years. They're older than any that the years
-// earned, so they're the first to be used, and the first to expire.
-pub spec fn lost(kind: Kind, held: Int, years: [Statement]) -> Int {
-  decreases years.size
-
-  if years.size == 0 or held <= 0 { return 0 }
-  unused = max(held - kind.used(years[0]), 0)
-  expired = min(unused, kind.expired(years[0]))
-  expired + lost(kind, unused - expired, years[1..])
 }
 
 // Whether the forecast was right, given what was taken in the open year's last days, and the
@@ -161,12 +130,9 @@ pub proof fn requests_do_as_said(now: Contract, today: Date, later: Contract, th
     open = advice.closed_years.size
     if advice.outlook is some(outlook)
         and open < outcome.closed_years.size
-        and has_same_past(now, later, open, today) {
-      gone = now.years[open].days_gone(today).size
-      days = later.years[open].days[gone..]
-      if are_filled(now.years[open].days[gone..], days) {
-        fell_as_said(outlook, days, outcome.closed_years[open].statement)
-      }
+        and is_filled_from(now, later, open, today) {
+      days = later.years[open].days[now.years[open].days_gone(today).size..]
+      fell_as_said(outlook, days, outcome.closed_years[open].statement)
     }
   }
 
@@ -174,23 +140,13 @@ pub proof fn requests_do_as_said(now: Contract, today: Date, later: Contract, th
     open = advice.closed_years.size
     if advice.outlook is some(outlook)
         and open < outcome.closed_years.size
-        and has_same_past(now, later, open, today) {
+        and is_filled_from(now, later, open, today) {
       year = OpenYear.of(now, advice.statements(), today)
       days = later.years[open].days[year.days_gone.size..]
-      if are_filled(year.days_left, days) {
-        the_past_is_reported_alike(now, later, advice, outcome)
-        prove later.years[open].days == year.days_gone + days
-        the_obligation_falls_as_said(year, outlook, days, outcome.statements()[open])
-      }
+      the_past_is_reported_alike(now, later, advice, outcome)
+      prove later.years[open].days == year.days_gone + days
+      the_obligation_falls_as_said(year, outlook, days, outcome.statements()[open])
     }
-  }
-}
-
-// In the years after `open`, no new outage came, and the buyer asked only for what could flow, and
-// got it.
-pub spec fn ends_as_planned(now: Contract, later: Contract, open: Int) -> Bool {
-  later.years.size == now.years.size and every y, recorded in later.years {
-    y <= open or are_as_planned(now.years[y].days, recorded.days)
   }
 }
 
@@ -357,14 +313,6 @@ pub proof fn no_cent_vanishes(contract: Contract, today: Date) {
       }
     }
   }
-}
-
-// `later` is the contract `now`, with the same past. In the rest of the year `open`, no new outage
-// came, and the buyer got all that could flow of whatever it requested.
-pub spec fn is_filled_from(now: Contract, later: Contract, open: Int, today: Date) -> Bool {
-  if not has_same_past(now, later, open, today) { return false }
-  gone = now.years[open].days_gone(today).size
-  are_filled(now.years[open].days[gone..], later.years[open].days[gone..])
 }
 
 // Rule 11.
@@ -537,10 +485,6 @@ pub spec fn is_without_failure(
   sound: Statement,
 ) -> Bool {
   sound.totals == Totals { ..year.totals, undelivered: 0 } and carry.follows(closed, sound)
-}
-
-pub spec fn obligation_of(year: Statement) -> Int {
-  max(year.totals.minimum - year.settled.excused - year.rights.surplus, 0)
 }
 
 // Besides a refund, a failed unit can gain the buyer one unit less of shortfall, one more of

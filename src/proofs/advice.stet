@@ -1,43 +1,6 @@
 // The lemmas of rules 6 and 7.
 part of proved
 
-proof fn the_past_is_reported_alike(
-  now: Contract,
-  later: Contract,
-  advice: Report,
-  outcome: Report,
-) {
-  spec open = advice.closed_years.size
-
-  require open <= outcome.closed_years.size <= later.years.size == now.years.size
-  require later.years[..open] == now.years[..open]
-  require every y, closed in advice.closed_years { closed.is_of(y, now.years[y]) }
-  require every y, closed in outcome.closed_years { closed.is_of(y, later.years[y]) }
-  require now.terms.carry().is_kept_by(advice.statements())
-  require now.terms.carry().is_kept_by(outcome.statements())
-
-  claim advice.statements() == outcome.statements()[..open]
-
-  the_past_is_settled_alike(now.terms.carry(), advice.statements(), outcome.statements(), open)
-}
-
-proof fn the_past_is_settled_alike(carry: Carry, a: [Statement], b: [Statement], count: Int) {
-  require carry.is_kept_by(a) and carry.is_kept_by(b) and 0 <= count <= min(a.size, b.size)
-  require every y in 0..count { a[y].totals == b[y].totals }
-  decreases count
-
-  claim a[..count] == b[..count]
-
-  if count > 0 { the_past_is_settled_alike(carry, a, b, count - 1) }
-}
-
-proof fn nothing_else_fails(planned: [Day], actual: [Day]) {
-  require are_as_planned(planned, actual)
-
-  claim actual.sum(day => day.seller_failure())
-    == planned.sum(day => max(day.share - day.seller_limit, 0))
-}
-
 proof fn the_year_closes_as_advised(
   year: OpenYear,
   outlook: Outlook,

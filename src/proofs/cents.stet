@@ -107,21 +107,6 @@ proof fn a_year_is_not_overcharged(
   }
 }
 
-proof fn less_is_worth_no_more(shortfalls: [Lot], less: Int, more: Int) {
-  require less <= more
-  decreases shortfalls.size
-
-  claim units_worth(shortfalls, less) <= units_worth(shortfalls, more)
-
-  if shortfalls.last() is some(last) {
-    less_is_worth_no_more(
-      shortfalls[..shortfalls.size - 1],
-      less - last.quantity,
-      more - last.quantity,
-    )
-  }
-}
-
 // The accounts have every cent, and what they leave is the worth of the gas that's held.
 spec fn are_in_balance(contract: Contract, years: [Statement], accounts: [Account]) -> Bool {
   prices = contract.prices else return false

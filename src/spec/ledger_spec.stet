@@ -107,3 +107,8 @@ pub spec fn Carry.follows(self, earlier: [Statement], year: Statement) -> Bool {
 pub spec fn Carry.is_kept_by(self, years: [Statement]) -> Bool {
   every y in 0..years.size { @follows(years[..y], years[y]) }
 }
+
+// What the year had to take to avoid a shortfall.
+pub spec fn obligation_of(year: Statement) -> Int {
+  max(year.totals.minimum - year.settled.excused - year.rights.surplus, 0)
+}

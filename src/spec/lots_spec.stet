@@ -63,3 +63,18 @@ pub spec fn units_worth(shortfalls: [Lot], held: Int) -> Int {
   nearest(min(last.quantity, held) * last.price.units, 100)
     + units_worth(shortfalls[..shortfalls.size - 1], held - last.quantity)
 }
+
+pub proof fn less_is_worth_no_more(shortfalls: [Lot], less: Int, more: Int) {
+  require less <= more
+  decreases shortfalls.size
+
+  claim units_worth(shortfalls, less) <= units_worth(shortfalls, more)
+
+  if shortfalls.last() is some(last) {
+    less_is_worth_no_more(
+      shortfalls[..shortfalls.size - 1],
+      less - last.quantity,
+      more - last.quantity,
+    )
+  }
+}

@@ -57,3 +57,16 @@ pub spec fn keeps_to_plan(plan: Plan, outlook: Outlook, days: [Day]) -> Bool {
     :full_intake | :full_requests => takes_all(days)
   }
 }
+
+pub spec fn keeps_to_a_pace(outlook: Outlook, days: [Day]) -> Bool {
+  keeps_to(outlook.meet_minimum, days)
+    or keeps_to(outlook.save_expiring, days)
+    or keeps_to(outlook.save_all, days)
+}
+
+pub proof fn nothing_else_fails(planned: [Day], actual: [Day]) {
+  require are_as_planned(planned, actual)
+
+  claim actual.sum(day => day.seller_failure())
+    == planned.sum(day => max(day.share - day.seller_limit, 0))
+}
