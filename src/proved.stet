@@ -1,221 +1,32 @@
-// Rules 6 to 8 and 11 of NOTES.md, which compare two reports: today's, and one that's made once the
-// buyer has acted on it. Also rules 9, 10 and 12 to 14, from the buyer's side.
+// Rules 9 to 14 of NOTES.md. Those before them are in rules/.
 import time { Date }
 import ./account { Account }
-import ./contract { Contract, RecordedYear }
+import ./contract { Contract }
 import ./day { Day }
 import ./ledger { Statement }
 import ./lots { Lot }
 import ./money { PricedPlan }
 import ./outlook { Outlook }
-import ./plan { Plan, Target, flow }
+import ./plan { Plan }
 import ./prices { Price }
 import ./report { Report }
-import ./rules/two_reports {
-  ends_as_planned, ends_at_best, goes_as_planned, is_filled_from, lost, the_past_is_reported_alike,
-}
+import ./rules/two_reports { is_filled_from, the_past_is_reported_alike }
 import ./settlement { Totals }
 import ./spec/account_spec {
   Billing, are_accounts_of, closes_with, is_account_of, is_row_of, shortfalls_of,
 }
-import ./spec/intake { Intake }
 import ./spec/ledger_spec { Carry, Kind, obligation_of }
 import ./spec/lots_spec {
   less_is_worth_no_more, nearest, price_of, quantity_of, units_cost, units_top_up, units_worth,
 }
 import ./spec/outlook_spec { OpenYear }
-import ./spec/plan_spec {
-  are_as_planned, are_filled, keeps_to, keeps_to_a_pace, keeps_to_plan, nothing_else_fails,
-  takes_all,
-}
-import ./spec/prepaid_stock { PrepaidStock, more_loses_no_more, prepaid_keeps_step }
-import ./spec/surplus_stock { SurplusStock, each_unit_used_is_saved, surplus_keeps_step }
+import ./spec/plan_spec { are_filled, keeps_to_plan }
 import ./terms { Terms }
+import ./rules/advice
+import ./rules/requests
+import ./rules/surplus
 
-part proofs/advice, proofs/cents, proofs/plans, proofs/refunds, proofs/surplus
-
-// The target's goal is met just if its quantity is taken. Its pace does that and buys nothing more,
-// a slower one doesn't, and nothing does if it's out of reach.
-pub spec fn foretells(target: Target, days: [Day], is_met: Bool) -> Bool {
-  taken = days.sum(day => day.delivered)
-  if keeps_to(target, days) and taken != target.quantity { return false }
-  is_met == (taken >= target.quantity) and match target.pace {
-    :daily(rate) => (is_met or not keeps_up(days, rate))
-      and (rate == 0 or not is_met or any day in days { day.delivered >= rate })
-    :out_of_reach_by(_) => not is_met
-  }
-}
-
-pub spec fn keeps_up(days: [Day], rate: Int) -> Bool {
-  every day in days {
-    day.delivered >= min(rate, min(day.seller_limit, day.buyer_limit))
-  }
-}
-
-// Whether the forecast was right, given what was taken in the open year's last days, and the
-// statements of the whole contract.
-pub spec fn was_foreseen(outlook: Outlook, days: [Day], years: [Statement], open: Int) -> Bool {
-  if not (0 <= open < years.size) { return false }
-  loss = lost(:prepaid, Kind.prepaid.held(years[..open]), years[open..])
-  foretells(outlook.save_all, days, years[open].settled.shortfall == 0 and loss == 0)
-    and loss >= outlook.unsavable_prepaid
-    and if takes_all(days) { loss == outlook.unsavable_prepaid }
-}
-
-// Whether the advice was right, given what was taken in the days that were left, and how the year
-// then closed.
-pub spec fn came_true(outlook: Outlook, days: [Day], year: Statement) -> Bool {
-  is_short = year.settled.shortfall > 0
-  foretells(outlook.meet_minimum, days, not is_short)
-    and foretells(outlook.save_expiring, days, not is_short and year.prepaid_expired == 0)
-    and if outlook.expiring_surplus is some(surplus) {
-      saved = surplus.quantity - min(year.surplus_expired, surplus.quantity)
-      saved <= surplus.usable
-        and (saved == surplus.usable or not keeps_to_a_pace(outlook, days))
-        and if surplus.take_at_most is some(most) {
-          (saved == surplus.usable) == (days.sum(day => day.delivered) <= most)
-        }
-    }
-}
-
-pub proof fn the_advice_comes_true(now: Contract, today: Date, later: Contract, then: Date) {
-  claim if Report.of(now, today) returns advice and Report.of(later, then) returns outcome {
-    open = advice.closed_years.size
-    if advice.outlook is some(outlook)
-        and open < outcome.closed_years.size
-        and goes_as_planned(now, later, open, today) {
-      days = later.years[open].days[now.years[open].days_gone(today).size..]
-      came_true(outlook, days, outcome.closed_years[open].statement)
-        and if outcome.outlook is none and ends_at_best(now, later, open) {
-          was_foreseen(outlook, days, outcome.statements(), open)
-        }
-    }
-  }
-
-  if Report.of(now, today) returns advice and Report.of(later, then) returns outcome {
-    open = advice.closed_years.size
-    if advice.outlook is some(outlook)
-        and open < outcome.closed_years.size
-        and goes_as_planned(now, later, open, today) {
-      year = OpenYear.of(now, advice.statements(), today)
-      days = later.years[open].days[year.days_gone.size..]
-      the_past_is_reported_alike(now, later, advice, outcome)
-      prove later.years[open].days == year.days_gone + days
-      nothing_else_fails(year.days_left, days)
-      the_year_closes_as_advised(year, outlook, days, outcome.statements()[open])
-      if outcome.outlook is none and ends_at_best(now, later, open) {
-        prove every y in open + 1..now.years.size {
-          Intake.of(outcome.statements()[y].totals) == Intake.at_best(now.years[y])
-        } by {
-          is_at_its_best(now.years[y], later.years[y], outcome.statements()[y])
-        }
-
-        the_contract_ends_as_foreseen(year, outlook, days, outcome.statements())
-      }
-    }
-  }
-}
-
-// Whether the outlook was right about requests, given those of the days that were left, and how
-// the year then closed.
-pub spec fn fell_as_said(outlook: Outlook, days: [Day], year: Statement) -> Bool {
-  fall = outlook.obligation.net - obligation_of(year)
-  fall <= outlook.lowered_by_requests
-    and if days.all(day => day.requested >= day.buyer_limit) { fall == outlook.lowered_by_requests }
-}
-
-// Rule 7.
-pub proof fn requests_do_as_said(now: Contract, today: Date, later: Contract, then: Date) {
-  claim if Report.of(now, today) returns advice and Report.of(later, then) returns outcome {
-    open = advice.closed_years.size
-    if advice.outlook is some(outlook)
-        and open < outcome.closed_years.size
-        and is_filled_from(now, later, open, today) {
-      days = later.years[open].days[now.years[open].days_gone(today).size..]
-      fell_as_said(outlook, days, outcome.closed_years[open].statement)
-    }
-  }
-
-  if Report.of(now, today) returns advice and Report.of(later, then) returns outcome {
-    open = advice.closed_years.size
-    if advice.outlook is some(outlook)
-        and open < outcome.closed_years.size
-        and is_filled_from(now, later, open, today) {
-      year = OpenYear.of(now, advice.statements(), today)
-      days = later.years[open].days[year.days_gone.size..]
-      the_past_is_reported_alike(now, later, advice, outcome)
-      prove later.years[open].days == year.days_gone + days
-      the_obligation_falls_as_said(year, outlook, days, outcome.statements()[open])
-    }
-  }
-}
-
-pub spec fn use_all_they_can(years: [Statement]) -> Bool {
-  every year in years {
-    year.settled.surplus_used
-      == min(year.rights.surplus, year.totals.minimum - year.settled.excused)
-  }
-}
-
-// Whether the outlook was right about the surplus, given what was taken in the open year's last
-// days, and the statements of the whole contract. With no warning of either kind, none need be
-// lost.
-pub spec fn surplus_was_foreseen(
-  outlook: Outlook,
-  days: [Day],
-  years: [Statement],
-  open: Int,
-) -> Bool {
-  if not (0 <= open < years.size) { return false }
-  loss = lost(:surplus, Kind.surplus.held(years[..open]), years[open..])
-  warning = outlook.surplus_without_room else outlook.expiring_surplus
-  least = if warning is some(surplus) { surplus.quantity - surplus.usable } else { 0 }
-  excess = if warning is some(surplus) and surplus.take_at_most is some(most) {
-    min(max(days.sum(day => day.delivered) - most, 0), surplus.usable)
-  } else {
-    0
-  }
-
-  loss >= least + excess
-    and (loss == least + excess or not use_all_they_can(years[open + 1..]))
-    and (excess == 0 or not keeps_to_a_pace(outlook, days))
-}
-
-// Rule 8.
-pub proof fn no_surplus_is_lost_unawares(now: Contract, today: Date, later: Contract, then: Date) {
-  claim if Report.of(now, today) returns advice and Report.of(later, then) returns outcome {
-    open = advice.closed_years.size
-    if advice.outlook is some(outlook)
-        and outcome.outlook is none
-        and goes_as_planned(now, later, open, today)
-        and ends_as_planned(now, later, open) {
-      days = later.years[open].days[now.years[open].days_gone(today).size..]
-      surplus_was_foreseen(outlook, days, outcome.statements(), open)
-    }
-  }
-
-  if Report.of(now, today) returns advice and Report.of(later, then) returns outcome {
-    open = advice.closed_years.size
-    if advice.outlook is some(outlook)
-        and outcome.outlook is none
-        and goes_as_planned(now, later, open, today)
-        and ends_as_planned(now, later, open) {
-      year = OpenYear.of(now, advice.statements(), today)
-      days = later.years[open].days[year.days_gone.size..]
-      the_past_is_reported_alike(now, later, advice, outcome)
-      prove later.years[open].days == year.days_gone + days
-      nothing_else_fails(year.days_left, days)
-      prove every y in open + 1..now.years.size {
-        Intake.of(outcome.statements()[y].totals).net_minimum
-          == Intake.at_best(now.years[y]).net_minimum
-      } by {
-        nothing_else_fails(now.years[y].days, later.years[y].days)
-      }
-
-      the_surplus_ends_as_foreseen(year, outlook, days, outcome.statements())
-    }
-  }
-}
+part proofs/cents, proofs/plans, proofs/refunds
 
 // None of a year's prices is above `highest`, and no earlier year paid less than `lowest`.
 pub spec fn are_within(prices: [Price], earlier: [Account], lowest: Price, highest: Price) -> Bool {
