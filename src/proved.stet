@@ -1,130 +1,28 @@
-// Rules 9 to 14 of NOTES.md. Those before them are in rules/.
+// Rules 11 to 14 of NOTES.md. Those before them are in rules/.
 import time { Date }
 import ./account { Account }
 import ./contract { Contract }
 import ./day { Day }
 import ./ledger { Statement }
-import ./lots { Lot }
 import ./money { PricedPlan }
 import ./outlook { Outlook }
 import ./plan { Plan }
-import ./prices { Price }
 import ./report { Report }
 import ./rules/two_reports { is_filled_from, the_past_is_reported_alike }
 import ./settlement { Totals }
-import ./spec/account_spec {
-  Billing, are_accounts_of, closes_with, is_account_of, is_row_of, shortfalls_of,
-}
-import ./spec/ledger_spec { Carry, Kind, obligation_of }
-import ./spec/lots_spec {
-  less_is_worth_no_more, nearest, price_of, quantity_of, units_cost, units_top_up, units_worth,
-}
+import ./spec/account_spec { Billing, closes_with, is_account_of, is_row_of, shortfalls_of }
+import ./spec/ledger_spec { Carry, obligation_of }
+import ./spec/lots_spec { less_is_worth_no_more }
 import ./spec/outlook_spec { OpenYear }
 import ./spec/plan_spec { are_filled, keeps_to_plan }
 import ./terms { Terms }
 import ./rules/advice
 import ./rules/requests
 import ./rules/surplus
+import ./rules/charges
+import ./rules/cents
 
-part proofs/cents, proofs/plans, proofs/refunds
-
-// None of a year's prices is above `highest`, and no earlier year paid less than `lowest`.
-pub spec fn are_within(prices: [Price], earlier: [Account], lowest: Price, highest: Price) -> Bool {
-  (every price in prices { price <= highest })
-    and every year in earlier { year.price_paid.price >= lowest }
-}
-
-// Whichever units were recovered, the year charges for no more than the rest, and for no more than
-// the rise in price on those.
-pub spec fn is_not_overcharged(
-  account: Account,
-  year: Statement,
-  lowest: Int,
-  highest: Int,
-) -> Bool {
-  recovered = year.settled.recovered
-  i128(account.gas_bought) <= nearest((year.totals.taken - recovered) * highest, 100)
-    and i128(account.top_up) <= nearest(recovered * max(highest - lowest, 0), 100)
-}
-
-// Rule 9. `Report.of` claims what each unit costs, and this is the harm that that rules out.
-pub proof fn no_unit_is_paid_for_twice(
-  contract: Contract,
-  today: Date,
-  lowest: Price,
-  highest: Price,
-) {
-  claim if Report.of(contract, today) returns report
-      and report.money is some(money)
-      and contract.prices is some(prices) {
-    every y, account in money.closed_years {
-      if are_within(prices[y], money.closed_years[..y], lowest, highest) {
-        is_not_overcharged(account, report.closed_years[y].statement, lowest.units, highest.units)
-      }
-    }
-  }
-
-  if Report.of(contract, today) returns report
-      and report.money is some(money)
-      and contract.prices is some(prices) {
-    years = report.statements()
-    prove every y, account in money.closed_years {
-      if are_within(prices[y], money.closed_years[..y], lowest, highest) {
-        is_not_overcharged(account, years[y], lowest.units, highest.units)
-      }
-    } by {
-      if are_within(prices[y], money.closed_years[..y], lowest, highest) {
-        a_year_is_not_overcharged(contract, years, money.closed_years, y, lowest, highest)
-      }
-    }
-  }
-}
-
-// What's left once these years have closed.
-pub spec fn worth_left(years: [Account]) -> Int {
-  if years.size == 0 { 0 } else { i128(years[years.size - 1].left) }
-}
-
-pub spec fn has_every_cent(years: [Account]) -> Bool {
-  years.sum(year => i128(year.shortfall))
-      == years.sum(year => i128(year.recovered))
-        + years.sum(year => i128(year.refund))
-        + years.sum(year => i128(year.lost))
-        + worth_left(years)
-    and every year in years {
-      year.recovered >= 0 and year.refund >= 0 and year.lost >= 0 and year.left >= 0
-    }
-}
-
-// No cent is put down to something that happened to no gas.
-pub spec fn follows_the_gas(account: Account, year: Statement) -> Bool {
-  (account.shortfall == 0 or year.settled.shortfall > 0)
-    and (account.recovered == 0 or year.settled.recovered > 0)
-    and (account.refund == account.lost == 0 or year.prepaid_expired > 0)
-    and (account.left == 0 or year.prepaid_left > 0)
-}
-
-// Rule 10, in the closed years and under each plan.
-pub proof fn no_cent_vanishes(contract: Contract, today: Date) {
-  claim if Report.of(contract, today) returns report and report.money is some(money) {
-    has_every_cent(money.closed_years)
-      and (every row in money.plans { has_every_cent(money.closed_years + [row.account]) })
-      and (report.outlook is not none or worth_left(money.closed_years) == 0)
-      and every y, account in money.closed_years {
-        follows_the_gas(account, report.closed_years[y].statement)
-      }
-  }
-
-  if Report.of(contract, today) returns report and report.money is some(money) {
-    closed = report.statements()
-    the_cents_add_up(contract, closed, money.closed_years)
-    if report.outlook is some(outlook) {
-      prove every row in money.plans { has_every_cent(money.closed_years + [row.account]) } by {
-        a_row_keeps_every_cent(contract, closed, money.closed_years, outlook, today, row)
-      }
-    }
-  }
-}
+part proofs/plans, proofs/refunds
 
 // Rule 11.
 pub proof fn a_row_comes_true(now: Contract, today: Date, later: Contract, then: Date) {

@@ -1,5 +1,68 @@
-// The lemmas of rules 9 and 10.
-part of proved
+// Rule 9 of NOTES.md: no unit is paid for twice.
+import time { Date }
+import ../account { Account }
+import ../contract { Contract }
+import ../ledger { Statement }
+import ../lots { Lot }
+import ../prices { Price }
+import ../report { Report }
+import ../spec/account_spec { Billing, are_accounts_of, shortfalls_of }
+import ../spec/ledger_spec { Carry, Kind }
+import ../spec/lots_spec { nearest, price_of, quantity_of, units_cost, units_top_up }
+
+// None of a year's prices is above `highest`, and no earlier year paid less than `lowest`.
+pub spec fn are_within(prices: [Price], earlier: [Account], lowest: Price, highest: Price) -> Bool {
+  (every price in prices { price <= highest })
+    and every year in earlier { year.price_paid.price >= lowest }
+}
+
+// Whichever units were recovered, the year charges for no more than the rest, and for no more than
+// the rise in price on those.
+pub spec fn is_not_overcharged(
+  account: Account,
+  year: Statement,
+  lowest: Int,
+  highest: Int,
+) -> Bool {
+  recovered = year.settled.recovered
+  i128(account.gas_bought) <= nearest((year.totals.taken - recovered) * highest, 100)
+    and i128(account.top_up) <= nearest(recovered * max(highest - lowest, 0), 100)
+}
+
+// Rule 9. `Report.of` claims what each unit costs, and this is the harm that that rules out.
+pub proof fn no_unit_is_paid_for_twice(
+  contract: Contract,
+  today: Date,
+  lowest: Price,
+  highest: Price,
+) {
+  claim if Report.of(contract, today) returns report
+      and report.money is some(money)
+      and contract.prices is some(prices) {
+    every y, account in money.closed_years {
+      if are_within(prices[y], money.closed_years[..y], lowest, highest) {
+        is_not_overcharged(account, report.closed_years[y].statement, lowest.units, highest.units)
+      }
+    }
+  }
+
+  if Report.of(contract, today) returns report
+      and report.money is some(money)
+      and contract.prices is some(prices) {
+    years = report.statements()
+    prove every y, account in money.closed_years {
+      if are_within(prices[y], money.closed_years[..y], lowest, highest) {
+        is_not_overcharged(account, years[y], lowest.units, highest.units)
+      }
+    } by {
+      if are_within(prices[y], money.closed_years[..y], lowest, highest) {
+        a_year_is_not_overcharged(contract, years, money.closed_years, y, lowest, highest)
+      }
+    }
+  }
+}
+
+// ## The lemmas
 
 proof fn is_some_lots_price(lots: [Lot], unit: Int) {
   require 0 <= unit < quantity_of(lots)
@@ -104,104 +167,5 @@ proof fn a_year_is_not_overcharged(
     prove every lot in earlier { lot.price >= lowest }
     prove every lot in billing.deliveries { lot.price <= highest }
     the_charges_are_bounded(billing, accounts[y], lowest, highest)
-  }
-}
-
-// The accounts have every cent, and what they leave is the worth of the gas that's held.
-spec fn are_in_balance(contract: Contract, years: [Statement], accounts: [Account]) -> Bool {
-  prices = contract.prices else return false
-  years.size <= prices.size
-    and has_every_cent(accounts)
-    and worth_left(accounts) == units_worth(shortfalls_of(years, prices), Kind.prepaid.held(years))
-}
-
-proof fn a_year_keeps_every_cent(billing: Billing, closed: [Statement], account: Account) {
-  require billing.values_the_prepaid_gas(account) and billing.earlier.size == closed.size
-  require billing.terms.carry().follows(closed, billing.year)
-
-  claim account.recovered >= 0 and account.refund >= 0 and account.lost >= 0 and account.left >= 0
-  claim follows_the_gas(account, billing.year)
-
-  year = billing.year
-  unrecovered = year.rights.prepaid - year.settled.recovered
-  own = Lot { quantity: year.settled.shortfall, price: billing.price_paid }
-  all = billing.earlier + [own]
-  less_is_worth_no_more(billing.earlier, unrecovered, year.rights.prepaid)
-  less_is_worth_no_more(billing.earlier, unrecovered - billing.refunded_units(), unrecovered)
-  less_is_worth_no_more(
-    all,
-    year.prepaid_left,
-    unrecovered - billing.refunded_units() + own.quantity,
-  )
-}
-
-proof fn the_balance_is_kept(
-  contract: Contract,
-  closed: [Statement],
-  accounts: [Account],
-  days: [Day],
-  year: Statement,
-  account: Account,
-) {
-  require are_in_balance(contract, closed, accounts)
-    and contract.terms.carry().follows(closed, year)
-  require is_account_of(contract, closed, days, year, account)
-
-  claim are_in_balance(contract, closed + [year], accounts + [account])
-  claim follows_the_gas(account, year)
-
-  if contract.prices is some(prices) {
-    billing =
-      Billing.of(contract.terms, shortfalls_of(closed, prices), days, prices[closed.size], year)
-    a_year_keeps_every_cent(billing, closed, account)
-    own = Lot { quantity: year.settled.shortfall, price: billing.price_paid }
-    prove shortfalls_of(closed + [year], prices) == billing.earlier + [own]
-  }
-}
-
-proof fn the_cents_add_up(contract: Contract, years: [Statement], accounts: [Account]) {
-  require contract.prices is not none and are_accounts_of(contract, years, accounts)
-  require contract.terms.carry().is_kept_by(years)
-  decreases years.size
-
-  claim are_in_balance(contract, years, accounts)
-  claim every y, account in accounts { follows_the_gas(account, years[y]) }
-
-  if years.size > 0 {
-    y = years.size - 1
-    the_cents_add_up(contract, years[..y], accounts[..y])
-    the_balance_is_kept(
-      contract,
-      years[..y],
-      accounts[..y],
-      contract.years[y].days,
-      years[y],
-      accounts[y],
-    )
-  }
-}
-
-proof fn a_row_keeps_every_cent(
-  contract: Contract,
-  closed: [Statement],
-  accounts: [Account],
-  outlook: Outlook,
-  today: Date,
-  row: PricedPlan,
-) {
-  require are_in_balance(contract, closed, accounts)
-    and is_row_of(contract, closed, outlook, today, row)
-
-  claim has_every_cent(accounts + [row.account])
-
-  prove every rest: List<Day>, year: Statement {
-    if closes_with(contract, closed, today, rest, year, row.account) {
-      has_every_cent(accounts + [row.account])
-    }
-  } by {
-    if closes_with(contract, closed, today, rest, year, row.account) {
-      days = contract.years[closed.size].days_gone(today) + rest
-      the_balance_is_kept(contract, closed, accounts, days, year, row.account)
-    }
   }
 }
