@@ -68,7 +68,7 @@ pub fn Report.of(contract: Contract, today: Date) -> Report {
     are_accounts_of(contract, result.statements(), money.closed_years)
   }
 
-  // Rule 11. proved.stet shows what comes of keeping to a row.
+  // Rule 11. rules/rows.stet shows what comes of keeping to a row.
   claim if result.money is some(money) {
     money.plans.is_empty() == (result.outlook is none)
       and if result.outlook is some(outlook) {

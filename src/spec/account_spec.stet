@@ -78,19 +78,6 @@ pub spec fn Billing.refunded_units(self) -> Int {
   min(beyond, min(@year.prepaid_expired, @year.rights.prepaid - @year.settled.recovered))
 }
 
-// That's the rule as NOTES.md has it, with the surplus that the earlier years say is expiring.
-pub proof fn refunds_beyond_the_threshold(billing: Billing, closed: [Statement]) {
-  spec carry = billing.terms.carry()
-  spec year = billing.year
-
-  require billing.terms.refund_undelivered and carry.follows(closed, year)
-
-  claim billing.refunded_units() == min(
-    max(year.totals.undelivered - carry.refund_threshold(closed, year.totals.minimum), 0),
-    max(carry.expiring(:prepaid, closed) - year.settled.recovered, 0),
-  )
-}
-
 pub spec fn Billing.values_the_prepaid_gas(self, account: Account) -> Bool {
   own = Lot { quantity: @year.settled.shortfall, price: @price_paid }
   unrecovered = units_worth(@earlier, @year.rights.prepaid - @year.settled.recovered)

@@ -169,7 +169,7 @@ pub spec fn OpenYear.least_owed(self) -> Int {
   @owed(@failed() + @days_left.sum(day => day.most_blocked()))
 }
 
-// Whether the outlook is right about what to take. proved.stet shows what comes of following it.
+// Whether the outlook is right about what to take. rules/ shows what comes of following it.
 pub spec fn OpenYear.is_advised_by(self, outlook: Outlook) -> Bool {
   @has_target(0, outlook.meet_minimum)
     and @has_target(@expiring(:prepaid), outlook.save_expiring)
