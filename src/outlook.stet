@@ -1,8 +1,8 @@
 // The open year: what the buyer owes, which rights it holds, and what it takes to save them.
 import time { Date, epoch_day }
 import ./balance { Balance }
-import ./contract { Contract }
-import ./day { add_up }
+import ./contract { Contract, RecordedYear }
+import ./day { Day, add_up }
 import ./forecast { Forecast, surplus_at_risk }
 import ./ledger { Ledger, expires_as_carried, holds_newest }
 import ./plan { Plan, Target }
@@ -13,7 +13,7 @@ import ./spec/outlook_spec { OpenYear }
 import ./spec/prepaid_stock { ends_with_its_term, more_loses_no_more }
 import ./units { Quantity, excess }
 
-part proofs/outlook
+part standing, proofs/outlook
 
 pub data Outlook {
   year: Int,  // Counted from 1.
@@ -68,68 +68,28 @@ internal fn Outlook.of(contract: Contract, ledger: Ledger, today: Date) -> Outlo
     OpenYear.of(contract, ledger.statements, today).is_advised_by(outlook)
   }
 
-  index = ledger.statements.size
-  open = try contract.years.get(index)
-  days_gone = open.days_before(today)
-  days_left = open.days[days_gone..]
-
-  // Plans count on the outages that are still to come, but nothing is recovered on their strength.
-  so_far = add_up(open.year.minimum, open.days[..days_gone])
-  announced = days_left.sum(day => day.taking(0).undelivered())
-  expected = Totals { ..so_far, undelivered: so_far.undelivered + announced }
-  rights = ledger.rights()
-  recovered = settle(so_far, rights).recovered
-  prepaid = list_rights(contract, ledger.prepaid, recovered)
-  surplus = list_rights(contract, ledger.surplus, 0)
-  expiring = ledger.prepaid.expiring()
-  expiring_surplus = ExpiringSurplus.of(expected, rights, ledger.surplus.expiring())
-  forecast = Forecast.new(ledger, contract.years[index + 1..])
-  at_best = Totals { ..expected, taken: so_far.taken + days_left.sum(day => day.capacity()) }
-  must_recover = forecast.must_recover(expected)
-  save_all = Target.of(expected, rights, must_recover, days_left)
-  unsavable_prepaid = forecast.loss(at_best)
-  unfilled = days_left.sum(day => day.requesting_all().undelivered())
-  requesting_all = Totals { ..so_far, undelivered: so_far.undelivered + unfilled }
-  at_risk = surplus_at_risk(ledger, contract.years[index + 1..])
-  surplus_without_room = if at_risk > ledger.surplus.expiring() {
-    ExpiringSurplus.of(expected, rights, at_risk)
-  } else {
-    none
-  }
-
-  spec year = OpenYear.of(contract, ledger.statements, today)
-  prove year.days_gone == open.days[..days_gone] and year.days_left == days_left
-  prove so_far.taken == year.taken() and so_far.undelivered == year.failed()
-  prove expected.undelivered == year.will_fail()
-  prove unfilled == days_left.sum(day => day.most_blocked())
-  prove rights.surplus == year.usable_surplus() and rights.prepaid == Kind.prepaid.held(year.closed)
-  proof expires_as_carried(ledger)
-  prove expiring == year.expiring(:prepaid)
-  prove year.has_expiring_surplus(year.expiring(:surplus), expiring_surplus)
-  prove at_risk == year.surplus_stock().loss(0, year.later)
-  prove year.has_surplus_without_room(surplus_without_room)
-  proof saves_all_with_the_least(forecast, year, must_recover, save_all.quantity)
-  proof sees_far_enough(forecast, year, at_best.taken - year.taken())
-  proof lists_the_rights(contract, year, :prepaid, ledger.prepaid, recovered, prepaid)
-  proof lists_the_rights(contract, year, :surplus, ledger.surplus, 0, surplus)
-
+  if ledger.statements.size >= contract.years.size { return none }
+  standing = Standing.of(contract, ledger, today)
+  recovered = standing.recovered()
+  expiring = standing.expiring_prepaid()
+  (save_all, unsavable_prepaid) = standing.prepaid_forecast()
   Outlook {
-    year: index + 1,
-    last_day: open.year.last_day,
-    days_left: days_left.size,
-    obligation: Obligation.of(so_far, expected, rights),
-    taken: so_far.taken,
+    year: standing.index() + 1,
+    last_day: contract.years[standing.index()].year.last_day,
+    days_left: standing.days_left.size,
+    obligation: standing.obligation(),
+    taken: standing.so_far.taken,
     recovered,
-    prepaid,
-    surplus,
+    prepaid: standing.prepaid_held(recovered),
+    surplus: standing.surplus_held(),
     expiring_prepaid: excess(expiring, recovered),
-    expiring_surplus,
-    meet_minimum: Target.of(expected, rights, 0, days_left),
-    save_expiring: Target.of(expected, rights, expiring, days_left),
+    expiring_surplus: standing.expiring_surplus(),
+    meet_minimum: standing.target(0),
+    save_expiring: standing.target(expiring),
     save_all,
     unsavable_prepaid,
-    lowered_by_requests: expected.lowest_minimum(rights) - requesting_all.lowest_minimum(rights),
-    surplus_without_room,
+    lowered_by_requests: standing.lowered_by_requests(),
+    surplus_without_room: standing.surplus_without_room(),
   }
 }
 

@@ -57,7 +57,8 @@ pub fn Report.of(contract: Contract, today: Date) -> Report {
     OpenYear.of(contract, result.statements(), today).is_stated_by(outlook)
   }
 
-  // Rule 6.
+  // Rules 6 to 8: the daily intakes, what requests would do, and "take at most". The theorems in
+  // rules/ show what comes of following that advice.
   claim if result.outlook is some(outlook) {
     OpenYear.of(contract, result.statements(), today).is_advised_by(outlook)
   }

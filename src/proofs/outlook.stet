@@ -1,4 +1,4 @@
-// The lemmas that take an outlook's parts up to what spec/outlook_spec.stet asks of the whole.
+// The lemmas that take standing.stet's figures up to what spec/outlook_spec.stet asks of them.
 part of outlook
 
 proof fn lists_the_rights(

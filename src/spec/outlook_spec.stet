@@ -6,6 +6,7 @@ import ../day { Day }
 import ../ledger { Statement }
 import ../outlook { ExpiringSurplus, Obligation, Outlook, Right }
 import ../plan { Target }
+import ../settlement { Rights, Totals }
 import ../terms { Terms }
 import ./intake { Intake }
 import ./ledger_spec { Kind }
@@ -58,6 +59,16 @@ pub spec fn OpenYear.owed(self, failed: Int) -> Int {
 }
 
 pub spec fn OpenYear.expiring(self, kind: Kind) -> Int { @terms.carry().expiring(kind, @closed) }
+
+// Whether these are its totals so far, those that its announced outages lead to, and its rights.
+pub spec fn OpenYear.is_totaled_by(self, so_far: Totals, expected: Totals, rights: Rights) -> Bool {
+  so_far.minimum == expected.minimum == @minimum
+    and so_far.taken == expected.taken == @taken()
+    and so_far.undelivered == @failed()
+    and expected.undelivered == @will_fail()
+    and rights.prepaid == Kind.prepaid.held(@closed)
+    and rights.surplus == @usable_surplus()
+}
 
 pub spec fn OpenYear.is_dated_by(self, outlook: Outlook) -> Bool {
   outlook.year == @closed.size + 1
@@ -169,7 +180,7 @@ pub spec fn OpenYear.least_owed(self) -> Int {
   @owed(@failed() + @days_left.sum(day => day.most_blocked()))
 }
 
-// Whether the outlook is right about what to take. rules/ shows what comes of following it.
+// Whether the outlook is right about what to take.
 pub spec fn OpenYear.is_advised_by(self, outlook: Outlook) -> Bool {
   @has_target(0, outlook.meet_minimum)
     and @has_target(@expiring(:prepaid), outlook.save_expiring)
