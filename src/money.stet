@@ -7,12 +7,12 @@ import ./day { Day, add_up }
 import ./ledger { Ledger }
 import ./lots { Lot }
 import ./outlook { Outlook }
-import ./plan { Plan, Target }
+import ./plan { Plan }
 import ./spec/account_spec { are_accounts_of, closes_with, is_row_of, shortfalls_of }
 import ./spec/ledger_spec { Kind }
 import ./spec/lots_spec { quantity_of }
-import ./spec/plan_spec { keeps_to_plan }
-import ./units { DailyQuantity, max_daily_quantity }
+import ./spec/plan_spec { are_filled, keeps_to_plan }
+import ./units { max_daily_quantity }
 
 pub data Money {
   closed_years: List<Account>,
@@ -21,9 +21,6 @@ pub data Money {
 
 // The open year's whole account, if the buyer keeps to the plan.
 pub data PricedPlan { plan: Plan, account: Account }
-
-// What a plan takes each day, or all that can flow if that's less. It's as in a Target.
-data Schedule { plan: Plan, rate: DailyQuantity, slower_days: Size = 0 }
 
 // `ledger` is the contract's replay up to `today`. Returns none if the contract has no prices.
 internal fn Money.of(contract: Contract, ledger: Ledger, outlook: Outlook?, today: Date) -> Money? {
@@ -61,57 +58,57 @@ internal fn Money.of(contract: Contract, ledger: Ledger, outlook: Outlook?, toda
   index = ledger.statements.size
   open = contract.years[index]
   gone = open.days_before(today)
-  plans = schedules(advice, open.days[gone..]).map(schedule => {
-    days = open.days[..gone] + schedule.applied_to(open.days[gone..])
+  plans = plans_to_show(advice, open.days[gone..]).map(plan => {
+    days = open.days[..gone] + days_under(plan, advice, open.days[gone..])
     var closing = copy ledger
     statement = closing.close_year(add_up(open.year.minimum, days))
     account = Account.of(contract.terms, shortfalls, days, prices[index], statement)
-    prove keeps_to_plan(schedule.plan, advice, days[gone..])
+    prove keeps_to_plan(plan, advice, days[gone..])
     prove closes_with(contract, ledger.statements, today, days[gone..], statement, account)
-    PricedPlan { plan: schedule.plan, account }
+    PricedPlan { plan, account }
   })
 
   Money { closed_years, plans }
 }
 
-spec fn Schedule.is_from(self, outlook: Outlook) -> Bool {
-  match @plan {
-    :nothing_more => @rate == 0 and @slower_days == 0
-    :meet_minimum => @has_pace_of(outlook.meet_minimum)
-    :save_expiring => @has_pace_of(outlook.save_expiring)
-    :save_all => @has_pace_of(outlook.save_all)
-    :full_intake | :full_requests => @rate == max_daily_quantity and @slower_days == 0
-  }
-}
+// The rows of the last table. Goals that are out of reach give way to doing all that can be done.
+fn plans_to_show(outlook: Outlook, days_left: [Day]) -> List<Plan> {
+  claim result.size > 0 and every plan in result { is_in_reach(plan, outlook) }
 
-spec fn Schedule.has_pace_of(self, target: Target) -> Bool {
-  target.pace == :daily(@rate) and target.slower_days == @slower_days
-}
-
-fn schedules(outlook: Outlook, days_left: [Day]) -> List<Schedule> {
-  claim result.size > 0 and every schedule in result { schedule.is_from(outlook) }
-
-  var all: List<Schedule> = [Schedule { plan: :nothing_more, rate: 0 }]
+  var plans: List<Plan> = [:nothing_more]
   for (plan, target) in outlook.goals() {
-    // Each goal includes the ones before it, so the rest are out of reach too.
-    :daily(rate) = target.pace else {
-      all.push(Schedule { plan: :full_intake, rate: max_daily_quantity })
-      if days_left.any(day => day.seller_limit < day.buyer_limit) {
-        all.push(Schedule { plan: :full_requests, rate: max_daily_quantity })
-      }
-
-      break
-    }
-
-    all.push(Schedule { plan, rate, slower_days: target.slower_days })
+    if target.pace is :daily(_) { plans.push(plan) }
   }
 
-  all
+  if outlook.has_goal_out_of_reach() {
+    plans.push(:full_intake)
+    if days_left.any(day => day.seller_limit < day.buyer_limit) { plans.push(:full_requests) }
+  }
+
+  plans
 }
 
-fn Schedule.applied_to(self, days_left: [Day]) -> List<Day> {
-  if @plan is :full_requests { return days_left.map(day => day.requesting_all()) }
-  List.filled_by(days_left.size, d => {
-    days_left[d].taking(if d < days_left.size - @slower_days { @rate } else { @rate - 1 })
-  })
+// The days that are left, as they go if the buyer keeps to the plan.
+fn days_under(plan: Plan, outlook: Outlook, days_left: [Day]) -> List<Day> {
+  proved require is_in_reach(plan, outlook)
+
+  claim keeps_to_plan(plan, outlook, result) and are_filled(days_left, result)
+
+  match plan {
+    :nothing_more => days_left.map(day => day.taking(0))
+    :meet_minimum => outlook.meet_minimum.applied_to(days_left)
+    :save_expiring => outlook.save_expiring.applied_to(days_left)
+    :save_all => outlook.save_all.applied_to(days_left)
+    :full_intake => days_left.map(day => day.taking(max_daily_quantity))
+    :full_requests => days_left.map(day => day.requesting_all())
+  }
+}
+
+spec fn is_in_reach(plan: Plan, outlook: Outlook) -> Bool {
+  match plan {
+    :meet_minimum => outlook.meet_minimum.pace is :daily(_)
+    :save_expiring => outlook.save_expiring.pace is :daily(_)
+    :save_all => outlook.save_all.pace is :daily(_)
+    :nothing_more | :full_intake | :full_requests => true
+  }
 }

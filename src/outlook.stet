@@ -101,6 +101,11 @@ internal fn Outlook.goals(self) -> List<(Plan, Target)> {
   goals
 }
 
+// A target that `goals` leaves out asks for no more than one that it lists.
+internal fn Outlook.has_goal_out_of_reach(self) -> Bool {
+  [@meet_minimum, @save_expiring, @save_all].any(target => target.pace is :out_of_reach_by(_))
+}
+
 fn Obligation.of(so_far: Totals, expected: Totals, rights: Rights) -> Obligation {
   require expected.minimum == so_far.minimum and expected.undelivered >= so_far.undelivered
 

@@ -49,6 +49,17 @@ internal fn Target.of(
   Target { quantity, pace, slower_days }
 }
 
+// The days that are left, as they go if the buyer keeps to its pace.
+internal fn Target.applied_to(self, days_left: [Day]) -> List<Day> {
+  proved require @pace is :daily(_)
+
+  :daily(rate) = @pace else panic("the target is within reach")
+  full_days = days_left.size - @slower_days
+  List.filled_by(days_left.size, d => {
+    days_left[d].taking(if d < full_days { rate } else { rate - 1 })
+  })
+}
+
 // Its pace is the slowest that's enough, and with the slower days it brings just the quantity.
 internal spec fn Target.is_paced_over(self, days: [Day]) -> Bool {
   full_days = days.size - @slower_days

@@ -49,7 +49,7 @@ fn outlook_sections(outlook: Outlook) -> List<Text> {
   }
 
   sections.push(targets_table(outlook))
-  if outlook.lowered_by_requests > 0 and has_goal_out_of_reach(outlook) {
+  if outlook.lowered_by_requests > 0 and outlook.has_goal_out_of_reach() {
     lowered = outlook.lowered_by_requests.with_commas()
     sections.push(
       "Requesting all that you may during the seller's outages lowers the obligation by {lowered}.\n"
@@ -106,13 +106,6 @@ fn label_of(plan: Plan, outlook: Outlook) -> Text {
     :full_intake => "take all that can flow"
     :full_requests => "and request all that you may"
   }
-}
-
-// A target that the table leaves out asks for no more than one that it shows.
-fn has_goal_out_of_reach(outlook: Outlook) -> Bool {
-  [outlook.meet_minimum, outlook.save_expiring, outlook.save_all].any(
-    target => target.pace is :out_of_reach_by(_)
-  )
 }
 
 fn target_row(goal: Str, target: Target) -> List<Text> {
