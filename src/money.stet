@@ -8,6 +8,7 @@ import ./ledger { Ledger }
 import ./lots { Lot }
 import ./outlook { Outlook }
 import ./plan { Plan }
+import ./prices { Price }
 import ./spec/account_spec { are_accounts_of, closes_with, is_row_of, shortfalls_of }
 import ./spec/ledger_spec { Kind }
 import ./spec/lots_spec { quantity_of }
@@ -43,32 +44,72 @@ internal fn Money.of(contract: Contract, ledger: Ledger, outlook: Outlook?, toda
   }
 
   prices = try contract.prices
-  var closed_years = List<Account>(), shortfalls = List<Lot>()
+  (closed_years, shortfalls) = bill_closed_years(contract, prices, ledger)
+  advice = outlook else return Money { closed_years, plans: [] }
+  Money { closed_years, plans: price_plans(contract, prices, ledger, shortfalls, advice, today) }
+}
+
+// Returns each closed year's account, and its shortfall at the price that was paid for it.
+fn bill_closed_years(
+  contract: Contract,
+  prices: List<List<Price>>,
+  ledger: Ledger,
+) -> (List<Account>, List<Lot>) {
+  proved require contract.prices == prices
+  proved require ledger.statements.size <= contract.years.size
+    and ledger.carry() == contract.terms.carry()
+  proved require every y, statement in ledger.statements {
+    contract.years[y].adds_up_to(statement.totals)
+  }
+
+  claim are_accounts_of(contract, ledger.statements, result.0)
+  claim result.1 == shortfalls_of(ledger.statements, prices)
+  claim Kind.prepaid.held(ledger.statements) <= quantity_of(result.1)
+
+  var accounts = List<Account>(), shortfalls = List<Lot>()
   for y, statement in ledger.statements {
     invariant shortfalls == shortfalls_of(ledger.statements[..y], prices)
     invariant Kind.prepaid.held(ledger.statements[..y]) <= quantity_of(shortfalls)
-    invariant are_accounts_of(contract, ledger.statements[..y], closed_years)
+    invariant are_accounts_of(contract, ledger.statements[..y], accounts)
 
     account = Account.of(contract.terms, shortfalls, contract.years[y].days, prices[y], statement)
     shortfalls.push(Lot { quantity: statement.settled.shortfall, price: account.price_paid.price })
-    closed_years.push(account)
+    accounts.push(account)
   }
 
-  advice = outlook else return Money { closed_years, plans: [] }
+  (accounts, shortfalls)
+}
+
+// Closes the open year under each plan. `shortfalls` are those of the closed years.
+fn price_plans(
+  contract: Contract,
+  prices: List<List<Price>>,
+  ledger: Ledger,
+  shortfalls: [Lot],
+  outlook: Outlook,
+  today: Date,
+) -> List<PricedPlan> {
+  proved require contract.prices == prices
+  proved require ledger.statements.size <= contract.years.size
+    and ledger.carry() == contract.terms.carry()
+  proved require shortfalls == shortfalls_of(ledger.statements, prices)
+  proved require Kind.prepaid.held(ledger.statements) <= quantity_of(shortfalls)
+
+  claim result.size > 0
+  claim every row in result { is_row_of(contract, ledger.statements, outlook, today, row) }
+
   index = ledger.statements.size
   open = contract.years[index]
   gone = open.days_before(today)
-  plans = plans_to_show(advice, open.days[gone..]).map(plan => {
-    days = open.days[..gone] + days_under(plan, advice, open.days[gone..])
+  plans_to_show(outlook, open.days[gone..]).map(plan => {
+    days = open.days[..gone] + days_under(plan, outlook, open.days[gone..])
     var closing = copy ledger
     statement = closing.close_year(add_up(open.year.minimum, days))
     account = Account.of(contract.terms, shortfalls, days, prices[index], statement)
-    prove keeps_to_plan(plan, advice, days[gone..])
+    prove keeps_to_plan(plan, outlook, days[gone..])
     prove closes_with(contract, ledger.statements, today, days[gone..], statement, account)
     PricedPlan { plan, account }
   })
-
-  Money { closed_years, plans }
 }
 
 // The rows of the last table. Goals that are out of reach give way to doing all that can be done.
