@@ -1,28 +1,16 @@
 // The price of one unit of gas, and which price is in force on a day.
 import csv
+import decimal
+import format
 import time { Date, epoch_day }
-import ./price_cell { PriceCell }
+
+part price_csv
 
 pub type FourPlaces = Decimal(4)
 pub type Price = FourPlaces where 0 <= it <= 1_000_000
 
 // A price holds from its first day until the next one's.
 pub data PriceChange { first_day: Date, price: Price }
-
-pub PriceChange is csv.Csv
-
-// It's read and written as a PriceRow, so that its price is judged by its value.
-pub PriceChange is StandIn {
-  fn stand_in(self) -> PriceRow {
-    PriceRow { first_day: @first_day, price: PriceCell { price: @price } }
-  }
-
-  fn from_stand_in(take row: PriceRow) -> PriceChange? {
-    PriceChange { first_day: row.first_day, price: row.price.price }
-  }
-}
-
-pub data PriceRow is csv.Csv { first_day: Date, price: PriceCell }
 
 pub type InvalidPrices = two_for_one_day(Date) | none_at_start(Date)
 
