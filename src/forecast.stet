@@ -109,8 +109,11 @@ pub fn surplus_at_risk(so_far: Ledger, later_years: [RecordedYear]) -> Quantity 
     if ledger.surplus.total() == 0 { break }
     spec earlier = ledger.statements
     idle = add_up(recorded.year.minimum, recorded.days.map(day => day.taking(0)))
-    statement = ledger.close_year(idle)
+
+    // Without this step, the next one takes a long search.
+    prove idle.undelivered == recorded.days.sum(day => max(day.share - day.seller_limit, 0))
     prove Intake.of(idle) == Intake { ..later[index], taken: 0 }
+    statement = ledger.close_year(idle)
     proof surplus_keeps_step(stock, earlier, statement)
     prove stock.unused(statement.settled.surplus_used) == stock.unused(stock.room(later[index]))
     spec stock = stock.after(statement.settled.surplus_used)
