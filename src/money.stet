@@ -70,6 +70,8 @@ fn bill_closed_years(
   for y, statement in ledger.statements {
     invariant shortfalls == shortfalls_of(ledger.statements[..y], prices)
     invariant Kind.prepaid.held(ledger.statements[..y]) <= quantity_of(shortfalls)
+
+    // Each year so far has its right account.
     invariant are_accounts_of(contract, ledger.statements[..y], accounts)
 
     account = Account.of(contract.terms, shortfalls, contract.years[y].days, prices[y], statement)

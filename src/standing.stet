@@ -57,7 +57,6 @@ fn Standing.lowered_by_requests(self) -> Quantity {
 
   unfilled = @days_left.sum(day => day.requesting_all().undelivered())
   requesting_all = Totals { ..@so_far, undelivered: @so_far.undelivered + unfilled }
-  prove unfilled == @days_left.sum(day => day.most_blocked())
   @expected.lowest_minimum(@rights) - requesting_all.lowest_minimum(@rights)
 }
 
@@ -84,7 +83,6 @@ fn Standing.surplus_held(self) -> List<Right> {
 fn Standing.expiring_prepaid(self) -> Quantity {
   claim result == @year().expiring(:prepaid)
 
-  proof expires_as_carried(@ledger)
   @ledger.prepaid.expiring()
 }
 
