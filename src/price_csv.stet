@@ -2,10 +2,10 @@
 // the wrong reason for a price that's far too large.
 part of prices
 
-// Only a type of its own can have another reader. Any other format treats it as a plain Price.
+// A Price with its own CSV reader. Any other format treats it as a plain Price.
 pub type PriceCell = distinct Price
 
-// So formats read and write this in place of a PriceChange, whose public field has to be a Price.
+// Formats read and write this in place of a PriceChange, whose public field has to stay a Price.
 pub data PriceRow is csv.Csv { first_day: Date, price: PriceCell }
 
 pub PriceChange is csv.Csv

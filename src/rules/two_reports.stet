@@ -39,7 +39,7 @@ pub spec fn ends_as_planned(now: Contract, later: Contract, open: Int) -> Bool {
   }
 }
 
-// Those years went as planned, and the buyer took all that could flow in them.
+// The years after `open` went as planned, and the buyer took all that could flow in them.
 pub spec fn ends_at_best(now: Contract, later: Contract, open: Int) -> Bool {
   ends_as_planned(now, later, open)
     and every y, recorded in later.years { y <= open or takes_all(recorded.days) }
